@@ -1,0 +1,41 @@
+fn mean(values: [Int]) -> F64 { F64(values.sum()) / F64(values.size) }
+
+fn spread_of(values: [Int]) -> F64 {
+  (mean(values.map(value => value * value)) - mean(values).powi(2)).sqrt()
+}
+
+fn uniform(gene: Gene, nursery_mm: Int = 0) -> Body {
+  Body { genes: List.filled(gene_count, gene), nursery_mm }
+}
+
+test "founders vary as the herd book assumes that they do" {
+  var rng = random.new(1)
+  bodies = List.filled_by(4000, _ => founder(edit rng))
+  expect mean(bodies.map(body => body.inherited_mm())).is_near(150.0, 0.6)
+  expect spread_of(bodies.map(body => body.inherited_mm())).is_near(breed.gene_spread, 0.4)
+  expect spread_of(bodies.map(body => body.nursery_mm)).is_near(breed.nursery_spread, 0.2)
+}
+
+test "a kit gets one copy from each parent, and nothing of their nurseries" (seed: u32) {
+  var rng = random.new(seed)
+  kit = kit_of(uniform(2, nursery_mm: 20), uniform(0, nursery_mm: 20), -3, edit rng)
+  expect kit == uniform(1, nursery_mm: -3)
+  expect kit.inherited_mm() == 150 and kit.ear_mm() == 147
+}
+
+test "kits average halfway between their parents" {
+  var rng = random.new(2)
+  kits = List.filled_by(2000, _ => kit_of(uniform(2), uniform(1), 0, edit rng))
+  expect uniform(2).inherited_mm() == 294
+  expect mean(kits.map(kit => kit.inherited_mm())).is_near(222.0, 0.6)
+}
+
+test "the tape is right on average, and strays further the more a rabbit wriggles" {
+  var rng = random.new(3)
+  wriggle = each(Wriggle.still, :fidgety, :wild)
+  tries = List.filled_by(12_000, _ => uniform(1, nursery_mm: 10).measure(edit rng))
+  lengths = tries.filter(taken => taken.1 == wriggle).map(taken => taken.0)
+  spread = breed.tape_spread(wriggle)
+  expect mean(lengths).is_near(160.0, spread / 18.0)
+  expect spread_of(lengths).is_near(spread, spread / 20.0)
+}
