@@ -1,0 +1,60 @@
+// Who gets the six hutches next week. The first doe is paired with the first buck, and so on.
+import json { Json }
+import ./book { Pair, RabbitId, Sex }
+
+pub const pair_count = 3
+
+// The three hutches for one sex.
+pub type Row { pub readonly ids: List<RabbitId> }
+  claim @ids.size <= pair_count
+  claim every later in 0..@ids.size {
+    every earlier in 0..later { @ids[earlier] != @ids[later] }
+  }
+
+pub data Plan { does: Row, bucks: Row }
+
+pub Row is Json
+pub Plan is Json
+
+// Returns false if the hutches are full, or the rabbit has one already.
+pub fn Row.add(edit self, id: RabbitId) -> Bool {
+  claim result == (old @ids.size < 3 and not old @ids.has(id))
+  claim if result { @ids == old @ids + [id] } else { identical(self, old self) }
+
+  if @ids.size == pair_count or @ids.has(id) { return false }
+  @ids.push(id)
+  true
+}
+
+pub fn Row.remove(edit self, id: RabbitId) {
+  claim not @ids.has(id)
+
+  if @ids.find(id) is some(at) { _ = @ids.remove(at) }
+}
+
+// Puts a rabbit just before another, or else at the end.
+pub fn Row.move(edit self, id: RabbitId, next: RabbitId?) {
+  from = @ids.find(id) else return
+  _ = @ids.remove(from)
+  @ids.insert(@ids.find_where(other => other == next) else @ids.size, id)
+}
+
+pub fn Plan.new() -> Plan { Plan { does: Row { ids: [] }, bucks: Row { ids: [] } } }
+
+pub fn Plan.row(self, sex: Sex) -> edit Row {
+  match sex {
+    :doe => @does
+    :buck => @bucks
+  }
+}
+
+pub fn Plan.has(self, id: RabbitId) -> Bool { @does.ids.has(id) or @bucks.ids.has(id) }
+
+pub fn Plan.vacancies(self, sex: Sex) -> Int { pair_count - @row(sex).ids.size }
+
+pub fn Plan.is_full(self) -> Bool { @vacancies(:doe) == 0 and @vacancies(:buck) == 0 }
+
+pub fn Plan.pairs(self) -> List<Pair> {
+  count = min(@does.ids.size, @bucks.ids.size)
+  List.filled_by(count, i => Pair { doe: @does.ids[i], buck: @bucks.ids[i] })
+}
