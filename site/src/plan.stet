@@ -7,6 +7,7 @@ pub const pair_count = 3
 // The three hutches for one sex.
 pub type Row { pub readonly ids: List<RabbitId> }
   claim @ids.size <= pair_count
+  // allow(slow-guard): a row has three rabbits at most.
   claim every later in 0..@ids.size {
     every earlier in 0..later { @ids[earlier] != @ids[later] }
   }
