@@ -1,6 +1,6 @@
 // Who gets the six hutches next week. The first doe is paired with the first buck, and so on.
 import json { Json }
-import ./book { Pair, RabbitId, Sex }
+import ./book { Book, Pair, RabbitId, Sex }
 
 pub const pair_count = 3
 
@@ -54,6 +54,11 @@ pub fn Plan.has(self, id: RabbitId) -> Bool { @does.ids.has(id) or @bucks.ids.ha
 pub fn Plan.vacancies(self, sex: Sex) -> Int { pair_count - @row(sex).ids.size }
 
 pub fn Plan.is_full(self) -> Bool { @vacancies(:doe) == 0 and @vacancies(:buck) == 0 }
+
+// Gives each empty hutch to the first of these rabbits that can have it.
+pub fn Plan.fill(edit self, herd: Book, favorites: [RabbitId]) {
+  for id in favorites { _ = @row(herd.rabbits[id].sex).add(id) }
+}
 
 pub fn Plan.pairs(self) -> List<Pair> {
   count = min(@does.ids.size, @bucks.ids.size)
