@@ -1,0 +1,15 @@
+.tape-tag {
+  display: inline-block;
+  padding: 3px 4px 0;
+  border: 1px solid var(--tape-edge);
+  border-radius: 2px;
+  background: repeating-linear-gradient(90deg, #0000 0 3px, #5c4700 3px 4px) top / 100% 3px no-repeat, var(--tape);
+  color: #352900;
+  font-size: 0.75rem;
+  font-weight: 700;
+  line-height: 1.25;
+  white-space: nowrap;
+}
+
+.tape-tag[data-wriggle="fidgety"] { rotate: -3deg }
+.tape-tag[data-wriggle="wild"] { rotate: 8deg }

@@ -1,0 +1,81 @@
+// The shed has a shelf for each family: the doe's hutch, the buck's hutch, and their nursery.
+import ./book { Litter, RabbitId }
+import ./marks { TapeTag }
+import ./portrait { Portrait }
+import ./session
+import ./tape
+import ./words
+
+const tags_shown = 3
+
+pub view Shed() {
+  <section class="shed light" aria-label="The shed">
+    <Roof/>
+    for litter in session.herd.litters(session.herd.week) key litter.kits[0] {
+      <Shelf litter={litter}/>
+    }
+  </section>
+}
+
+view Roof() {
+  live left = session.herd.readings_left()
+
+  <header class="roof">
+    <p class="time-left">
+      for i in 0..book.readings_a_week { <span class="scrap" class.used={i >= @left}></span> }
+      <strong>"{@left.with_noun("measurement", "measurements")} left"</strong>
+    </p>
+    <p class="news" role="status">
+      if session.herd.readings.last() is some(reading) and reading.week == session.herd.week {
+        "{session.herd.rabbits[reading.rabbit].name} {words.remark(reading)}: {reading.mm} mm."
+      } else {
+        "Twelve new kits. Whose ears will you measure?"
+      }
+    </p>
+  </header>
+}
+
+view Shelf(litter: Litter) {
+  <div class="shelf">
+    <div class="hutch"><Resident id={litter.parents.doe}/></div>
+    <div class="hutch"><Resident id={litter.parents.buck}/></div>
+    <div class="nursery">
+      for id in litter.kits { <Resident id={id}/> }
+    </div>
+  </div>
+}
+
+view Resident(id: RabbitId) {
+  live rabbit = session.herd.rabbits[id]
+  live found = session.estimates[id]
+  live readings = tape.readings_of(session.herd.readings, id)
+
+  <article class="resident" aria-label="{@rabbit.name}, a {@rabbit.sex.name}">
+    // A new key starts the wriggle again at each reading.
+    <div class="figure" key={@readings.size} data-wriggle={@readings.last()?.wriggle.name}>
+      <Portrait coat={@rabbit.coat} ear_mm={@found.best} hoped_mm={@found.high}/>
+    </div>
+    <div class="tags">
+      if @readings.size > tags_shown { <small>"+{@readings.size - tags_shown}"</small> }
+      for i, reading in @readings key i {
+        if i >= @readings.size - tags_shown { <TapeTag reading={reading}/> }
+      }
+    </div>
+    <div class="label">
+      <strong class="name">"{@rabbit.name} {words.sign(@rabbit.sex)}"</strong>
+      <span class="likely" data-tip="What {@rabbit.name} is likely to pass on">
+        "{words.range(@found)} mm"
+      </span>
+      <div class="buttons">
+        <button
+          class="measure"
+          aria-label="Measure {@rabbit.name}"
+          disabled={session.herd.readings_left() == 0}
+          on.click={session.measure(id)}
+        >
+          "Measure"
+        </button>
+      </div>
+    </div>
+  </article>
+}

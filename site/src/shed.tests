@@ -1,0 +1,50 @@
+import test_tabs { css, open_tab, role }
+import ./visits { measure_all, open_season }
+
+with test_tabs
+
+test "a first visit finds six hutches and twelve kits, none of them measured" {
+  tab = open_tab("/")
+  expect tab.count(css(".hutch .resident")) == 6 and tab.count(css(".nursery .resident")) == 12
+  expect tab.texts(css(".likely")) == List.filled(18, "135–165 mm")
+  expect tab.is_visible("6 measurements left") and tab.is_visible("Week 1 of 10")
+}
+
+// A fidgety 172 moves Brie up by 22 × 144/436 mm, and her parents and littermates by half of that.
+test "one reading moves the whole family's ranges, and no other's" {
+  tab = open_season()
+  measure_all(tab, ["Rosemary", "Basil", "Brie"])
+  expect tab.is_visible("Brie sniffed at the tape: 172 mm.")
+  expect tab.texts(css(`[aria-label="Brie, a doe"] .tape-tag`)) == ["172?"]
+  expect tab.is_visible("3 measurements left") and tab.count(css(".scrap.used")) == 3
+
+  (stranger, kin, brie) = ("135–165 mm", "139–168 mm", "145–170 mm")
+  expect tab.texts(css(".likely"))[6..13] == [kin, kin, brie, kin, kin, kin, stranger]
+}
+
+test "ears are drawn at the book's best guess" {
+  tab = open_season()
+  ear = css(`[aria-label="Brie, a doe"] g:first-of-type > .ear > .fur`)
+  expect tab.attribute(ear, "d")?.contains(" 0 -36 C") == true
+  measure_all(tab, ["Rosemary", "Basil", "Brie"])
+  expect tab.attribute(ear, "d")?.contains(" 0 -41 C") == true
+}
+
+test "six readings use up the week, and a reload neither refunds nor changes them" {
+  tab = open_season()
+  measure_all(tab, ["Rosemary", "Basil", "Brie", "Stilton", "Misty", "Rosemary"])
+  tab.reload()
+  expect tab.is_disabled("Measure Dill") and tab.is_visible("0 measurements left")
+  expect tab.texts(css(".shed .tape-tag")) == ["147?", "156?", "140?", "172?", "164?!", "155?"]
+}
+
+test "two tabs share one week's measurements" {
+  (first, second) = (open_season(), open_tab("/"))
+  for name in ["Rosemary", "Brie", "Misty"] {
+    first.click("Measure {name}")
+    second.click("Measure {name}")
+  }
+
+  expect first.count(css(".shed .tape-tag")) == 6 and first.is_disabled("Measure Dill")
+  expect first.screen() == second.screen()
+}

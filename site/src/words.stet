@@ -1,0 +1,48 @@
+// Phrases that several views share.
+import ./book { Reading, Sex, Wriggle }
+import ./estimate { Estimate }
+
+const still_remarks: List<Text> = [
+  "sat like a statue",
+  "dozed through it",
+  "was busy with a dandelion",
+]
+
+const fidgety_remarks: List<Text> = [
+  "twitched an ear",
+  "shuffled about",
+  "sniffed at the tape",
+  "had an itch",
+  "heard the gate",
+]
+
+const wild_remarks: List<Text> = [
+  "kicked the tape across the shed",
+  "was measured in midair",
+  "bolted up your sleeve",
+  "tried to eat the tape",
+  "upset the water bowl, and you",
+]
+
+pub fn remark(reading: Reading) -> Text {
+  remarks = match reading.wriggle {
+    :still => still_remarks
+    :fidgety => fidgety_remarks
+    :wild => wild_remarks
+  }
+
+  remarks[reading.mm.floor_mod(remarks.size)]
+}
+
+pub table sign(sex: Sex) -> Str {
+  :doe  => "♀"
+  :buck => "♂"
+}
+
+pub table squiggle(wriggle: Wriggle) -> Str {
+  :still   => ""
+  :fidgety => "?"
+  :wild    => "?!"
+}
+
+pub fn range(found: Estimate) -> Text { "{found.low}–{found.high}" }
