@@ -1,6 +1,7 @@
 main { max-width: 86rem; margin-inline: auto; padding: 0.75rem clamp(0.5rem, 1.5vw, 1.5rem) 1.5rem }
 
 .masthead { display: flex; flex-wrap: wrap; align-items: center; gap: 0.5rem 1rem; margin-bottom: 0.75rem }
+.masthead:focus { outline: none }
 .masthead hgroup { flex: 1 1 24rem }
 .masthead h1 { font-size: clamp(1.4rem, 5vw, 1.8rem); line-height: 1.15 }
 .masthead p { margin: 0 }

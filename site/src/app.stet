@@ -1,5 +1,8 @@
+import widgets/dialog
+import widgets/toasts
 import widgets/tooltips
 import ./book
+import ./planner { Planner }
 import ./session
 import ./shed { Shed }
 
@@ -7,14 +10,19 @@ view Page() {
   <main>
     <Masthead/>
     <div class="workbench">
-      <div class="yard"><Shed/></div>
+      <div class="yard">
+        <Shed/>
+        <Planner/>
+      </div>
     </div>
+    <dialog.ConfirmDialog/>
+    <toasts.ToastList/>
     <tooltips.Tooltips/>
   </main>
 }
 
 view Masthead() {
-  <header class="masthead">
+  <header id="masthead" class="masthead" tabindex="-1">
     <hgroup>
       <h1>"The Longest Ears in Town"</h1>
       <p>"Measure a few rabbits, keep three pairs, and breed. The tape fibs, so ask the family."</p>

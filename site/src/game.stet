@@ -72,14 +72,7 @@ pub fn Game.truths(self) -> List<Truth>? {
 }
 
 fn Game.allows(self, chosen: Plan) -> Bool {
-  not @herd.is_closed()
-    and chosen.is_full()
-    and chosen.does.ids.all(id => @is_available(id, :doe))
-    and chosen.bucks.ids.all(id => @is_available(id, :buck))
-}
-
-fn Game.is_available(self, id: RabbitId, sex: Sex) -> Bool {
-  @herd.is_resident(id, @herd.week) and @herd.rabbits[id].sex == sex
+  not @herd.is_closed() and chosen.is_full() and chosen.suits(@herd)
 }
 
 // Births and wriggles draw on separate streams, so measuring can't change even an unborn rabbit.

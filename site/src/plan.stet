@@ -55,6 +55,16 @@ pub fn Plan.vacancies(self, sex: Sex) -> Int { pair_count - @row(sex).ids.size }
 
 pub fn Plan.is_full(self) -> Bool { @vacancies(:doe) == 0 and @vacancies(:buck) == 0 }
 
+// Whether everyone in the plan lives in the shed, and is in the right row.
+pub fn Plan.suits(self, herd: Book) -> Bool {
+  @does.ids.all(id => is_available(herd, id, :doe))
+    and @bucks.ids.all(id => is_available(herd, id, :buck))
+}
+
+fn is_available(herd: Book, id: RabbitId, sex: Sex) -> Bool {
+  herd.is_resident(id, herd.week) and herd.rabbits[id].sex == sex
+}
+
 // Gives each empty hutch to the first of these rabbits that can have it.
 pub fn Plan.fill(edit self, herd: Book, favorites: [RabbitId]) {
   for id in favorites { _ = @row(herd.rabbits[id].sex).add(id) }

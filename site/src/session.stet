@@ -1,12 +1,14 @@
 // The season in progress, which is saved in the browser. Views can change it only through here.
+// The page offers only moves that are allowed, so one is refused only if another tab got there
+// first. The page then shows what that tab did.
 import json { Json }
 import storage
 import ./book { RabbitId }
 import ./estimate
 import ./game { Game, Seed }
-import ./plan { Plan }
+import ./plan { Plan, Row }
 
-pub data Saved { season: Game, chosen: Plan }
+pub data Saved { season: Game, chosen: Plan } where chosen.suits(season.herd)
 
 pub Saved is Json
 
@@ -15,11 +17,36 @@ var first_seed = new_seed()
 live store = storage.slot("season", Saved { season: Game(@first_seed), chosen: Plan() })
 
 pub live herd = @store.value.season.herd
+pub live chosen = @store.value.chosen
 pub live estimates = estimate.as_of(@herd, @herd.week)
 
 fn new_seed() -> Seed { Seed(Random.below(1_000_000_000)) }
 
-// A move is refused only if another tab got there first, and the page then shows what that did.
 pub fn measure(id: RabbitId) {
-  _ = @store.change(saved => saved.season.measure(id)) catch _ { return }
+  _ = @store.change(saved => saved.season.measure(id)) catch game.Refusal(_) { return }
+}
+
+pub fn keep(id: RabbitId) { change_row(id, (edit row) => _ = row.add(id)) }
+pub fn let_go(id: RabbitId) { change_row(id, (edit row) => row.remove(id)) }
+pub fn move(id: RabbitId, next: RabbitId?) { change_row(id, (edit row) => row.move(id, next)) }
+
+fn change_row(id: RabbitId, change: pure fn(edit Row)) {
+  @store.change(saved => {
+    newest = saved.season.herd
+    if newest.is_resident(id, newest.week) { change(edit saved.chosen.row(newest.rabbits[id].sex)) }
+  })
+}
+
+pub fn fill_from_book() {
+  @store.change(saved => {
+    newest = saved.season.herd
+    saved.chosen.fill(newest, estimate.ranking(newest, newest.week).map(standing => standing.id))
+  })
+}
+
+// Does nothing unless the plan is still the one that the player agreed to.
+pub fn breed(agreed: Plan) {
+  @store.change(saved => {
+    if saved.chosen == agreed { saved.season.breed(replace(edit saved.chosen, Plan())) }
+  })
 }

@@ -75,10 +75,11 @@
   text-align: center;
 }
 
+.kept .label { box-shadow: 0 0 0 2px #2f6b4f }
 .name { font-family: var(--font-heading); white-space: nowrap }
 .likely { color: #2c5a92; font-size: 0.75rem }
 .buttons { display: flex; gap: 3px; margin-top: 2px }
-.buttons button { flex: auto; min-width: 0; height: 1.6rem; min-height: 0; padding: 0; border-radius: 4px; font-size: 0.72rem }
+.buttons :global(button) { flex: auto; min-width: 0; height: 1.6rem; min-height: 0; padding: 0; border-radius: 4px; font-size: 0.72rem }
 .measure { border-color: #d9b23a; background: #fcebaa }
 
 .figure[data-wriggle="still"] { --lean: 1deg; --hop: 0; animation: wriggle 0.5s }
@@ -101,7 +102,7 @@
   .nursery .name { font-size: 0.68rem }
   .nursery .likely { font-size: 0.68rem }
   .nursery .buttons { flex-direction: column }
-  .buttons button { height: 2rem }
+  .buttons :global(button) { height: 2rem }
   .news { flex-basis: 100%; min-height: 2lh }
 }
 

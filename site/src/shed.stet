@@ -1,6 +1,7 @@
 // The shed has a shelf for each family: the doe's hutch, the buck's hutch, and their nursery.
 import ./book { Litter, RabbitId }
 import ./marks { TapeTag }
+import ./planner { KeepButton }
 import ./portrait { Portrait }
 import ./session
 import ./tape
@@ -50,7 +51,11 @@ view Resident(id: RabbitId) {
   live found = session.estimates[id]
   live readings = tape.readings_of(session.herd.readings, id)
 
-  <article class="resident" aria-label="{@rabbit.name}, a {@rabbit.sex.name}">
+  <article
+    class="resident"
+    class.kept={session.chosen.has(id)}
+    aria-label="{@rabbit.name}, a {@rabbit.sex.name}"
+  >
     // A new key starts the wriggle again at each reading.
     <div class="figure" key={@readings.size} data-wriggle={@readings.last()?.wriggle.name}>
       <Portrait coat={@rabbit.coat} ear_mm={@found.best} hoped_mm={@found.high}/>
@@ -75,6 +80,7 @@ view Resident(id: RabbitId) {
         >
           "Measure"
         </button>
+        <KeepButton id={id}/>
       </div>
     </div>
   </article>

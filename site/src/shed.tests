@@ -1,5 +1,5 @@
 import test_tabs { css, open_tab, role }
-import ./visits { measure_all, open_season }
+import ./visits { first_readings, measure_all, open_season }
 
 with test_tabs
 
@@ -32,7 +32,7 @@ test "ears are drawn at the book's best guess" {
 
 test "six readings use up the week, and a reload neither refunds nor changes them" {
   tab = open_season()
-  measure_all(tab, ["Rosemary", "Basil", "Brie", "Stilton", "Misty", "Rosemary"])
+  measure_all(tab, first_readings)
   tab.reload()
   expect tab.is_disabled("Measure Dill") and tab.is_visible("0 measurements left")
   expect tab.texts(css(".shed .tape-tag")) == ["147?", "156?", "140?", "172?", "164?!", "155?"]

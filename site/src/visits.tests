@@ -16,3 +16,10 @@ pub fn open_season(season: Game = Game(30)) -> BrowserTab {
 pub fn measure_all(tab: BrowserTab, names: [Str]) {
   for name in names { tab.click("Measure {name}") }
 }
+
+pub fn keep_all(tab: BrowserTab, names: [Str]) {
+  for name in names { tab.click("Keep {name}") }
+}
+
+// These give 147?, 140?, 172?, 164?!, 155? and 156?.
+pub const first_readings = ["Rosemary", "Basil", "Brie", "Stilton", "Misty", "Rosemary"]

@@ -1,0 +1,43 @@
+.planner { display: flex; flex-wrap: wrap; gap: 0.5rem 1rem; padding: 0.6rem 0.75rem 0.4rem }
+.planner small { color: var(--muted-foreground); text-align: center }
+
+.pairs, .actions { display: grid; align-content: start; gap: 4px }
+.pairs { flex: 9 1 26rem; min-width: 0 }
+.actions { flex: 1 1 10rem }
+.actions button { height: 2rem; min-height: 0 }
+
+.thirds { display: grid; grid-template-columns: repeat(3, minmax(0, 1fr)); gap: 6px; min-height: 0; margin: 0; padding: 0 }
+.hint { grid-column: 1 / -1 }
+
+/* The kept rabbits lie on top of the empty hutches. */
+.hutch-row { display: grid }
+.hutch-row > .thirds { grid-area: 1 / 1 }
+
+.vacancy {
+  display: grid;
+  place-items: center;
+  height: 2rem;
+  border: 1px dashed var(--muted-foreground);
+  border-radius: 6px;
+  color: var(--muted-foreground);
+  font-size: 0.8rem;
+}
+
+.hutch-row :global(li) {
+  display: flex;
+  align-items: center;
+  gap: 0;
+  height: 2rem;
+  min-height: 0;
+  padding: 0;
+  border: 1px solid var(--kept);
+  border-radius: 6px;
+  background: color-mix(in srgb, var(--kept) 14%, var(--paper));
+}
+
+.hutch-row :global(button) { flex: none; width: 1.5rem; min-width: 0; height: 100%; min-height: 0; margin: 0; padding: 0 }
+.tenant { flex: 1; font-family: var(--font-heading); font-size: clamp(0.78rem, 2vw, 0.95rem); text-align: center }
+
+@media (width >= 48rem) and (height >= 36rem) {
+  .planner { position: sticky; bottom: 0.25rem }
+}
