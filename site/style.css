@@ -26,3 +26,16 @@ html, body { background: var(--ground) }
   background: var(--paper);
   box-shadow: 0 2px 8px #3a2a1014;
 }
+
+h2, h3 { margin: 0; font-family: var(--font-heading) }
+h2 { font-size: 1.4rem }
+h3 { font-size: 1.1rem }
+
+.footnote { margin: 0.5rem 0 0; color: var(--muted-foreground); font-size: 0.78rem; line-height: 1.35 }
+.in-book { color: var(--book) }
+
+/* Tables are set close, like the ruled lines of a ledger. */
+.entries { border: 0; background: none }
+.entries th, .entries tr:not(:hover) td { background: var(--paper) }
+.entries :is(th, td) { height: 1.6rem; padding: 1px 0.4rem; border-color: var(--rule); font-size: 0.82rem }
+.entries .stretch { width: 100%; min-width: 5rem }

@@ -2,6 +2,7 @@ import widgets/dialog
 import widgets/toasts
 import widgets/tooltips
 import ./book
+import ./ledger { Ledger }
 import ./planner { Planner }
 import ./session
 import ./shed { Shed }
@@ -14,6 +15,7 @@ view Page() {
         <Shed/>
         <Planner/>
       </div>
+      <Ledger/>
     </div>
     <dialog.ConfirmDialog/>
     <toasts.ToastList/>

@@ -13,3 +13,8 @@
 
 .tape-tag[data-wriggle="fidgety"] { rotate: -3deg }
 .tape-tag[data-wriggle="wild"] { rotate: 8deg }
+
+.range-bar { display: block; width: 100%; min-width: 5rem; height: 1.25rem; overflow: visible }
+.tick { stroke: var(--rule) }
+.band { stroke: var(--book); stroke-opacity: 0.35; stroke-width: 8 }
+.guess { fill: var(--book) }

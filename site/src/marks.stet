@@ -1,5 +1,7 @@
 // Small marks that mean the same wherever they appear.
 import ./book { Reading }
+import ./estimate { Estimate }
+import ./scale { Scale }
 import ./words
 
 // A reading, on a scrap of yellow tape.
@@ -11,4 +13,26 @@ pub view TapeTag(reading: Reading) {
   >
     "{reading.mm}{words.squiggle(reading.wriggle)}"
   </span>
+}
+
+// A likely range, with a dot at the best guess.
+pub view RangeBar(found: Estimate, axis: Scale) {
+  <svg
+    class="range-bar"
+    role="img"
+    aria-label="Likely {words.range(found)} mm"
+    data-tip="{words.range(found)} mm"
+  >
+    for mm in axis.ticks() {
+      <line class="tick" x1="{axis.percent(mm)}%" x2="{axis.percent(mm)}%" y2="100%"/>
+    }
+    <line
+      class="band"
+      x1="{axis.percent(found.low)}%"
+      x2="{axis.percent(found.high)}%"
+      y1="50%"
+      y2="50%"
+    />
+    <circle class="guess" cx="{axis.percent(found.best)}%" cy="50%" r="4"/>
+  </svg>
 }

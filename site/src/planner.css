@@ -29,13 +29,13 @@
   gap: 0;
   height: 2rem;
   min-height: 0;
-  padding: 0;
+  padding: 0 0 0 2px;
   border: 1px solid var(--kept);
   border-radius: 6px;
   background: color-mix(in srgb, var(--kept) 14%, var(--paper));
 }
 
-.hutch-row :global(button) { flex: none; width: 1.5rem; min-width: 0; height: 100%; min-height: 0; margin: 0; padding: 0 }
+.let-go { flex: none; width: 1.5rem; min-width: 0; height: 100%; min-height: 0; margin: 0; padding: 0 }
 .tenant { flex: 1; font-family: var(--font-heading); font-size: clamp(0.78rem, 2vw, 0.95rem); text-align: center }
 
 @media (width >= 48rem) and (height >= 36rem) {

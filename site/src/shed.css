@@ -103,7 +103,8 @@
   .nursery .likely { font-size: 0.68rem }
   .nursery .buttons { flex-direction: column }
   .buttons :global(button) { height: 2rem }
-  .news { flex-basis: 100%; min-height: 2lh }
+  .roof { position: sticky; top: 0; z-index: 1; gap: 0; padding: 0.4rem 1.5rem }
+  .news { flex-basis: 100%; min-height: 2lh; line-height: 1.15; align-content: center }
 }
 
 @media (prefers-reduced-motion: reduce) {

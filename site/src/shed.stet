@@ -67,7 +67,7 @@ view Resident(id: RabbitId) {
       }
     </div>
     <div class="label">
-      <strong class="name">"{@rabbit.name} {words.sign(@rabbit.sex)}"</strong>
+      <strong class="name">{words.title(@rabbit)}</strong>
       <span class="likely" data-tip="What {@rabbit.name} is likely to pass on">
         "{words.range(@found)} mm"
       </span>

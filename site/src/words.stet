@@ -1,5 +1,5 @@
 // Phrases that several views share.
-import ./book { Reading, Sex, Wriggle }
+import ./book { Rabbit, Reading, Sex, Wriggle }
 import ./estimate { Estimate }
 
 const still_remarks: List<Text> = [
@@ -44,5 +44,7 @@ pub table squiggle(wriggle: Wriggle) -> Str {
   :fidgety => "?"
   :wild    => "?!"
 }
+
+pub fn title(rabbit: Rabbit) -> Text { "{rabbit.name} {sign(rabbit.sex)}" }
 
 pub fn range(found: Estimate) -> Text { "{found.low}–{found.high}" }

@@ -1,0 +1,117 @@
+// The herd book, as it lies open beside the shed.
+import fields
+import extra/data_table { column }
+import widgets/tabs
+import ./book { RabbitId }
+import ./estimate
+import ./marks { RangeBar, TapeTag }
+import ./scale
+import ./session
+import ./tape
+import ./words
+
+table Chapter | title: Str {
+  ranking     | "Ranking"
+  readings    | "Every reading"
+}
+
+pub view Ledger() {
+  var chapter = Chapter.ranking
+
+  <section class="ledger paper" aria-label="The herd book">
+    <h2>"The herd book"</h2>
+    <tabs.Tabs
+      id="chapters"
+      aria-label="Chapters"
+      items={Chapter.all}
+      selected={@chapter}
+      on.select={@chapter = value}
+    >
+      view label(tab) { {tab.title} }
+    </tabs.Tabs>
+    <tabs.Panel id="chapters">
+      match @chapter {
+        :ranking => <Ranking/>
+        :readings => <ReadingLog/>
+      }
+    </tabs.Panel>
+  </section>
+}
+
+data RankedRow { id: RabbitId, name: Text, tape_mm: Int?, best: Int }
+
+pub RankedRow is fields.Fields
+
+view Ranking() {
+  live standings = estimate.ranking(session.herd, session.herd.week)
+  live axis =
+    scale.covering(@standings.flat_map(standing => [standing.estimate.low, standing.estimate.high]))
+  live rows = @standings.map(standing => RankedRow {
+    id: standing.id,
+    name: words.title(session.herd.rabbits[standing.id]),
+    tape_mm: tape.average(session.herd.readings, standing.id),
+    best: standing.estimate.best,
+  })
+
+  live columns = [
+    column("name", "Rabbit"),
+    column("tape_mm", "Tape"),
+    column("best", "Book"),
+    column("range", "Likely range", cell_class: "stretch", has_data: false),
+  ]
+  live table = data_table.table(@rows, row => "{row.id}", @columns)
+
+  <data_table.Table table={@table} label="Ranking" cards={false} class="entries">
+    view cell(row, field) {
+      match field {
+        "name" => <span class="ranked" class.kept={session.chosen.has(row.id)}>{row.name}</span>
+        "best" => <strong class="in-book">{row.best}</strong>
+        "range" => <RangeBar found={session.estimates[row.id]} axis={@axis}/>
+        else => <span class="on-tape">{@table.cell_text(row, field)}</span>
+      }
+    }
+  </data_table.Table>
+  <p class="footnote">
+    "Tape is the average of a rabbit's own readings. Book is the best guess at what it passes on. "
+    "The truth is inside the bar about four times in five."
+  </p>
+}
+
+data LogRow { position: Int, week: Int, name: Text, mm: Int, remark: Text }
+
+pub LogRow is fields.Fields
+
+view ReadingLog() {
+  live rows = List.filled_by(session.herd.readings.size, position => {
+    reading = session.herd.readings[position]
+    name = session.herd.rabbits[reading.rabbit].name
+    LogRow { position, week: reading.week, name, mm: reading.mm, remark: words.remark(reading) }
+  })
+
+  live columns = [
+    column("week", "Week"),
+    column("name", "Rabbit"),
+    column("mm", "Tape"),
+    column("remark", "Remarks", sortable: false, cell_class: "wrap stretch"),
+  ]
+  live table =
+    data_table.table(@rows.reversed(), row => "{row.position}", @columns, is_paged: false)
+
+  <data_table.Table
+    table={@table}
+    label="Every reading"
+    empty="Nothing yet. Measure a rabbit, and it goes in the book for good."
+    cards={false}
+    class="entries log"
+  >
+    view cell(row, field) {
+      match field {
+        "mm" => <TapeTag reading={session.herd.readings[row.position]}/>
+        else => "{@table.cell_text(row, field)}"
+      }
+    }
+  </data_table.Table>
+  <p class="footnote">
+    "Newest first, in ink. ? marks a fidget and ?! a tantrum, which the book trusts less."
+  </p>
+}

@@ -1,0 +1,37 @@
+import test_tabs { css, in_row, role }
+import ./visits { first_readings, measure_all, open_season }
+
+with test_tabs
+
+test "the ranking has each rabbit's tape average, best guess and range" {
+  tab = open_season()
+  measure_all(tab, first_readings)
+  tab.click("Keep Monty")
+  names = tab.texts(css(".ranked"))
+  expect names.size == 18
+    and names[..3] == ["Brie ♀", "Stilton ♂", "Mabel ♀"]
+    and names[17] == "Basil ♂"
+  expect tab.texts(css(".ledger td .in-book"))[..3] == ["158", "155", "154"]
+  expect tab.texts(css(".ranked.kept")) == ["Monty ♂"]
+
+  // Rosemary's 147 and 156 come to 152.
+  expect tab.texts(css(".on-tape")).filter(mm => mm != "") == ["172", "164", "155", "152", "140"]
+
+  // Brie's range is 145 to 170, on an axis from 130 to 180.
+  expect tab.attribute(in_row("Brie ♀", css(".band")), "x1") == "30%"
+  expect tab.attribute(in_row("Brie ♀", css(".band")), "x2") == "80%"
+  expect tab.attribute(in_row("Brie ♀", css(".guess")), "cx") == "56%"
+}
+
+test "readings stay in the book after their rabbits have left" {
+  tab = open_season()
+  tab.click(role(:tab, "Every reading"))
+  expect tab.is_visible("Nothing yet. Measure a rabbit, and it goes in the book for good.")
+  measure_all(tab, first_readings)
+  tab.click("Fill from the book")
+  tab.click("Breed generation 1")
+  expect tab.count("Measure Rosemary") == 0
+  expect tab.texts(css(".log .tape-tag")) == ["156?", "155?", "164?!", "172?", "140?", "147?"]
+  expect tab.texts(css(".log td")).filter(text => text != "")[..4]
+    == ["1", "Rosemary", "156?", "shuffled about"]
+}
