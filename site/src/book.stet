@@ -38,6 +38,7 @@ pub type Book {
   // The book is written in ink.
   claim every method { is_continuation(old self, self) }
 
+pub Reading is Json
 pub Book is Json
 
 // Whether every entry of the earlier book is in the later one, unchanged and in the same place.

@@ -10,3 +10,17 @@
 .kept { color: var(--kept); font-weight: 700 }
 .kept::after { content: " ✓" }
 .log { max-height: 32rem }
+
+.margin-note {
+  align-content: center;
+  min-height: 4.8rem;
+  margin: 0;
+  padding: 0.4rem 0.7rem;
+  border-radius: 6px;
+  background: color-mix(in srgb, var(--book) 8%, var(--paper));
+  font-family: var(--font-heading);
+  font-style: italic;
+  line-height: 1.3;
+}
+
+.margin-note.disputed { background: color-mix(in srgb, var(--tape) 25%, var(--paper)) }

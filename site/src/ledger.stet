@@ -3,6 +3,7 @@ import fields
 import extra/data_table { column }
 import widgets/tabs
 import ./book { RabbitId }
+import ./dispute
 import ./estimate
 import ./marks { RangeBar, TapeTag }
 import ./scale
@@ -20,6 +21,7 @@ pub view Ledger() {
 
   <section class="ledger paper" aria-label="The herd book">
     <h2>"The herd book"</h2>
+    <MarginNote/>
     <tabs.Tabs
       id="chapters"
       aria-label="Chapters"
@@ -36,6 +38,23 @@ pub view Ledger() {
       }
     </tabs.Panel>
   </section>
+}
+
+view MarginNote() {
+  live disputes = dispute.in_week(session.herd, session.herd.week)
+
+  <p class="margin-note" class.disputed={not @disputes.is_empty()}>
+    if @disputes.max_by(found => found.star_tape_mm) is some(found) {
+      star = session.herd.rabbits[found.star.id].name
+      pick = session.herd.rabbits[found.pick.id].name
+      <strong>"Tape or family? "</strong>
+      "No {found.sex.name} beats {star}'s {found.star_tape_mm} mm on the tape. "
+      "But with kin and wriggles counted, the book expects {found.star.estimate.best} from {star}, "
+      "and {found.pick.estimate.best} from {pick}."
+    } else {
+      "A reading of one rabbit is news about its whole family. Watch the bars move together."
+    }
+  </p>
 }
 
 data RankedRow { id: RabbitId, name: Text, tape_mm: Int?, best: Int }

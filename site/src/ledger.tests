@@ -1,5 +1,6 @@
 import test_tabs { css, in_row, role }
-import ./visits { first_readings, measure_all, open_season }
+import ./samples { reading }
+import ./visits { first_readings, measure_all, open_season, season_with }
 
 with test_tabs
 
@@ -34,4 +35,13 @@ test "readings stay in the book after their rabbits have left" {
   expect tab.texts(css(".log .tape-tag")) == ["156?", "155?", "164?!", "172?", "140?", "147?"]
   expect tab.texts(css(".log td")).filter(text => text != "")[..4]
     == ["1", "Rosemary", "156?", "shuffled about"]
+}
+
+// A wild 230 earns Rosemary 80 × 144/1080 mm, and a still 180 earns Brie 30 × 144/244 mm.
+test "the margin speaks up when the tape and the book disagree" {
+  expect not open_season().has_text(css(".margin-note"), "Tape or family?")
+  tab = open_season(season_with([reading(6, 230, :wild), reading(10, 180)]))
+  expect tab.texts(css(".margin-note")) == [
+    "Tape or family? No doe beats Rosemary's 230 mm on the tape. But with kin and wriggles counted, the book expects 161 from Rosemary, and 168 from Brie.",
+  ]
 }

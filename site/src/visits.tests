@@ -1,6 +1,7 @@
 // Ways for the page tests to open a season whose rabbits are known.
 import json
 import test_tabs { BrowserTab, open_blank_tab }
+import ./book { Reading }
 import ./game { Game }
 import ./plan { Plan }
 import ./session { Saved }
@@ -11,6 +12,12 @@ pub fn open_season(season: Game = Game(30)) -> BrowserTab {
   tab.store(:local, "season", json.encode(Saved { season, chosen: Plan() }))
   tab.reload()
   tab
+}
+
+// The same season, with readings that a test has chosen.
+pub fn season_with(readings: List<Reading>) -> Game {
+  saved = json.encode(Game(30)).replace(`"readings":[]`, `"readings":` + json.encode(readings))
+  json.try_decode<Game>(saved) else panic("those readings don't fit the season")
 }
 
 pub fn measure_all(tab: BrowserTab, names: [Str]) {
