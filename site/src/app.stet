@@ -2,6 +2,7 @@ import widgets/dialog
 import widgets/toasts
 import widgets/tooltips
 import ./book
+import ./entry
 import ./ledger { Ledger }
 import ./planner { Planner }
 import ./session
@@ -17,6 +18,7 @@ view Page() {
       </div>
       <Ledger/>
     </div>
+    <entry.OpenEntry/>
     <dialog.ConfirmDialog/>
     <toasts.ToastList/>
     <tooltips.Tooltips/>

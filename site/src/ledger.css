@@ -7,6 +7,8 @@
 }
 
 .ledger :global([role="tabpanel"]) { margin: 0; padding: 0 }
+.ranked { min-width: 6rem; min-height: 0; padding: 0; cursor: pointer; white-space: nowrap }
+.ranked:hover { text-decoration: underline }
 .kept { color: var(--kept); font-weight: 700 }
 .kept::after { content: " ✓" }
 .log { max-height: 32rem }

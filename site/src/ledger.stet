@@ -4,6 +4,7 @@ import extra/data_table { column }
 import widgets/tabs
 import ./book { RabbitId }
 import ./dispute
+import ./entry
 import ./estimate
 import ./marks { RangeBar, TapeTag }
 import ./scale
@@ -52,7 +53,8 @@ view MarginNote() {
       "But with kin and wriggles counted, the book expects {found.star.estimate.best} from {star}, "
       "and {found.pick.estimate.best} from {pick}."
     } else {
-      "A reading of one rabbit is news about its whole family. Watch the bars move together."
+      "A reading of one rabbit is news about its whole family. "
+      "Click any rabbit to see how the book weighs its relatives."
     }
   </p>
 }
@@ -83,7 +85,13 @@ view Ranking() {
   <data_table.Table table={@table} label="Ranking" cards={false} class="entries">
     view cell(row, field) {
       match field {
-        "name" => <span class="ranked" class.kept={session.chosen.has(row.id)}>{row.name}</span>
+        "name" => <button
+          class="ranked plain"
+          class.kept={session.chosen.has(row.id)}
+          on.click={entry.open(row.id)}
+        >
+          {row.name}
+        </button>
         "best" => <strong class="in-book">{row.best}</strong>
         "range" => <RangeBar found={session.estimates[row.id]} axis={@axis}/>
         else => <span class="on-tape">{@table.cell_text(row, field)}</span>

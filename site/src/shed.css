@@ -59,7 +59,7 @@
 }
 
 .resident { position: relative; padding: 4px }
-.figure { height: 6.4rem; transform-origin: bottom }
+.figure { display: block; width: 100%; height: 6.4rem; padding: 0; background: none; cursor: pointer; transform-origin: bottom }
 .nursery .resident { animation: arrive 0.5s ease-out }
 
 .tags { position: absolute; top: 0.9rem; right: 3px; display: grid; justify-items: end; gap: 2px }

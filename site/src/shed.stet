@@ -1,5 +1,6 @@
 // The shed has a shelf for each family: the doe's hutch, the buck's hutch, and their nursery.
 import ./book { Litter, RabbitId }
+import ./entry
 import ./marks { TapeTag }
 import ./planner { KeepButton }
 import ./portrait { Portrait }
@@ -57,9 +58,15 @@ view Resident(id: RabbitId) {
     aria-label="{@rabbit.name}, a {@rabbit.sex.name}"
   >
     // A new key starts the wriggle again at each reading.
-    <div class="figure" key={@readings.size} data-wriggle={@readings.last()?.wriggle.name}>
+    <button
+      class="figure plain"
+      aria-label="Look up {@rabbit.name}"
+      on.click={entry.open(id)}
+      key={@readings.size}
+      data-wriggle={@readings.last()?.wriggle.name}
+    >
       <Portrait coat={@rabbit.coat} ear_mm={@found.best} hoped_mm={@found.high}/>
-    </div>
+    </button>
     <div class="tags">
       if @readings.size > tags_shown { <small>"+{@readings.size - tags_shown}"</small> }
       for i, reading in @readings key i {

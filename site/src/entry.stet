@@ -1,0 +1,70 @@
+// One rabbit's page in the herd book, which opens over the shed.
+import widgets/dialog
+import ./book { Rabbit, RabbitId }
+import ./evidence { Testimony }
+import ./marks { RangeBar, TapeTag }
+import ./portrait { Portrait }
+import ./scale { Scale }
+import ./session
+import ./words
+
+var opened: RabbitId? = none
+
+pub fn open(id: RabbitId) { @opened = id }
+
+pub view OpenEntry() {
+  // The rabbit may be gone, if another tab has started a new season.
+  if @opened is some(id) and id < session.herd.rabbits.size { <Entry id={id}/> }
+}
+
+view Entry(id: RabbitId) {
+  live rabbit = session.herd.rabbits[id]
+  live found = session.estimates[id]
+  live story = evidence.about(session.herd, id)
+  live axis = scale.covering(@story.flat_map(step => [step.so_far.low, step.so_far.high]))
+
+  <dialog.Dialog class="entry" aria-label="{@rabbit.name}'s page" on.close={@opened = none}>
+    <div class="heading">
+      <div class="likeness">
+        <Portrait coat={@rabbit.coat} ear_mm={@found.best} hoped_mm={@found.high}/>
+      </div>
+      <div>
+        <h2>{words.title(@rabbit)}</h2>
+        <p class="muted">{origin(@rabbit, session.herd.rabbits)}</p>
+        <p>"Likely to pass on " <strong class="in-book">"{words.range(@found)} mm"</strong></p>
+      </div>
+    </div>
+    <h3>"How the book got there"</h3>
+    <ol class="story">
+      for testimony in @story { <Step testimony={testimony} axis={@axis}/> }
+    </ol>
+    <p class="footnote">
+      "Each line adds its readings to those above it. Littermates shared a nursery, so the book "
+      "gives the straw some of the credit for a whole litter of long ears."
+    </p>
+    <footer><button on.click={@opened = none}>"Close"</button></footer>
+  </dialog.Dialog>
+}
+
+fn origin(rabbit: Rabbit, rabbits: [Rabbit]) -> Text {
+  birth = rabbit.birth else return "One of your six founders"
+  (mother, father) = (rabbits[birth.parents.doe], rabbits[birth.parents.buck])
+  "Born to {mother.name} and {father.name} in week {birth.week}"
+}
+
+view Step(testimony: Testimony, axis: Scale) {
+  <li class.silent={testimony.readings.is_empty()}>
+    <strong>{testimony.witness.title}</strong>
+    <RangeBar found={testimony.so_far} axis={axis}/>
+    <strong class="in-book">{testimony.so_far.best}</strong>
+    <small class="heard">
+      if testimony.witness == :others or testimony.readings.is_empty() {
+        "{testimony.readings.size.with_noun("reading", "readings")}"
+      } else {
+        for i, reading in testimony.readings key i {
+          <span>"{session.herd.rabbits[reading.rabbit].name} " <TapeTag reading={reading}/></span>
+        }
+      }
+    </small>
+  </li>
+}
