@@ -1,0 +1,92 @@
+// A finished season, with the truth set beside what the breeder knew and chose at the time.
+import ./book { Book, RabbitId, Reading }
+import ./dispute { Dispute }
+import ./estimate { Estimate }
+import ./game { Game, Truth }
+import ./tape
+
+pub type Hindsight { pub readonly herd: Book, pub readonly truths: List<Truth> }
+
+// One rabbit in one week. It has a partner if it was kept.
+pub data Choice {
+  week: Int,
+  id: RabbitId,
+  partner: RabbitId?,
+  readings: List<Reading>,
+  believed: Estimate,
+  truth: Truth,
+}
+
+pub type Winner = book | tape | neither
+
+// A rabbit that was let go, in favor of a worse one of the same sex.
+pub data Regret { lost: Choice, kept: Choice }
+
+pub fn of(season: Game) -> Hindsight? {
+  Hindsight { herd: season.herd, truths: try season.truths() }
+}
+
+fn weeks() -> List<Int> { List.filled_by(book.weeks_in_season, i => i + 1) }
+
+// The kits' average true value, from the litters that came with the shed to generation ten.
+pub fn Hindsight.progress(self) -> List<Int> {
+  List.filled_by(book.weeks_in_season + 1, generation => {
+    lengths = @herd.kits(generation + 1).map(id => @truths[id].inherited_mm)
+    tape.mean(lengths) else panic("a week had no kits")
+  })
+}
+
+// These are in the order that the book ranked them then.
+pub fn Hindsight.choices(self, week: Int) -> List<Choice> {
+  readings = @herd.readings_until(week)
+  pairs = @herd.litters(week + 1).map(litter => litter.parents)
+  estimate.ranking(@herd, week).map(standing => {
+    id = standing.id
+    pair = pairs.first_where(parents => parents.has(id))
+    Choice {
+      week,
+      id,
+      partner: pair.map(parents => if parents.doe == id { parents.buck } else { parents.doe }),
+      readings: tape.readings_of(readings, id),
+      believed: standing.estimate,
+      truth: @truths[id],
+    }
+  })
+}
+
+pub fn Hindsight.all_choices(self) -> List<Choice> { weeks().flat_map(week => @choices(week)) }
+
+pub fn Hindsight.disputes(self) -> List<Dispute> {
+  weeks().flat_map(week => dispute.in_week(@herd, week))
+}
+
+pub fn Hindsight.winner(self, found: Dispute) -> Winner {
+  lead = @truths[found.pick.id].inherited_mm - @truths[found.star.id].inherited_mm
+  if lead > 0 { :book } else if lead < 0 { :tape } else { :neither }
+}
+
+// What a perfect tape would have said.
+pub fn Hindsight.ear_mm(self, id: RabbitId) -> Int {
+  @truths[id].inherited_mm + @truths[id].nursery_mm
+}
+
+pub fn Hindsight.worst_reading(self) -> Reading? {
+  @herd.readings.max_by(reading => (reading.mm - @ear_mm(reading.rabbit)).abs())
+}
+
+pub fn Hindsight.biggest_regret(self) -> Regret? {
+  var regrets = List<Regret>()
+  for week in weeks() {
+    choices = @choices(week)
+    for lost in choices.filter(choice => choice.partner is none) {
+      sex = @herd.rabbits[lost.id].sex
+      favored =
+        choices.filter(choice => choice.partner is not none and @herd.rabbits[choice.id].sex == sex)
+      regrets.append(favored.map(kept => Regret { lost, kept }))
+    }
+  }
+
+  regrets.filter(regret => regret.cost_mm() > 0).max_by(regret => regret.cost_mm())
+}
+
+fn Regret.cost_mm(self) -> Int { @lost.truth.inherited_mm - @kept.truth.inherited_mm }
