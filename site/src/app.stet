@@ -7,22 +7,30 @@ import ./ledger { Ledger }
 import ./planner { Planner }
 import ./session
 import ./shed { Shed }
+import ./show { Show }
+
+// A herd book is thrown away only once the player has said so.
+claim before session.start_over() { dialog.confirm returned true }
 
 view Page() {
   <main>
     <Masthead/>
-    <div class="workbench">
-      <div class="yard">
-        <Shed/>
-        <Planner/>
-      </div>
-      <Ledger/>
-    </div>
+    if session.past is some(past) { <Show past={past}/> } else { <Workbench/> }
     <entry.OpenEntry/>
     <dialog.ConfirmDialog/>
     <toasts.ToastList/>
     <tooltips.Tooltips/>
   </main>
+}
+
+view Workbench() {
+  <div class="workbench">
+    <div class="yard">
+      <Shed/>
+      <Planner/>
+    </div>
+    <Ledger/>
+  </div>
 }
 
 view Masthead() {
@@ -31,13 +39,38 @@ view Masthead() {
       <h1>"The Longest Ears in Town"</h1>
       <p>"Measure a few rabbits, keep three pairs, and breed. The tape fibs, so ask the family."</p>
     </hgroup>
-    <div class="calendar">
-      <strong>"Week {session.herd.week} of {book.weeks_in_season}"</strong>
-      <div class="weeks">
-        for week in 1..=book.weeks_in_season {
-          <span class.reached={week <= session.herd.week}></span>
-        }
-      </div>
-    </div>
+    <Calendar/>
+    <button class="ghost" on.click={ask_to_start_over()}>"New season"</button>
   </header>
+}
+
+view Calendar() {
+  <div class="calendar">
+    <strong>
+      if session.herd.is_closed() {
+        "Show day"
+      } else {
+        "Week {session.herd.week} of {book.weeks_in_season}"
+      }
+    </strong>
+    <div class="weeks">
+      for week in 1..=book.weeks_in_season {
+        <span class.reached={week <= session.herd.week}></span>
+      }
+    </div>
+  </div>
+}
+
+action ask_to_start_over() {
+  skip if running
+
+  detail = "You'll get six new founders and a blank herd book. This season will be gone."
+  if await dialog.confirm(
+    "Start a new season?",
+    detail,
+    accept: "Start over",
+    is_destructive: true,
+  ) {
+    session.start_over()
+  }
 }

@@ -6,6 +6,8 @@ import storage
 import ./book { RabbitId }
 import ./estimate
 import ./game { Game, Seed }
+import ./hindsight
+import ./judging
 import ./plan { Plan, Row }
 
 pub data Saved { season: Game, chosen: Plan } where chosen.suits(season.herd)
@@ -14,13 +16,21 @@ pub Saved is Json
 
 var first_seed = new_seed()
 
-live store = storage.slot("season", Saved { season: Game(@first_seed), chosen: Plan() })
+live store = storage.slot("season", fresh(@first_seed))
 
 pub live herd = @store.value.season.herd
 pub live chosen = @store.value.chosen
 pub live estimates = estimate.as_of(@herd, @herd.week)
 
+// These have nothing in them until the season is over.
+pub live past = hindsight.of(@store.value.season)
+pub live exhibits = judging.exhibits(@store.value.season)
+
 fn new_seed() -> Seed { Seed(Random.below(1_000_000_000)) }
+
+fn fresh(seed: Seed) -> Saved { Saved { season: Game(seed), chosen: Plan() } }
+
+pub fn start_over() { @store.set(fresh(new_seed())) }
 
 pub fn measure(id: RabbitId) {
   _ = @store.change(saved => saved.season.measure(id)) catch game.Refusal(_) { return }

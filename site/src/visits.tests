@@ -20,6 +20,13 @@ pub fn season_with(readings: List<Reading>) -> Game {
   json.try_decode<Game>(saved) else panic("those readings don't fit the season")
 }
 
+// Has the book choose the pairs, and breeds them with measurements to spare.
+pub fn hurry_through(tab: BrowserTab, week: Int) {
+  for button in ["Fill from the book", "Breed generation {week}", "Breed anyway"] {
+    tab.click(button)
+  }
+}
+
 pub fn measure_all(tab: BrowserTab, names: [Str]) {
   for name in names { tab.click("Measure {name}") }
 }

@@ -1,0 +1,5 @@
+.show { display: grid; grid-template-columns: minmax(0, 1fr); gap: 1rem }
+
+.lessons { display: grid; grid-template-columns: repeat(auto-fit, minmax(16rem, 1fr)); gap: 1rem }
+.lesson p { margin: 0; color: var(--muted-foreground) }
+.figure { display: block; color: var(--truth); font: 700 1.8rem / 1.5 var(--font-heading) }

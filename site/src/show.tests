@@ -1,0 +1,57 @@
+import test_tabs { css }
+import ./rivals { Rival }
+import ./visits { hurry_through, open_season }
+
+with test_tabs
+
+// Generation ten is the last twelve rabbits in the book.
+fn final_mm(rival: Rival) -> Int {
+  truths = rival.play(30).truths() else panic("the season isn't over")
+  (truths[126..].sum(truth => truth.inherited_mm) + 6) / 12
+}
+
+test "the show comes after the tenth generation, even with nothing measured" {
+  tab = open_season()
+  for week in 1..=10 {
+    expect tab.count(css(".show")) == 0
+    hurry_through(tab, week)
+  }
+
+  expect tab.is_visible("Show day")
+    and tab.count(css(".show")) == 1
+    and tab.count(css(".shed")) == 0
+  expect tab.is_visible("You never took the tape out of its drawer.")
+  expect tab.is_visible("The book never had to argue with a spectacular reading.")
+}
+
+test "a player who chose just as the Major did shares his place" {
+  tab = open_season(Rival.showman.play(30))
+  expect tab.texts(css(".breeder")) == ["Mrs. Ledger", "You", "Major Tapsell", "Little Dot"]
+  expect tab.texts(css(".rosette")) == ["1st", "2nd", "2nd", "4th"]
+  expect tab.texts(css(".score"))
+    == [Rival.bookworm, :showman, :showman, :dreamer].map(rival => "{final_mm(rival)} mm")
+  expect tab.is_visible("The second longest ears in town")
+}
+
+test "a new season begins only once that's confirmed" {
+  tab = open_season(Rival.showman.play(30))
+  tab.click("New season")
+  tab.press("escape")
+  expect tab.is_visible("Show day")
+  tab.click("New season")
+  tab.click("Start over")
+  expect tab.is_visible("Week 1 of 10") and tab.count(css(".tape-tag")) == 0
+}
+
+// These figures were worked out from the saved season by a separate program, which inverts the
+// whole covariance matrix.
+test "the show's figures are right" {
+  tab = open_season(Rival.showman.play(30))
+  expect tab.is_visible("151 mm to 175 mm")
+  expect tab.texts(css(".lesson .figure")) == ["Book 6, tape 5", "150 of 180", "105 mm", "Tweed"]
+  lessons = tab.texts(css(".lesson p"))
+  expect lessons[0].contains(" 11 times.")
+  expect lessons[2]
+    == "In week 8, Assam kicked the tape across the shed. Those ears were really 178 mm long."
+  expect lessons[3] == "Left in week 3 with 184 mm to pass on, while you kept Crumble, who had 142."
+}
