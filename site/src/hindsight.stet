@@ -26,7 +26,7 @@ pub fn of(season: Game) -> Hindsight? {
   Hindsight { herd: season.herd, truths: try season.truths() }
 }
 
-fn weeks() -> List<Int> { List.filled_by(book.weeks_in_season, i => i + 1) }
+pub fn weeks() -> List<Int> { List.filled_by(book.weeks_in_season, i => i + 1) }
 
 // The kits' average true value, from the litters that came with the shed to generation ten.
 pub fn Hindsight.progress(self) -> List<Int> {

@@ -17,4 +17,5 @@
 .range-bar { display: block; width: 100%; min-width: 5rem; height: 1.25rem; overflow: visible }
 .tick { stroke: var(--rule) }
 .band { stroke: var(--book); stroke-opacity: 0.35; stroke-width: 8 }
+.truth { stroke: var(--truth); stroke-width: 3; stroke-linecap: round }
 .guess { fill: var(--book) }

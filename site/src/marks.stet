@@ -15,8 +15,8 @@ pub view TapeTag(reading: Reading) {
   </span>
 }
 
-// A likely range, with a dot at the best guess.
-pub view RangeBar(found: Estimate, axis: Scale) {
+// A likely range, with a dot at the best guess, and a stroke at the truth once that's known.
+pub view RangeBar(found: Estimate, axis: Scale, true_mm: Int? = none) {
   <svg
     class="range-bar"
     role="img"
@@ -34,5 +34,8 @@ pub view RangeBar(found: Estimate, axis: Scale) {
       y2="50%"
     />
     <circle class="guess" cx="{axis.percent(found.best)}%" cy="50%" r="4"/>
+    if true_mm is some(mm) {
+      <line class="truth" x1="{axis.percent(mm)}%" x2="{axis.percent(mm)}%" y1="10%" y2="90%"/>
+    }
   </svg>
 }

@@ -1,4 +1,5 @@
 // The end of the season, when everything is revealed.
+import ./diary { Diary }
 import ./hindsight { Hindsight }
 import ./podium { Podium }
 import ./session
@@ -13,6 +14,7 @@ pub view Show(past: Hindsight) {
       <WorstReading past={past}/>
       <BiggestRegret past={past}/>
     </div>
+    <Diary past={past}/>
   </div>
 }
 

@@ -1,0 +1,124 @@
+// Every choice of the season, a week at a time, with the truth beside it.
+import fields
+import extra/data_table { column }
+import widgets/tabs
+import ./dispute { Dispute }
+import ./hindsight { Choice, Hindsight, Winner }
+import ./marks { RangeBar, TapeTag }
+import ./scale
+import ./tape
+import ./words
+
+pub view Diary(past: Hindsight) {
+  var week = 1
+  live choices = past.choices(@week)
+
+  <section class="diary paper" aria-label="Your choices">
+    <h2>"Every choice, beside the truth"</h2>
+    <tabs.Tabs
+      id="diary"
+      aria-label="Weeks"
+      items={hindsight.weeks()}
+      selected={@week}
+      on.select={@week = value}
+    >
+      view label(number) { "Week {number}" }
+    </tabs.Tabs>
+    <tabs.Panel id="diary">
+      <p class="balance">
+        "The six that you kept truly averaged {average_mm(@choices, is_kept: true)} mm, "
+        "and the twelve that left averaged {average_mm(@choices, is_kept: false)}."
+      </p>
+      for found in dispute.in_week(past.herd, @week) key found.sex {
+        <Ruling past={past} found={found}/>
+      }
+      <ChoiceTable past={past} choices={@choices}/>
+    </tabs.Panel>
+    <p class="footnote">
+      "The bar is the book's range at the time, and the red stroke is what the rabbit really had to pass on. "
+      "A warm or drafty nursery changed its own ears, but not its kits'."
+    </p>
+  </section>
+}
+
+fn average_mm(choices: [Choice], is_kept: Bool) -> Int {
+  group = choices.filter(choice => (choice.partner is not none) == is_kept)
+  tape.mean(group.map(choice => choice.truth.inherited_mm)) else panic("a week had no choice")
+}
+
+table verdict(winner: Winner) -> Str {
+  :book    => "The family was right."
+  :tape    => "The tape was right."
+  :neither => "A dead heat."
+}
+
+view Ruling(past: Hindsight, found: Dispute) {
+  (star, pick) = (found.star.id, found.pick.id)
+
+  <p class="ruling">
+    <strong>"{verdict(past.winner(found))} "</strong>
+    "{past.herd.rabbits[star].name} measured {found.star_tape_mm} mm, and had {past.truths[star].inherited_mm} to pass on. "
+    "The book preferred {past.herd.rabbits[pick].name}, who had {past.truths[pick].inherited_mm}."
+  </p>
+}
+
+data ChoiceRow { rank: Int, name: Text, fate: Text, truth: Int, best: Int, nursery: Int }
+
+pub ChoiceRow is fields.Fields
+
+fn row_for(past: Hindsight, choice: Choice, rank: Int) -> ChoiceRow {
+  rabbits = past.herd.rabbits
+  ChoiceRow {
+    rank,
+    name: words.title(rabbits[choice.id]),
+    fate: choice.partner.map(partner => "Bred with {rabbits[partner].name}") else "Pet home",
+    truth: choice.truth.inherited_mm,
+    best: choice.believed.best,
+    nursery: choice.truth.nursery_mm,
+  }
+}
+
+fn describe_nursery(mm: Int) -> Text {
+  if mm > 0 { "warm, +{mm}" } else if mm < 0 { "drafty, −{-mm}" } else { "ordinary" }
+}
+
+view ChoiceTable(past: Hindsight, choices: List<Choice>) {
+  live axis = scale.covering(choices.flat_map(choice => [
+    choice.believed.low,
+    choice.believed.high,
+    choice.truth.inherited_mm,
+  ]))
+  live rows = List.filled_by(choices.size, rank => row_for(past, choices[rank], rank))
+  live columns = [
+    column("name", "Rabbit"),
+    column("fate", "Your choice"),
+    column("truth", "Truth"),
+    column("best", "Book"),
+    column("range", "Likely range", cell_class: "stretch", has_data: false),
+    column("readings", "Tape", has_data: false),
+    column("nursery", "Nursery"),
+  ]
+  live table = data_table.table(@rows, row => row.name, @columns)
+
+  <data_table.Table
+    table={@table}
+    label="The week's choices"
+    cards={false}
+    class="entries pin-first"
+  >
+    view cell(row, field) {
+      choice = choices[row.rank]
+      match field {
+        "fate" => <span class={if choice.partner is none { "muted" } else { "kept" }}>
+          {row.fate}
+        </span>
+        "truth" => <strong class="in-truth">{row.truth}</strong>
+        "best" => <span class="in-book">{row.best}</span>
+        "range" => <RangeBar found={choice.believed} axis={@axis} true_mm={row.truth}/>
+        "readings" => for i, reading in choice.readings key i { <TapeTag reading={reading}/> }
+        "nursery" => "{describe_nursery(row.nursery)}"
+        else => "{row.name}"
+      }
+    }
+  </data_table.Table>
+}

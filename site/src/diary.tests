@@ -1,0 +1,46 @@
+import test_tabs { css, in_row, role }
+import ./rivals { Rival }
+import ./visits { open_season }
+
+with test_tabs
+
+// The figures here were worked out from the saved season by a separate program.
+test "a week's choices are shown with the book of that week, and the truth" {
+  tab = open_season(Rival.showman.play(30))
+  tab.click(role(:tab, "Week 3"))
+  rows = tab.texts(css(".diary td")).chunks(7).map(cells => cells.join("|"))
+  expect rows.size == 18
+  expect rows[0] == "Denim ♂|Bred with Pearl|178|159||164|drafty, −12"
+  expect rows[9] == "Tweed ♂|Pet home|184|156|||drafty, −12"
+  expect rows[12] == "Crumble ♂|Bred with Chiffon|142|155||174?|warm, +14"
+  expect tab.is_visible(
+    "The six that you kept truly averaged 159 mm, and the twelve that left averaged 155."
+  )
+  expect tab.texts(css(".ruling")) == [
+    "The family was right. Crumble measured 174 mm, and had 142 to pass on. The book preferred Denim, who had 178.",
+  ]
+
+  // The axis runs from 130 to 190, and the book gave Tweed 143 to 170.
+  expect tab.attribute(in_row("Tweed ♂", css(".truth")), "x1") == "90%"
+  expect tab.attribute(in_row("Tweed ♂", css(".band")), "x2") == "66.7%"
+}
+
+test "the diary admits it when the tape was right" {
+  tab = open_season(Rival.showman.play(30))
+  expect tab.texts(css(".ruling")) == [
+    "The tape was right. Rosemary measured 161 mm, and had 162 to pass on. The book preferred Brie, who had 158.",
+  ]
+}
+
+test "every reading of the season can still be found at the end" {
+  season = Rival.bookworm.play(30)
+  tab = open_season(season)
+  for week in 1..=10 {
+    tab.click(role(:tab, "Week {week}"))
+    expect tab.count(css(".diary .kept")) == 6
+    for reading in season.herd.readings.filter(taken => taken.week == week) {
+      tags = in_row(words.title(season.herd.rabbits[reading.rabbit]), css(".tape-tag"))
+      expect tab.texts(tags).has("{reading.mm}{words.squiggle(reading.wriggle)}")
+    }
+  }
+}
