@@ -11,6 +11,7 @@ main { max-width: 86rem; margin-inline: auto; padding: 0.75rem clamp(0.5rem, 1.5
 .weeks .reached { background: var(--kept) }
 
 .workbench { display: grid; grid-template-columns: minmax(0, 1fr) 27rem; align-items: start; gap: 1rem }
+.below { grid-column: 1 / -1 }
 .yard { display: grid; grid-template-columns: minmax(0, 1fr); gap: 0.6rem }
 
 @media (width < 73rem) {

@@ -2,6 +2,7 @@ import widgets/dialog
 import widgets/toasts
 import widgets/tooltips
 import ./book
+import ./charts { FamilyTree }
 import ./entry
 import ./ledger { Ledger }
 import ./planner { Planner }
@@ -30,6 +31,12 @@ view Workbench() {
       <Planner/>
     </div>
     <Ledger/>
+    <FamilyTree
+      class="below"
+      herd={session.herd}
+      lengths={session.estimates.map(found => found.best)}
+      caption="Each rabbit is drawn at the book's latest guess, in mm, so a kit's reading can move its grandmother."
+    />
   </div>
 }
 

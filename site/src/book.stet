@@ -51,6 +51,10 @@ pub spec fn is_continuation(earlier: Book, later: Book) -> Bool {
 
 pub fn Pair.has(self, id: RabbitId) -> Bool { @doe == id or @buck == id }
 
+pub fn Rabbit.is_kit_of(self, parent: RabbitId) -> Bool {
+  @birth is some(birth) and birth.parents.has(parent)
+}
+
 pub fn Rabbit.has_parents_before(self, id: RabbitId) -> Bool {
   birth = @birth else return true
   birth.parents.doe < id and birth.parents.buck < id

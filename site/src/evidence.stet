@@ -26,13 +26,9 @@ pub fn about(herd: Book, id: RabbitId) -> List<Testimony> {
 // Half siblings count as siblings.
 fn relation(rabbits: [Rabbit], id: RabbitId, other: RabbitId) -> Witness {
   if other == id { return :itself }
-  if is_kit_of(rabbits[other], id) { return :young }
+  if rabbits[other].is_kit_of(id) { return :young }
   parents = rabbits[id].birth?.parents else return :others
   if parents.has(other) { return :parents }
-  shares_parent = is_kit_of(rabbits[other], parents.doe) or is_kit_of(rabbits[other], parents.buck)
+  shares_parent = rabbits[other].is_kit_of(parents.doe) or rabbits[other].is_kit_of(parents.buck)
   if shares_parent { :siblings } else { :others }
-}
-
-fn is_kit_of(rabbit: Rabbit, parent: RabbitId) -> Bool {
-  rabbit.birth is some(birth) and birth.parents.has(parent)
 }

@@ -1,4 +1,5 @@
 // The end of the season, when everything is revealed.
+import ./charts { FamilyTree, Race }
 import ./diary { Diary }
 import ./hindsight { Hindsight }
 import ./podium { Podium }
@@ -15,6 +16,13 @@ pub view Show(past: Hindsight) {
       <BiggestRegret past={past}/>
     </div>
     <Diary past={past}/>
+    <Race exhibits={session.exhibits}/>
+    <FamilyTree
+      class="revealed"
+      herd={past.herd}
+      lengths={past.truths.map(truth => truth.inherited_mm)}
+      caption="Each rabbit is drawn at what it really had to pass on, in mm."
+    />
   </div>
 }
 

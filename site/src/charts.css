@@ -1,0 +1,28 @@
+.plot { padding: 1rem 0 1.5rem 2rem }
+svg { display: block; width: 100%; height: 18rem; overflow: visible }
+text { fill: var(--muted-foreground); font-size: 0.75rem }
+line { pointer-events: none }
+.rule { stroke: var(--rule) }
+
+[data-breeder="player"] { --ink: var(--kept) }
+[data-breeder="bookworm"] { --ink: var(--book) }
+[data-breeder="showman"] { --ink: light-dark(#bd8f00, #f7cf45) }
+[data-breeder="dreamer"] { --ink: light-dark(#b8659a, #e3a3cc) }
+
+.trail { fill: var(--ink) }
+.trail line { stroke: var(--ink); stroke-width: 2; stroke-dasharray: 5 4 }
+.trail[data-breeder="player"] line { stroke-width: 4; stroke-dasharray: none }
+
+.legend { display: flex; flex-wrap: wrap; gap: 0.25rem 1.25rem; margin: 0.5rem 0 0; padding: 0 }
+.legend li { display: flex; align-items: center; gap: 0.4rem; margin: 0 }
+.legend li::before { content: ""; width: 1.5rem; border-top: 3px dashed var(--ink) }
+.legend [data-breeder="player"]::before { border-top-style: solid }
+
+.tree { --ink: var(--tree-ink, var(--book)) }
+.scroller { overflow-x: auto }
+.scroller .plot { min-width: 46rem }
+.tie { stroke: var(--ink); stroke-opacity: 0.1 }
+.tie.bred { stroke-opacity: 0.35 }
+.member { fill: var(--paper); stroke: var(--ink); stroke-width: 1.2 }
+.member.bred { fill: var(--ink) }
+.member:hover { stroke-width: 4 }

@@ -1,0 +1,127 @@
+// Ear length over the generations. Positions are percentages, so that a chart can take any width
+// without stretching its text.
+import ./book { Book, RabbitId }
+import ./judging { Exhibit }
+import ./scale { Scale }
+
+const generations: List<Text> = ["Start", "1", "2", "3", "4", "5", "6", "7", "8", "9", "10"]
+const tree_columns: List<Text> = ["Founders"] + generations
+
+// The fraction of a column's width that one generation's rabbits are spread across.
+const generation_width = 0.6
+
+data Spot { x: Text, y: Text }
+
+fn across(column: F64, columns: [Text]) -> Text {
+  "{(100.0 * (column + 0.5) / F64(columns.size)).round_to(1)}%"
+}
+
+fn height(mm: Int, axis: Scale) -> Text { "{(100.0 - axis.percent(mm)).round_to(1)}%" }
+
+view Plot(label: Str, axis: Scale, columns: [Text], children: view()) {
+  <div class="plot">
+    <svg role="img" aria-label={label}>
+      for mm in axis.ticks() {
+        <line class="rule" x2="100%" y1={height(mm, axis)} y2={height(mm, axis)}/>
+        <text x="-6" y={height(mm, axis)} dy="4" text-anchor="end">{mm}</text>
+      }
+      for i, title in columns key i {
+        <text x={across(F64(i), columns)} y="100%" dy="18" text-anchor="middle">{title}</text>
+      }
+      children()
+    </svg>
+  </div>
+}
+
+pub view Race(exhibits: List<Exhibit>) {
+  live axis = scale.covering(exhibits.flat_map(entered => entered.progress))
+
+  <section class="race paper">
+    <h2>"Four ways to breed a rabbit"</h2>
+    <ul class="legend">
+      for entered in exhibits key entered.breeder() {
+        <li data-breeder={entered.rival?.name else "player"}>{entered.breeder()}</li>
+      }
+    </ul>
+    <Plot label="Each herd's true average, by generation" axis={@axis} columns={generations}>
+      for entered in exhibits key entered.breeder() { <Trail entered={entered} axis={@axis}/> }
+    </Plot>
+    <p class="footnote">
+      "Each generation's true average, in mm. Everyone began with the same rabbits. "
+      "Luck can decide one season, but over many the book comes out ahead of the tape."
+    </p>
+  </section>
+}
+
+view Trail(entered: Exhibit, axis: Scale) {
+  live spots = List.filled_by(generations.size, i => Spot {
+    x: across(F64(i), generations),
+    y: height(entered.progress[i], axis),
+  })
+
+  <g class="trail" data-breeder={entered.rival?.name else "player"}>
+    for i, spot in @spots key i {
+      if i > 0 {
+        <line x1={@spots[i - 1].x} y1={@spots[i - 1].y} x2={spot.x} y2={spot.y}/>
+      }
+      <circle
+        cx={spot.x}
+        cy={spot.y}
+        r="4"
+        data-tip="{entered.breeder()}: {entered.progress[i]} mm"
+      />
+    }
+  </g>
+}
+
+// Each rabbit's place among the tree's columns, by id.
+fn tree_places(herd: Book) -> List<F64> {
+  births = herd.rabbits.map(rabbit => rabbit.birth?.week else 0)
+  herd.ids().map(id => {
+    elders = births[..id].count(week => week == births[id])
+    fraction = (F64(elders) + 0.5) / F64(births.count(week => week == births[id]))
+    F64(births[id]) + generation_width * (fraction - 0.5)
+  })
+}
+
+fn has_bred(herd: Book, id: RabbitId) -> Bool { herd.rabbits.any(rabbit => rabbit.is_kit_of(id)) }
+
+// `lengths` says how high to draw each rabbit, and `caption` says what those lengths are.
+pub view FamilyTree(herd: Book, lengths: List<Int>, caption: Str, ...section) {
+  live axis = scale.covering(lengths)
+  live places = tree_places(herd)
+  live spots = herd.ids()
+    .map(id => Spot { x: across(@places[id], tree_columns), y: height(lengths[id], @axis) })
+
+  <section class="tree paper" ...>
+    <h2>"The family tree"</h2>
+    <div class="scroller" tabindex="0">
+      <Plot label="Every rabbit, joined to its parents" axis={@axis} columns={tree_columns}>
+        for id, spot in @spots key id {
+          parents = herd.rabbits[id].birth?.parents else continue
+          for parent in [parents.doe, parents.buck] {
+            <line
+              class="tie"
+              class.bred={has_bred(herd, id)}
+              x1={@spots[parent].x}
+              y1={@spots[parent].y}
+              x2={spot.x}
+              y2={spot.y}
+            />
+          }
+        }
+        for id, spot in @spots key id {
+          <circle
+            class="member"
+            class.bred={has_bred(herd, id)}
+            cx={spot.x}
+            cy={spot.y}
+            r="4"
+            data-tip="{herd.rabbits[id].name}: {lengths[id]} mm"
+          />
+        }
+      </Plot>
+    </div>
+    <p class="footnote">"{caption} The solid ones became parents."</p>
+  </section>
+}
