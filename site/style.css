@@ -16,6 +16,8 @@
   --kept: light-dark(#2f6b4f, #7fc8a0);
 }
 
+/* A focused button is scrolled clear of the roof and the planner, which stay in view. */
+html { scroll-padding-block: 5rem 8rem }
 html, body { background: var(--ground) }
 
 .paper {

@@ -16,6 +16,12 @@ pub fn Kinship.between(self, one: RabbitId, other: RabbitId) -> F64 {
   @rows[max(one, other)][min(one, other)]
 }
 
+// The same out of 100, where 100 would be two rabbits with the very same genes.
+pub fn Kinship.percent(self, one: RabbitId, other: RabbitId) -> Int {
+  most = (@between(one, one) * @between(other, other)).sqrt()
+  (100.0 * @between(one, other) / most).round().to_int_clamped()
+}
+
 fn Kinship.next_row(self, rabbit: Rabbit) -> List<F64> {
   birth = rabbit.birth else return List.filled(@rows.size, 0.0) + [1.0]
   (doe, buck) = (birth.parents.doe, birth.parents.buck)

@@ -10,4 +10,5 @@ test "relatives share the textbook fractions" {
   expect ties.between(amy, hal) == 0.25
   expect ties.between(ada, cora) == 0.25
   expect ties.between(cal, cal) == 1.25 and ties.between(cal, amy) == 0.75
+  expect ties.percent(amy, hal) == 25 and ties.percent(cal, amy) == 67
 }

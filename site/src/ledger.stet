@@ -116,10 +116,10 @@ view ReadingLog() {
   })
 
   live columns = [
-    column("week", "Week"),
-    column("name", "Rabbit"),
-    column("mm", "Tape"),
-    column("remark", "Remarks", sortable: false, cell_class: "wrap stretch"),
+    column("week", "Week", width: 60),
+    column("name", "Rabbit", width: 80),
+    column("mm", "Tape", width: 60),
+    column("remark", "Remarks", sortable: false, width: 130, cell_class: "wrap"),
   ]
   live table =
     data_table.table(@rows.reversed(), row => "{row.position}", @columns, is_paged: false)

@@ -32,6 +32,7 @@ test "readings stay in the book after their rabbits have left" {
   tab.click("Fill from the book")
   tab.click("Breed generation 1")
   expect tab.count("Measure Rosemary") == 0
+  expect not tab.overflows_horizontally(css(".log"))
   expect tab.texts(css(".log .tape-tag")) == ["156?", "155?", "164?!", "172?", "140?", "147?"]
   expect tab.texts(css(".log td")).filter(text => text != "")[..4]
     == ["1", "Rosemary", "156?", "shuffled about"]

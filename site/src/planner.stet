@@ -8,9 +8,6 @@ import ./plan
 import ./session
 import ./words
 
-// Parents and littermates share this much. Matching them uses up the herd's variety.
-const close_kinship = 0.5
-
 pub view KeepButton(id: RabbitId) {
   live rabbit = session.herd.rabbits[id]
   live is_kept = session.chosen.has(id)
@@ -67,7 +64,7 @@ pub view Planner() {
         for pair in session.chosen.pairs() key pair.doe { <Outlook pair={pair} ties={@ties}/> }
         if session.chosen.pairs().is_empty() {
           <small class="hint">
-            "Each doe is paired with the buck below her. Drag to swap partners."
+            "Each doe is paired with the buck below her. Drag to change partners."
           </small>
         }
       </div>
@@ -116,16 +113,13 @@ view Tenant(id: RabbitId) {
 
 view Outlook(pair: Pair, ties: Kinship) {
   live midway = (session.estimates[pair.doe].best + session.estimates[pair.buck].best + 1) / 2
+  live percent = ties.percent(pair.doe, pair.buck)
 
   <small class="outlook">
     "kits near {@midway} mm"
-    if ties.between(pair.doe, pair.buck) >= close_kinship {
-      <span
-        class="warning"
-        tabindex="0"
-        data-tip="Their line will have less variety to choose from."
-      >
-        ", close kin"
+    if @percent > 0 {
+      <span data-tip="The closer the kin, the less variety their line has to choose from.">
+        ", {@percent}% kin"
       </span>
     }
   </small>

@@ -13,7 +13,7 @@ test "the six that are kept move into the hutches, paired as shown" {
   tab.click("Keep Stilton")
   expect tab.texts(css(".tenant")) == ["Brie", "Agnes", "Misty", "Dill", "Basil", "Stilton"]
   expect tab.texts(css(".outlook"))
-    == ["kits near 154 mm", "kits near 148 mm, close kin", "kits near 154 mm"]
+    == ["kits near 154 mm", "kits near 148 mm, 50% kin", "kits near 154 mm"]
 
   tab.double_click("Breed generation 1")
   expect tab.texts(css(".hutch .name"))

@@ -40,20 +40,29 @@ h2 { margin: 0.75rem 1rem 0; font-size: clamp(1.6rem, 5vw, 2.6rem); line-height:
 
 .rosette {
   position: absolute;
-  top: -2.2em;
+  top: -2.6em;
   left: 0;
   display: grid;
   place-items: center;
-  width: 3em;
-  height: 3em;
-  border: 0.45em dotted var(--ribbon, #2f6b4f);
+  width: 3.4em;
+  height: 3.4em;
   border-radius: 50%;
-  background: var(--ribbon, #2f6b4f) padding-box;
-  color: white;
-  font-size: clamp(0.7rem, 2vw, 1rem);
+  background: radial-gradient(#fffdf5 44%, #0000 46%),
+    repeating-conic-gradient(#fff4 0 10deg, #0000 10deg 20deg), var(--ribbon);
+  color: var(--ribbon);
+  font-size: clamp(0.6rem, 2vw, 0.95rem);
   font-weight: 700;
+}
+
+.rosette::after {
+  content: "";
+  position: absolute;
+  inset: 90% 18% -40%;
+  background: var(--ribbon);
+  clip-path: polygon(15% 0, 85% 0, 100% 100%, 70% 75%, 50% 20%, 30% 75%, 0 100%);
 }
 
 .rosette[data-place="1"] { --ribbon: #bb3528 }
 .rosette[data-place="2"] { --ribbon: #2c5a92 }
 .rosette[data-place="3"] { --ribbon: #8a6a00 }
+.rosette[data-place="4"] { --ribbon: #7b4a8c }

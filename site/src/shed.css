@@ -51,6 +51,7 @@
 }
 
 .nursery {
+  position: relative;
   display: grid;
   grid-column: span 4;
   grid-template-columns: subgrid;
@@ -58,8 +59,9 @@
   background: var(--straw), radial-gradient(ellipse at top, #fff8dc, #f5ddb0);
 }
 
+.sign { position: absolute; top: 1px; left: 5px; color: #6b4a26; font: italic 0.72rem var(--font-heading) }
 .resident { position: relative; padding: 4px }
-.figure { display: block; width: 100%; height: 6.4rem; padding: 0; background: none; cursor: pointer; transform-origin: bottom }
+.figure { display: block; width: 100%; height: clamp(4.5rem, (100svh - 32rem) / 3, 7.5rem); padding: 0; background: none; cursor: pointer; transform-origin: bottom }
 .nursery .resident { animation: arrive 0.5s ease-out }
 
 .tags { position: absolute; top: 0.9rem; right: 3px; display: grid; justify-items: end; gap: 2px }
@@ -97,6 +99,7 @@
 
 @container (width < 42rem) {
   .shelf { grid-template-columns: repeat(4, minmax(0, 1fr)); gap: 5px 2px; margin-inline: 0; padding: 8px 4px }
+  .figure { height: 6.4rem }
   .hutch { grid-column: span 2; margin-inline: 1px }
   .nursery .resident { padding-inline: 2px }
   .nursery .name { font-size: 0.68rem }

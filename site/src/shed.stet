@@ -42,6 +42,7 @@ view Shelf(litter: Litter) {
     <div class="hutch"><Resident id={litter.parents.doe}/></div>
     <div class="hutch"><Resident id={litter.parents.buck}/></div>
     <div class="nursery">
+      <span class="sign">"their kits"</span>
       for id in litter.kits { <Resident id={id}/> }
     </div>
   </div>

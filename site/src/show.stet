@@ -44,7 +44,9 @@ view TapeOrFamily(past: Hindsight) {
       "The book never had to argue with a spectacular reading."
     } else {
       "The book argued with a spectacular reading {@winners.size.with_noun("time", "times")}. "
-      "This is how often each named the better rabbit."
+      "This is how often each named the better rabbit"
+      ties = @winners.count(winner => winner == :neither)
+      if ties > 0 { ", with {ties.with_noun("dead heat", "dead heats")}." } else { "." }
     }
   </Lesson>
 }
