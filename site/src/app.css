@@ -1,11 +1,12 @@
 main { max-width: 86rem; margin-inline: auto; padding: 0.75rem clamp(0.5rem, 1.5vw, 1.5rem) 1.5rem }
 
-.masthead { display: flex; flex-wrap: wrap; align-items: center; gap: 0.5rem 1rem; margin-bottom: 0.75rem }
+.masthead { display: flex; flex-wrap: wrap; align-items: center; gap: 0.5rem; margin-bottom: 0.75rem }
 .masthead:focus { outline: none }
 .masthead hgroup { flex: 1 1 24rem }
 .masthead h1 { font-size: clamp(1.4rem, 5vw, 1.8rem); line-height: 1.15 }
 .masthead p { margin: 0 }
 
+.calendar { margin-inline-end: 0.5rem }
 .weeks { display: flex; gap: 3px; margin-top: 2px }
 .weeks span { width: 10px; height: 10px; border: 1px solid var(--kept); border-radius: 50% }
 .weeks .reached { background: var(--kept) }

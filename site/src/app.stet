@@ -4,6 +4,7 @@ import widgets/tooltips
 import ./book
 import ./charts { FamilyTree }
 import ./entry
+import ./help { HelpButton }
 import ./ledger { Ledger }
 import ./planner { Planner }
 import ./session
@@ -47,6 +48,7 @@ view Masthead() {
       <p>"Measure a few rabbits, keep three pairs, and breed. The tape fibs, so ask the family."</p>
     </hgroup>
     <Calendar/>
+    <HelpButton/>
     <button class="ghost" on.click={ask_to_start_over()}>"New season"</button>
   </header>
 }
