@@ -17,6 +17,11 @@ claim before session.start_over() { dialog.confirm returned true }
 view Page() {
   <main>
     <Masthead/>
+    if session.is_save_unreadable {
+      <p class="alert warning" role="alert">
+        "Your saved season couldn't be read, so this is a new one."
+      </p>
+    }
     if session.past is some(past) { <Show past={past}/> } else { <Workbench/> }
     <entry.OpenEntry/>
     <dialog.ConfirmDialog/>

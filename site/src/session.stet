@@ -18,6 +18,7 @@ var first_seed = new_seed()
 
 live store = storage.slot("season", fresh(@first_seed))
 
+pub live is_save_unreadable = @store.is_unreadable
 pub live herd = @store.value.season.herd
 pub live chosen = @store.value.chosen
 pub live estimates = estimate.as_of(@herd, @herd.week)

@@ -1,0 +1,67 @@
+import json
+import test_tabs { BrowserTab, css, open_tab, role }
+import ./game { Game }
+import ./rivals { Rival }
+import ./samples { reading }
+import ./visits { hurry_through, open_season, season_with }
+
+with test_tabs
+
+// The same herd book, over the genes and nurseries of a different herd.
+fn with_other_genes(season: Game) -> Game {
+  (saved, donor) = (json.encode(season), json.encode(Game(31)))
+  bodies = donor.cut_text(`"bodies":`).1 else panic("the save has no bodies")
+  json.decode<Game>(saved.cut_text(`"bodies":`).0 + `"bodies":` + bodies)
+}
+
+fn all_that_shows(season: Game) -> Text {
+  tab = open_season(season)
+  hurry_through(tab, 1)
+  ear = tab.attribute(css(`[aria-label="Brie, a doe"] g:first-of-type > .ear > .fur`), "d")
+  workbench = tab.screen()
+  tab.click("Look up Brie")
+  workbench + tab.screen() + (ear else panic("Brie has no ear"))
+}
+
+test "until the show, different genes make no difference to the page" {
+  season = season_with([reading(6, 230, :wild), reading(10, 180)])
+  expect with_other_genes(season) != season
+  expect all_that_shows(with_other_genes(season)) == all_that_shows(season)
+}
+
+test "a save that can't be read is reported, and play goes on" {
+  tab = open_season()
+  saved = tab.stored(:local, "season") else panic("nothing was saved")
+  tab.store(:local, "season", saved.replace(`"ids":[]`, `"ids":[99]`))
+  tab.reload()
+  expect tab.is_visible("Your saved season couldn't be read, so this is a new one.")
+  tab.click("Measure Agnes")
+  expect tab.is_visible("5 measurements left") and tab.count(css(".alert")) == 0
+}
+
+test "readings stay on the page when the browser can't save them" {
+  tab = open_season()
+  tab.set_storage_full(true)
+  for _ in 0..5 { tab.click("Measure Agnes") }
+  expect tab.is_visible("1 measurement left")
+  expect tab.count(css(".shed .tape-tag")) == 3 and tab.is_visible("+2")
+}
+
+test "the page fits a phone, and each week starts at the top" {
+  tab = open_season()
+  tab.resize(360, 740)
+  hurry_through(tab, 1)
+  expect tab.is_focused(css("#masthead")) and tab.bounding_box(css("#masthead")).y >= 0.0
+  expect not tab.overflows_horizontally(css("html"))
+
+  finished = open_season(Rival.bookworm.play(30))
+  finished.resize(360, 740)
+  expect not finished.overflows_horizontally(css("html"))
+}
+
+test "clicking about at random breaks nothing" {
+  set_time_limit(120s)
+  tab = open_tab("/")
+  tab.run_random_steps(80)
+  expect tab.count(css(".resident")) == 18
+}
