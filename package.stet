@@ -5,5 +5,8 @@ limits site
   may connect to self
   // No other file can ask a rabbit about its genes.
   only site/src/game may use site/src/nature.stet
+  // Neither the book's arithmetic nor the views can call on a game, or read the saved one.
+  only site/src/session, site/src/rivals, site/src/hindsight may use site/src/game.stet
+  only site/src/session may use Storage
 
 ui site/

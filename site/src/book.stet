@@ -67,6 +67,8 @@ pub fn Book.ids(self) -> List<RabbitId> { List.filled_by(@rabbits.size, id => Si
 pub fn Book.is_closed(self) -> Bool { @week > weeks_in_season }
 
 pub fn Book.readings_left(self) -> Int {
+  claim (result > 0) == (@week <= 10 and @readings.count(reading => reading.week == @week) < 6)
+
   if @is_closed() { return 0 }
   readings_a_week - @readings.count(reading => reading.week == @week)
 }

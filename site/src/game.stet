@@ -38,6 +38,7 @@ pub fn Game.measure(edit self, id: RabbitId) -> Reading {
   claim succeeds == (old @herd.is_resident(id, old @herd.week) and old @herd.readings_left() > 0)
   claim identical(@bodies, old @bodies) and identical(@herd.rabbits, old @herd.rabbits)
   claim @seed == old @seed and @herd.week == old @herd.week
+  claim identical(@luck_of_births(), old @luck_of_births())
   claim if succeeds {
     result.rabbit == id and @herd.readings == old @herd.readings + [result]
   }
