@@ -18,3 +18,8 @@ main { max-width: 86rem; margin-inline: auto; padding: 0.75rem clamp(0.5rem, 1.5
 @media (width < 73rem) {
   .workbench { grid-template-columns: minmax(0, 1fr) }
 }
+
+@media (width < 30rem) {
+  .calendar { margin-inline-end: auto }
+  .masthead > :global(button) { padding-inline: 0.5rem }
+}

@@ -116,7 +116,7 @@ view ReadingLog() {
   })
 
   live columns = [
-    column("week", "Week", width: 60),
+    column("week", "Week", sortable: false, width: 56),
     column("name", "Rabbit", width: 80),
     column("mm", "Tape", width: 60),
     column("remark", "Remarks", sortable: false, width: 130, cell_class: "wrap"),

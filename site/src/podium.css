@@ -66,3 +66,8 @@ h2 { margin: 0.75rem 1rem 0; font-size: clamp(1.6rem, 5vw, 2.6rem); line-height:
 .rosette[data-place="2"] { --ribbon: #2c5a92 }
 .rosette[data-place="3"] { --ribbon: #8a6a00 }
 .rosette[data-place="4"] { --ribbon: #7b4a8c }
+
+/* On a phone, a rosette's tails would hang over the breeder's name. */
+@media (width < 52rem) {
+  .rosette::after { display: none }
+}
