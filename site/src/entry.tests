@@ -13,6 +13,10 @@ test "a rabbit's page shows what each group of relatives adds" {
     == ["1 reading", "Mabel 211", "Stilton 168", "0 readings", "0 readings"]
   expect tab.texts(css(".story .in-book")) == ["150", "168", "168", "168", "168"]
 
+  // The axis runs from 130 to 190.
+  expect tab.attribute(css(".story li:first-child .guess"), "cx") == "33.3%"
+  expect tab.attribute(css(".story li:last-child .guess"), "cx") == "63.3%"
+
   // The two readings take 21.25 and 11.56 off a variance of 144, which leaves a margin of 13.51.
   expect tab.is_visible("Likely to pass on 154–182 mm")
 }

@@ -55,6 +55,13 @@ test "partners are swapped by moving one, unless the move is called off" {
   expect tab.texts(css(".tenant"))[3..] == order
 }
 
+test "a buck can be dragged to another doe" {
+  tab = open_season()
+  keep_all(tab, six)
+  tab.drag(css(".tenant", text: "Stilton"), "Move Dill")
+  expect tab.texts(css(".tenant"))[3..] == ["Stilton", "Dill", "Basil"]
+}
+
 test "breeding with time to spare asks first" {
   tab = open_season()
   tab.click("Measure Brie")

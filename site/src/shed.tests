@@ -22,12 +22,14 @@ test "one reading moves the whole family's ranges, and no other's" {
   expect tab.texts(css(".likely"))[6..13] == [kin, kin, brie, kin, kin, kin, stranger]
 }
 
-test "ears are drawn at the book's best guess" {
+test "ears are drawn at the book's best guess, and outlined at the top of its range" {
   tab = open_season()
   ear = css(`[aria-label="Brie, a doe"] g:first-of-type > .ear > .fur`)
   expect tab.attribute(ear, "d")?.contains(" 0 -36 C") == true
   measure_all(tab, ["Rosemary", "Basil", "Brie"])
   expect tab.attribute(ear, "d")?.contains(" 0 -41 C") == true
+  outline = css(`[aria-label="Brie, a doe"] g:first-of-type > .hope`)
+  expect tab.attribute(outline, "d")?.contains(" 0 -50 C") == true
 }
 
 test "six readings use up the week, and a reload neither refunds nor changes them" {

@@ -48,9 +48,10 @@ test "a new season begins only once that's confirmed" {
 test "the show's figures are right" {
   tab = open_season(Rival.showman.play(30))
   expect tab.is_visible("151 mm to 175 mm")
+  expect tab.attribute(css(".own g:first-of-type > .ear > .fur"), "d")?.contains(" 0 -53 C") == true
   expect tab.texts(css(".lesson .figure")) == ["Book 6, tape 5", "150 of 180", "105 mm", "Tweed"]
   lessons = tab.texts(css(".lesson p"))
-  expect lessons[0].contains(" 11 times.")
+  expect lessons[0].ends_with(" 11 times. This is how often each named the better rabbit.")
   expect lessons[2]
     == "In week 8, Assam kicked the tape across the shed. Those ears were really 178 mm long."
   expect lessons[3] == "Left in week 3 with 184 mm to pass on, while you kept Crumble, who had 142."
