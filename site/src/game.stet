@@ -16,6 +16,8 @@ pub type Game { pub readonly seed: Seed, pub readonly herd: Book, bodies: List<B
   // Nothing that the breeder does changes an entry in the book, or a rabbit that's been born.
   claim every method { book.is_continuation(old @herd, @herd) }
   claim every method { @bodies[..old @bodies.size] == old @bodies }
+  // A reading gets into the book only by being taken.
+  claim every method except [measure] { @herd.readings == old @herd.readings }
 
 pub Game is Json
 
@@ -39,16 +41,19 @@ pub fn Game.measure(edit self, id: RabbitId) -> Reading {
   claim identical(@bodies, old @bodies) and identical(@herd.rabbits, old @herd.rabbits)
   claim @seed == old @seed and @herd.week == old @herd.week
   claim identical(@luck_of_births(), old @luck_of_births())
+  claim if succeeds { @herd.readings == old @herd.readings + [result] }
+  claim if succeeds { result.rabbit == id and result.week == @herd.week }
+
+  // What goes in the book is what the tape said, however unlikely.
   claim if succeeds {
-    result.rabbit == id and @herd.readings == old @herd.readings + [result]
+    (result.mm, result.wriggle) == @bodies[id].measure(old @luck_of_tape())
   }
 
   claim if fails { identical(self, old self) }
 
   if not @herd.is_resident(id, @herd.week) { fail Refusal.not_in_shed }
   if @herd.readings_left() <= 0 { fail Refusal.no_time_left }
-  var rng = @luck_of_tape()
-  (mm, wriggle) = @bodies[id].measure(edit rng)
+  (mm, wriggle) = @bodies[id].measure(@luck_of_tape())
   reading = Reading { rabbit: id, week: @herd.week, mm, wriggle }
   @herd.record(reading)
   reading

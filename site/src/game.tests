@@ -44,6 +44,14 @@ test "there's no time for a seventh measurement" {
   expect Set.of(lengths).size > 1
 }
 
+// These are the shortest and the longest first readings in 20,000 seasons.
+test "an absurd reading goes in the book as it was taken" {
+  (seed, mm) = each((Seed(6172), 23), (13_630, 271))
+  var game = Game(seed)
+  _ = game.measure(6)
+  expect game.herd.readings == [Reading { rabbit: 6, week: 1, mm, wriggle: :wild }]
+}
+
 test "the truth comes out after ten generations, all with names of their own" {
   var game = Game(each(Seed(0), 32, Seed.max_value()))
   for _ in 1..=10 {

@@ -44,7 +44,8 @@ pub fn Body.inherited_mm(self) -> Int {
 
 pub fn Body.ear_mm(self) -> Int { @inherited_mm() + @nursery_mm }
 
-pub fn Body.measure(self, edit rng: Rng) -> (Int, Wriggle) {
+pub fn Body.measure(self, luck: Rng) -> (Int, Wriggle) {
+  var rng = luck
   wriggle: Wriggle = match rng.below(4) {
     0 => :still
     1 | 2 => :fidgety
@@ -53,6 +54,15 @@ pub fn Body.measure(self, edit rng: Rng) -> (Int, Wriggle) {
 
   // However badly the tape slips, it has no marks below the first.
   (max(1, @ear_mm() + scatter(breed.tape_spread(wriggle), edit rng)), wriggle)
+}
+
+// The tape has no favorites. With the same luck, any two rabbits wriggle alike, and it's out by
+// just as much for both, so long as it's on its marks.
+pub proof fn tape_is_fair(one: Body, other: Body, luck: Rng) {
+  claim one.measure(luck).1 == other.measure(luck).1
+  claim if one.measure(luck).0 > 1 and other.measure(luck).0 > 1 {
+    one.measure(luck).0 - one.ear_mm() == other.measure(luck).0 - other.ear_mm()
+  }
 }
 
 fn scatter(spread: F64, edit rng: Rng) -> Int { (spread * rng.normal()).round().to_int_clamped() }

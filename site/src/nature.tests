@@ -31,11 +31,19 @@ test "kits average halfway between their parents" {
 }
 
 test "the tape is right on average, and strays further the more a rabbit wriggles" {
-  var rng = random.new(3)
   wriggle = each(Wriggle.still, :fidgety, :wild)
-  tries = List.filled_by(12_000, _ => uniform(1, nursery_mm: 10).measure(edit rng))
+  tries = List.filled_by(12_000, i => uniform(1, nursery_mm: 10).measure(random.stream(3, i)))
   lengths = tries.filter(taken => taken.1 == wriggle).map(taken => taken.0)
   spread = breed.tape_spread(wriggle)
   expect mean(lengths).is_near(160.0, spread / 18.0)
   expect spread_of(lengths).is_near(spread, spread / 20.0)
+
+  // Nothing trims the freak readings, which are about one in 370.
+  expect F64(lengths.min() else 160) < 160.0 - 3.0 * spread
+  expect F64(lengths.max() else 160) > 160.0 + 3.0 * spread
+}
+
+test "the tape has no marks below the first" {
+  lengths = List.filled_by(100, i => uniform(0).measure(random.new(i)).0)
+  expect lengths.min() == 1 and lengths.any(mm => mm > 30)
 }
