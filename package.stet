@@ -4,7 +4,7 @@ stet 56 sha384:658c0ceddce032c2ec93ad0d6c2df790ca35b82e3f3ce2910de0543e517042ed5
 limits site
   may connect to self
   // No other file can ask a rabbit about its genes.
-  only site/src/game may use site/src/nature.stet
+  only site/src/game may use site/src/nature.stet except site/src/nature.founders_luck, site/src/nature.kits_luck, site/src/nature.nursery_warmth
   // Neither the book's arithmetic nor the views can call on a game, or read the saved one.
   only site/src/session, site/src/rivals, site/src/hindsight may use site/src/game.stet
   only site/src/session may use Storage

@@ -1,8 +1,8 @@
 // A season of breeding. This is the only file that has both the book and the rabbits themselves.
 import json { Json }
 import random { Rng }
-import ./book { Birth, Book, Coat, Pair, Rabbit, RabbitId, Reading, Sex }
-import ./names
+import ./births { Arrival }
+import ./book { Book, Rabbit, RabbitId, Reading }
 import ./nature { Body }
 import ./plan { Plan }
 
@@ -18,29 +18,24 @@ pub type Game { pub readonly seed: Seed, pub readonly herd: Book, bodies: List<B
   claim every method { @bodies[..old @bodies.size] == old @bodies }
   // A reading gets into the book only by being taken.
   claim every method except [measure] { @herd.readings == old @herd.readings }
+  // Only breeding adds a rabbit, or lets time pass.
+  claim every pub method except [breed] { @bodies == old @bodies and @herd.week == old @herd.week }
+  claim every method { @seed == old @seed }
 
 pub Game is Json
 
-// The breeder starts with three pairs, each with a litter already in the nest.
 pub fn Game.new(seed: Seed) -> Game {
+  claim result.seed == seed and result.herd.week == 1 and result.herd.readings.is_empty()
+  claim result.ends_with(0, births.at_start(seed))
+
   var game = Game { seed, herd: Book(), bodies: [] }
-  var rng = game.luck_of_births()
-  for i, name in names.founders {
-    game.add_founder(name, if i % 2 == 0 { :doe } else { :buck }, Coat.all[i], edit rng)
-  }
-
-  for i in 0..plan.pair_count {
-    game.add_litter(Pair { doe: 2 * i, buck: 2 * i + 1 }, i, edit rng)
-  }
-
+  game.welcome(births.at_start(seed))
   game
 }
 
 pub fn Game.measure(edit self, id: RabbitId) -> Reading {
   claim succeeds == (old @herd.is_resident(id, old @herd.week) and old @herd.readings_left() > 0)
   claim identical(@bodies, old @bodies) and identical(@herd.rabbits, old @herd.rabbits)
-  claim @seed == old @seed and @herd.week == old @herd.week
-  claim identical(@luck_of_births(), old @luck_of_births())
   claim if succeeds { @herd.readings == old @herd.readings + [result] }
   claim if succeeds { result.rabbit == id and result.week == @herd.week }
 
@@ -62,11 +57,16 @@ pub fn Game.measure(edit self, id: RabbitId) -> Reading {
 pub fn Game.breed(edit self, chosen: Plan) {
   claim succeeds == old @allows(chosen)
   claim if succeeds { @herd.week == old @herd.week + 1 } else { identical(self, old self) }
+  claim if succeeds {
+    @ends_with(
+      old @bodies.size,
+      births.in_week(@seed, @herd.week, old @herd.rabbits, chosen.pairs()),
+    )
+  }
 
   if not @allows(chosen) { fail Refusal.unfit_plan }
   @herd.turn_page()
-  var rng = @luck_of_births()
-  for i, parents in chosen.pairs() { @add_litter(parents, i, edit rng) }
+  @welcome(births.in_week(@seed, @herd.week, @herd.rabbits, chosen.pairs()))
 }
 
 // What each rabbit really was, by id.
@@ -81,32 +81,18 @@ fn Game.allows(self, chosen: Plan) -> Bool {
   not @herd.is_closed() and chosen.is_full() and chosen.suits(@herd)
 }
 
-// Births and wriggles draw on separate streams, so measuring can't change even an unborn rabbit.
-fn Game.luck_of_births(self) -> Rng { random.stream(@seed, 2 * @herd.week) }
+// Births draw on the even streams.
 fn Game.luck_of_tape(self) -> Rng { random.stream(@seed, 2 * @herd.readings.size + 1) }
 
-fn Game.add_founder(edit self, name: Str, sex: Sex, coat: Coat, edit rng: Rng) {
-  @add(Rabbit { name, sex, coat, birth: none }, nature.founder(edit rng))
+fn Game.welcome(edit self, arrivals: [Arrival]) {
+  claim @ends_with(old @bodies.size, arrivals) and @herd.week == old @herd.week
+
+  for arrival in arrivals { @add(arrival.entry, grow(arrival, @bodies)) }
 }
 
-fn Game.add_litter(edit self, parents: Pair, shelf: Int, edit rng: Rng) {
-  birth = Birth { week: @herd.week, parents }
-  theme = (Int(@seed) + @herd.week * plan.pair_count + shelf) % names.litters.size
-  warmth = nature.nursery_warmth(edit rng)
-  for i, name in names.litters[theme] {
-    sex: Sex = if i < 2 { :doe } else { :buck }
-    body = nature.kit_of(@bodies[parents.doe], @bodies[parents.buck], warmth, edit rng)
-    @add(Rabbit { name, sex, coat: @coat_of_kit(parents, edit rng), birth }, body)
-  }
-}
-
-// Coats say nothing about ears. One kit in three is a throwback, which keeps the shed colorful.
-fn Game.coat_of_kit(self, parents: Pair, edit rng: Rng) -> Coat {
-  match rng.below(3) {
-    0 => @herd.rabbits[parents.doe].coat
-    1 => @herd.rabbits[parents.buck].coat
-    else => Coat.all[rng.below(Coat.all.size)]
-  }
+fn grow(arrival: Arrival, elders: [Body]) -> Body {
+  birth = arrival.entry.birth else return nature.founder(arrival.luck)
+  nature.kit_of(elders[birth.parents.doe], elders[birth.parents.buck], arrival.luck)
 }
 
 fn Game.add(edit self, rabbit: Rabbit, take body: Body) {
@@ -114,4 +100,43 @@ fn Game.add(edit self, rabbit: Rabbit, take body: Body) {
 
   @herd.enter(rabbit)
   @bodies.push(body)
+}
+
+// Whether the rabbits from `first` on are just these arrivals, in order. Each has the entry that
+// was settled for it, and the body that its own luck and its entry's parents give.
+spec fn Game.ends_with(self, first: Int, arrivals: [Arrival]) -> Bool {
+  @bodies.size == first + arrivals.size and every i, arrival in arrivals {
+    @herd.rabbits[first + i] == arrival.entry
+      and @bodies[first + i] == match arrival.entry.birth {
+        none => nature.founder(arrival.luck)
+        some(birth) =>
+          nature.kit_of(@bodies[birth.parents.doe], @bodies[birth.parents.buck], arrival.luck)
+      }
+  }
+}
+
+// Only the proofs below call this.
+fn Game.after_breeding(self, chosen: Plan) -> Game? {
+  var next = copy self
+  next.breed(chosen) catch _ { return none }
+  next
+}
+
+// Give the same book to a herd with any other genes, and breeding writes just the same in it.
+pub proof fn genes_leave_no_mark(one: Game, other: Game, chosen: Plan) {
+  require one.seed == other.seed and one.herd == other.herd
+  claim if one.after_breeding(chosen) returns first
+      and other.after_breeding(chosen) returns second {
+    first?.herd == second?.herd
+  }
+}
+
+// The same pairs have the same kits, whatever has been measured.
+pub proof fn readings_change_no_kit(one: Game, other: Game, chosen: Plan) {
+  require one.seed == other.seed and one.herd.week == other.herd.week
+  require one.herd.rabbits == other.herd.rabbits and one.bodies == other.bodies
+  claim if one.after_breeding(chosen) returns first
+      and other.after_breeding(chosen) returns second {
+    first?.herd.rabbits == second?.herd.rabbits and first?.bodies == second?.bodies
+  }
 }

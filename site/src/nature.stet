@@ -16,22 +16,42 @@ pub type Body { genes: Genes, pub readonly nursery_mm: Int }
 
 pub Body is Json
 
-pub fn founder(edit rng: Rng) -> Body {
-  genes = List.filled_by(gene_count, _ => inherit(1, 1, edit rng))
-  Body { genes, nursery_mm: nursery_warmth(edit rng) }
+// Which of a parent's two copies of a gene is passed on.
+type Toss = u8 where it <= 1
+type Tosses = List<(Toss, Toss)> where it.size == gene_count
+
+// All that chance adds to one rabbit. It can be drawn without knowing the parents, and no other
+// file can look inside it.
+pub type Luck { tosses: Tosses, nursery_mm: Int }
+
+pub fn founders_luck(edit rng: Rng) -> Luck {
+  tosses = toss_coins(edit rng)
+  Luck { tosses, nursery_mm: nursery_warmth(edit rng) }
 }
 
-pub fn kit_of(mother: Body, father: Body, nursery_mm: Int, edit rng: Rng) -> Body {
-  genes = List.filled_by(gene_count, i => inherit(mother.genes[i], father.genes[i], edit rng))
-  Body { genes, nursery_mm }
+pub fn kits_luck(nursery_mm: Int, edit rng: Rng) -> Luck {
+  Luck { tosses: toss_coins(edit rng), nursery_mm }
 }
 
-fn inherit(mothers: Gene, fathers: Gene, edit rng: Rng) -> Gene {
-  one_copy(mothers, edit rng) + one_copy(fathers, edit rng)
+fn toss_coins(edit rng: Rng) -> Tosses {
+  List.filled_by(gene_count, _ => (Toss(rng.below(2)), Toss(rng.below(2))))
 }
 
-fn one_copy(gene: Gene, edit rng: Rng) -> u8 {
-  if rng.below(2) < gene { 1 } else { 0 }
+pub fn founder(luck: Luck) -> Body {
+  Body { genes: luck.tosses.map(tosses => inherit(1, 1, tosses)), nursery_mm: luck.nursery_mm }
+}
+
+pub fn kit_of(mother: Body, father: Body, luck: Luck) -> Body {
+  genes = List.filled_by(gene_count, i => inherit(mother.genes[i], father.genes[i], luck.tosses[i]))
+  Body { genes, nursery_mm: luck.nursery_mm }
+}
+
+fn inherit(mothers: Gene, fathers: Gene, tosses: (Toss, Toss)) -> Gene {
+  one_copy(mothers, tosses.0) + one_copy(fathers, tosses.1)
+}
+
+fn one_copy(gene: Gene, toss: Toss) -> u8 {
+  if toss < gene { 1 } else { 0 }
 }
 
 // What a nursery adds to the ears of every kit in it. A drafty one takes something away.

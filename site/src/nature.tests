@@ -10,7 +10,7 @@ fn uniform(gene: Gene, nursery_mm: Int = 0) -> Body {
 
 test "founders vary as the herd book assumes that they do" {
   var rng = random.new(1)
-  bodies = List.filled_by(4000, _ => founder(edit rng))
+  bodies = List.filled_by(4000, _ => founder(founders_luck(edit rng)))
   expect mean(bodies.map(body => body.inherited_mm())).is_near(150.0, 0.6)
   expect spread_of(bodies.map(body => body.inherited_mm())).is_near(breed.gene_spread, 0.4)
   expect spread_of(bodies.map(body => body.nursery_mm)).is_near(breed.nursery_spread, 0.2)
@@ -18,14 +18,14 @@ test "founders vary as the herd book assumes that they do" {
 
 test "a kit gets one copy from each parent, and nothing of their nurseries" (seed: u32) {
   var rng = random.new(seed)
-  kit = kit_of(uniform(2, nursery_mm: 20), uniform(0, nursery_mm: 20), -3, edit rng)
+  kit = kit_of(uniform(2, nursery_mm: 20), uniform(0, nursery_mm: 20), kits_luck(-3, edit rng))
   expect kit == uniform(1, nursery_mm: -3)
   expect kit.inherited_mm() == 150 and kit.ear_mm() == 147
 }
 
 test "kits average halfway between their parents" {
   var rng = random.new(2)
-  kits = List.filled_by(2000, _ => kit_of(uniform(2), uniform(1), 0, edit rng))
+  kits = List.filled_by(2000, _ => kit_of(uniform(2), uniform(1), kits_luck(0, edit rng)))
   expect uniform(2).inherited_mm() == 294
   expect mean(kits.map(kit => kit.inherited_mm())).is_near(222.0, 0.6)
 }
