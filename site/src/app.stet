@@ -12,7 +12,10 @@ import ./shed { Shed }
 import ./show { Show }
 
 // A herd book is thrown away only once the player has said so.
-claim before session.start_over() { dialog.confirm returned true }
+claim before session.start_over() { dialog.confirm("Start a new season?") returned true }
+
+// The only other way to write to the save is a move, and `Saved.play` is proved to lose nothing.
+claim never uses Storage.set except [session.start_over, session.play]
 
 view Page() {
   <main>

@@ -14,15 +14,19 @@ pub data Truth { inherited_mm: Int, nursery_mm: Int }
 pub type Game { pub readonly seed: Seed, pub readonly herd: Book, bodies: List<Body> }
   claim @bodies.size == @herd.rabbits.size
   // Nothing that the breeder does changes an entry in the book, or a rabbit that's been born.
-  claim every method { book.is_continuation(old @herd, @herd) }
-  claim every method { @bodies[..old @bodies.size] == old @bodies }
+  claim every method { is_continuation(old self, self) }
   // A reading gets into the book only by being taken.
   claim every method except [measure] { @herd.readings == old @herd.readings }
   // Only breeding adds a rabbit, or lets time pass.
   claim every pub method except [breed] { @bodies == old @bodies and @herd.week == old @herd.week }
-  claim every method { @seed == old @seed }
 
 pub Game is Json
+
+pub spec fn is_continuation(earlier: Game, later: Game) -> Bool {
+  later.seed == earlier.seed
+    and book.is_continuation(earlier.herd, later.herd)
+    and later.bodies[..earlier.bodies.size] == earlier.bodies
+}
 
 pub fn Game.new(seed: Seed) -> Game {
   claim result.seed == seed and result.herd.week == 1 and result.herd.readings.is_empty()
@@ -115,8 +119,14 @@ spec fn Game.ends_with(self, first: Int, arrivals: [Arrival]) -> Bool {
   }
 }
 
-// Only the proofs below call this.
-fn Game.after_breeding(self, chosen: Plan) -> Game? {
+// Only claims call these two.
+pub fn Game.after_measuring(self, id: RabbitId) -> Game {
+  var next = copy self
+  _ = next.measure(id) catch _ { return next }
+  next
+}
+
+pub fn Game.after_breeding(self, chosen: Plan) -> Game? {
   var next = copy self
   next.breed(chosen) catch _ { return none }
   next

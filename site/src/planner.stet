@@ -14,9 +14,9 @@ pub view KeepButton(id: RabbitId) {
 
   fn toggle() {
     if @is_kept {
-      session.let_go(id)
+      session.play(:let_go(id))
     } else if session.chosen.vacancies(@rabbit.sex) > 0 {
-      session.keep(id)
+      session.play(:keep(id))
     } else {
       toasts.show(
         "You're keeping three {@rabbit.sex.name}s already. Let one go to make room for {@rabbit.name}."
@@ -49,7 +49,7 @@ action breed() {
     return
   }
 
-  session.breed(agreed)
+  session.play(:breed(agreed))
   Window.focus("masthead")
 }
 
@@ -70,7 +70,7 @@ pub view Planner() {
       </div>
     </div>
     <div class="actions">
-      <button disabled={session.chosen.is_full()} on.click={session.fill_from_book()}>
+      <button disabled={session.chosen.is_full()} on.click={session.play(:fill_from_book)}>
         "Fill from the book"
       </button>
       <button class="primary" disabled={not session.chosen.is_full()} on.click={breed()}>
@@ -95,7 +95,7 @@ view HutchRow(sex: Sex) {
       name={id => session.herd.rabbits[id].name}
       label="Next week's {sex.name}s"
       flow={:across}
-      on.move={session.move(value.id, value.before)}
+      on.move={session.play(:put_before(value.id, value.before))}
     >
       view row(id) { <Tenant id={id}/> }
     </Sortable>
@@ -106,7 +106,7 @@ view Tenant(id: RabbitId) {
   live name = session.herd.rabbits[id].name
 
   <strong class="tenant">{@name}</strong>
-  <button class="ghost let-go" aria-label="Let {@name} go" on.click={session.let_go(id)}>
+  <button class="ghost let-go" aria-label="Let {@name} go" on.click={session.play(:let_go(id))}>
     "×"
   </button>
 }

@@ -84,7 +84,7 @@ view Resident(id: RabbitId) {
           class="measure"
           aria-label="Measure {@rabbit.name}"
           disabled={session.herd.readings_left() == 0}
-          on.click={session.measure(id)}
+          on.click={session.play(:measure(id))}
         >
           "Measure"
         </button>

@@ -4,12 +4,15 @@ import test_tabs { BrowserTab, open_blank_tab }
 import ./book { Reading }
 import ./game { Game }
 import ./plan { Plan }
-import ./session { Saved }
 
 pub fn open_season(season: Game = Game(30)) -> BrowserTab {
   tab = open_blank_tab()
   tab.visit("/")
-  tab.store(:local, "season", json.encode(Saved { season, chosen: Plan() }))
+  tab.store(
+    :local,
+    "season",
+    `{"season":` + json.encode(season) + `,"chosen":` + json.encode(Plan()) + "}",
+  )
   tab.reload()
   tab
 }

@@ -1,0 +1,79 @@
+// What's kept in the browser, and the moves that the page can make in it. The game is private here,
+// so the rest of the page gets only the book until the season is over.
+import json { Json }
+import ./book { Book, RabbitId }
+import ./estimate
+import ./game { Game, Seed }
+import ./hindsight { Hindsight }
+import ./judging { Exhibit }
+import ./plan { Plan, Row }
+
+pub type Move =
+  | measure(RabbitId)
+  | keep(RabbitId)
+  | let_go(RabbitId)
+  | put_before(RabbitId, next: RabbitId?)
+  | fill_from_book
+  | breed(agreed: Plan)
+
+pub type Saved { season: Game, pub readonly chosen: Plan } where chosen.suits(season.herd)
+  // No move loses a reading, or changes an entry or a rabbit.
+  claim every method { game.is_continuation(old @season, @season) }
+
+pub Saved is Json
+
+pub fn Saved.new(seed: Seed) -> Saved { Saved { season: Game(seed), chosen: Plan() } }
+
+pub fn Saved.herd(self) -> read Book {
+  claim result == @season.herd
+
+  @season.herd
+}
+
+pub fn Saved.past(self) -> Hindsight? {
+  claim (result is none) == (@season.herd.week <= 10)
+
+  hindsight.of(@season)
+}
+
+pub fn Saved.exhibits(self) -> List<Exhibit> {
+  claim if @season.herd.week <= 10 { result.is_empty() }
+
+  judging.exhibits(@season)
+}
+
+// The page offers only moves that are allowed, so one is refused only if another tab got there
+// first. It then does nothing.
+pub fn Saved.play(edit self, move: Move) {
+  claim if move is not :measure(_) and move is not :breed(_) { @season == old @season }
+  claim if move is :measure(id) {
+    @chosen == old @chosen and @season == (old @season).after_measuring(id)
+  }
+
+  claim if move is :breed(agreed) and succeeds {
+    if agreed == old @chosen {
+      @season == (old @season).after_breeding(agreed)
+    } else {
+      self == old self
+    }
+  }
+
+  match move {
+    :measure(id) => _ = @season.measure(id) catch game.Refusal(_) { return }
+    :keep(id) => @change_row(id, (edit row) => _ = row.add(id))
+    :let_go(id) => @change_row(id, (edit row) => row.remove(id))
+    :put_before(id, next) => @change_row(id, (edit row) => row.move(id, next))
+    :fill_from_book => {
+      standings = estimate.ranking(@season.herd, @season.herd.week)
+      @chosen.fill(@season.herd, standings.map(standing => standing.id))
+    }
+    // The plan has to be still the one that the player agreed to.
+    :breed(agreed) => if @chosen == agreed { @season.breed(replace(edit @chosen, Plan())) }
+  }
+}
+
+fn Saved.change_row(edit self, id: RabbitId, change: pure fn(edit Row)) {
+  if @season.herd.is_resident(id, @season.herd.week) {
+    change(edit @chosen.row(@season.herd.rabbits[id].sex))
+  }
+}
