@@ -5,6 +5,7 @@ import widgets/toasts
 import ./book { Pair, RabbitId, Sex }
 import ./kinship { Kinship }
 import ./plan
+import ./save { Move }
 import ./session
 import ./words
 
@@ -37,7 +38,7 @@ pub view KeepButton(id: RabbitId) {
 action breed() {
   skip if running
 
-  agreed = copy session.chosen
+  agreed = Move.breed(session.chosen, session.herd.rabbits)
   left = session.herd.readings_left()
   if left > 0
       and not await dialog.confirm(
@@ -49,7 +50,7 @@ action breed() {
     return
   }
 
-  session.play(:breed(agreed))
+  session.play(agreed)
   Window.focus("masthead")
 }
 

@@ -86,3 +86,16 @@ test "a yes in one tab doesn't breed a plan that another tab has made since" {
   first.click("Breed anyway")
   expect first.is_visible("Week 2 of 10") and first.count(css(".tenant")) == 6
 }
+
+// With nothing measured, the book picks the six founders each time, so the plans look the same.
+test "a yes in one tab doesn't breed a later week, or another season" {
+  (first, second) = (open_season(), open_tab("/"))
+  first.click("Fill from the book")
+  first.click("Breed generation 1")
+  (ask, confirm, week) =
+    each(("Breed generation 1", "Breed anyway", 2), ("New season", "Start over", 1))
+  for button in [ask, confirm, "Fill from the book"] { second.click(button) }
+
+  first.click("Breed anyway")
+  expect first.is_visible("Week {week} of 10") and first.count(css(".tenant")) == 6
+}

@@ -1,7 +1,7 @@
 // What's kept in the browser, and the moves that the page can make in it. The game is private here,
 // so the rest of the page gets only the book until the season is over.
 import json { Json }
-import ./book { Book, RabbitId }
+import ./book { Book, Rabbit, RabbitId }
 import ./estimate
 import ./game { Game, Seed }
 import ./hindsight { Hindsight }
@@ -14,7 +14,7 @@ pub type Move =
   | let_go(RabbitId)
   | put_before(RabbitId, next: RabbitId?)
   | fill_from_book
-  | breed(agreed: Plan)
+  | breed(agreed: Plan, among: List<Rabbit>)
 
 pub type Saved { season: Game, pub readonly chosen: Plan } where chosen.suits(season.herd)
   // No move loses a reading, or changes an entry or a rabbit.
@@ -45,13 +45,13 @@ pub fn Saved.exhibits(self) -> List<Exhibit> {
 // The page offers only moves that are allowed, so one is refused only if another tab got there
 // first. It then does nothing.
 pub fn Saved.play(edit self, move: Move) {
-  claim if move is not :measure(_) and move is not :breed(_) { @season == old @season }
+  claim if move is not :measure(_) and move is not :breed(_, _) { @season == old @season }
   claim if move is :measure(id) {
     @chosen == old @chosen and @season == (old @season).after_measuring(id)
   }
 
-  claim if move is :breed(agreed) and succeeds {
-    if agreed == old @chosen {
+  claim if move is :breed(agreed, among) and succeeds {
+    if agreed == old @chosen and among == old @season.herd.rabbits {
       @season == (old @season).after_breeding(agreed)
     } else {
       self == old self
@@ -67,8 +67,10 @@ pub fn Saved.play(edit self, move: Move) {
       standings = estimate.ranking(@season.herd, @season.herd.week)
       @chosen.fill(@season.herd, standings.map(standing => standing.id))
     }
-    // The plan has to be still the one that the player agreed to.
-    :breed(agreed) => if @chosen == agreed { @season.breed(replace(edit @chosen, Plan())) }
+    // The plan and the herd have to be still the ones that the player agreed to.
+    :breed(agreed, among) => if @chosen == agreed and @season.herd.rabbits == among {
+      @season.breed(replace(edit @chosen, Plan()))
+    }
   }
 }
 
