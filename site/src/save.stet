@@ -24,11 +24,7 @@ pub Saved is Json
 
 pub fn Saved.new(seed: Seed) -> Saved { Saved { season: Game(seed), chosen: Plan() } }
 
-pub fn Saved.herd(self) -> read Book {
-  claim result == @season.herd
-
-  @season.herd
-}
+pub fn Saved.herd(self) -> read Book { @season.herd }
 
 pub fn Saved.past(self) -> Hindsight? {
   claim (result is none) == (@season.herd.week <= 10)

@@ -5,14 +5,15 @@ import ./book { Reading }
 import ./game { Game }
 import ./plan { Plan }
 
+// What the browser holds when this season has no hutches filled.
+pub fn save_of(season: Game) -> Text {
+  `{"season":` + json.encode(season) + `,"chosen":` + json.encode(Plan()) + "}"
+}
+
 pub fn open_season(season: Game = Game(30)) -> BrowserTab {
   tab = open_blank_tab()
   tab.visit("/")
-  tab.store(
-    :local,
-    "season",
-    `{"season":` + json.encode(season) + `,"chosen":` + json.encode(Plan()) + "}",
-  )
+  tab.store(:local, "season", save_of(season))
   tab.reload()
   tab
 }

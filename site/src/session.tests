@@ -1,0 +1,90 @@
+import json
+import test_tabs { BrowserTab, css, open_tab }
+import ./game { Game }
+import ./plan { Plan }
+import ./visits { first_readings, measure_all, open_season, save_of }
+
+with test_tabs
+
+data Stored { season: Game }
+
+Stored is json.Json
+
+fn saved_season(tab: BrowserTab) -> Game? {
+  json.try_decode<Stored>(try tab.stored(:local, "season"))?.season
+}
+
+// The plan that the page shows.
+fn shown_plan(tab: BrowserTab, season: Game) -> Plan {
+  var pairs = Plan()
+  pairs.fill(
+    season.herd,
+    tab.texts(css(".tenant"))
+      .filter_map(name => season.herd.rabbits.find_where(rabbit => rabbit.name == name)),
+  )
+  pairs
+}
+
+// Presses each kind of button in the planner, and leaves one hutch empty.
+fn dither(tab: BrowserTab) {
+  tab.click("Fill from the book")
+  doe = tab.texts(css(".tenant"))[0]
+  for button in ["Keep {doe}", "Keep {doe}", "Let {doe} go"] { tab.click(button) }
+}
+
+test "all season long, the save is the game that the same measuring and breeding give" {
+  set_time_limit(5m)
+  tab = open_season()
+  var model = Game(30)
+  for week in 1..=10 {
+    dither(tab)
+    expect saved_season(tab) == model
+    for turn in 0..6 {
+      id = model.herd.residents(week)[(week + 5 * turn) % 18]
+      tab.click("Measure {model.herd.rabbits[id].name}")
+      _ = model.measure(id)
+      dither(tab)
+      expect saved_season(tab) == model
+    }
+
+    tab.reload()
+    tab.click("Fill from the book")
+    model.breed(shown_plan(tab, model))
+    tab.click("Breed generation {week}")
+    expect saved_season(tab) == model
+  }
+
+  expect tab.is_visible("Show day") and model.herd.readings.size == 60
+}
+
+test "swapping partners changes only the plan" {
+  tab = open_season()
+  measure_all(tab, first_readings)
+  tab.click("Fill from the book")
+  (season, tenants) = (saved_season(tab), tab.texts(css(".tenant")))
+  tab.drag(css(".tenant", text: tenants[5]), "Move {tenants[3]}")
+  expect tab.texts(css(".tenant")) != tenants
+  expect saved_season(tab) == season and season?.herd.readings.size == 6
+}
+
+test "a tab that missed another's reading doesn't save over it" {
+  tab = open_season()
+  var elsewhere = Game(30)
+  _ = elsewhere.measure(6)
+  tab.store(:local, "season", save_of(elsewhere), is_heard: false)
+  expect tab.is_visible("6 measurements left")
+  tab.click(each("Measure Brie", "Keep Brie", "Fill from the book"))
+  expect saved_season(tab)?.herd.readings.first() == elsewhere.herd.readings[0]
+  expect tab.texts(css(`[aria-label="Rosemary, a doe"] .tape-tag`)) == ["147?"]
+}
+
+test "a tab that missed the end of the week can't measure or keep a rabbit that has left" {
+  tab = open_season()
+  var elsewhere = Game(30), pairs = Plan()
+  pairs.fill(elsewhere.herd, elsewhere.herd.ids())
+  elsewhere.breed(pairs)
+  tab.store(:local, "season", save_of(elsewhere), is_heard: false)
+  tab.click(each("Measure Brie", "Keep Brie"))
+  expect tab.stored(:local, "season") == save_of(elsewhere)
+  expect tab.is_visible("Week 2 of 10") and tab.count(css(".alert")) == 0
+}
