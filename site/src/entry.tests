@@ -1,6 +1,6 @@
 import test_tabs { css, role }
 import ./samples { reading }
-import ./visits { open_season, season_with }
+import ./visits { busy_season, open_season, season_with, tag_of }
 
 with test_tabs
 
@@ -27,4 +27,18 @@ test "a page opens from the ranking too, and looking costs no time" {
   expect tab.is_visible("One of your six founders")
   tab.press("escape")
   expect tab.count(role(:dialog)) == 0 and tab.is_visible("6 measurements left")
+}
+
+// Albert is a founder, and has been kept all season.
+test "a rabbit's page accounts for every reading in a full book" {
+  herd = busy_season().herd
+  own = herd.readings.filter(taken => taken.rabbit == 1)
+  young = herd.readings.filter(taken => herd.rabbits[taken.rabbit].birth?.parents.buck == 1)
+  tab = open_season(busy_season())
+  tab.click("Look up Albert")
+  expect own.size > 3 and young.size > 3
+  expect tab.texts(css(".story li:nth-child(4) .tape-tag")) == own.map(tag_of)
+  expect tab.texts(css(".story li:nth-child(5) .tape-tag")) == young.map(tag_of)
+  expect tab.texts(css(".heard"))[..3]
+    == ["{60 - own.size - young.size} readings", "0 readings", "0 readings"]
 }

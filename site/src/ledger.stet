@@ -6,6 +6,7 @@ import ./book { RabbitId }
 import ./dispute
 import ./entry
 import ./estimate
+import ./log
 import ./marks { RangeBar, TapeTag }
 import ./scale
 import ./session
@@ -104,17 +105,7 @@ view Ranking() {
   </p>
 }
 
-data LogRow { position: Int, week: Int, name: Text, mm: Int, remark: Text }
-
-pub LogRow is fields.Fields
-
 view ReadingLog() {
-  live rows = List.filled_by(session.herd.readings.size, position => {
-    reading = session.herd.readings[position]
-    name = session.herd.rabbits[reading.rabbit].name
-    LogRow { position, week: reading.week, name, mm: reading.mm, remark: words.remark(reading) }
-  })
-
   live columns = [
     column("week", "Week", sortable: false, width: 56),
     column("name", "Rabbit", width: 80),
@@ -122,7 +113,7 @@ view ReadingLog() {
     column("remark", "Remarks", sortable: false, width: 130, cell_class: "wrap"),
   ]
   live table =
-    data_table.table(@rows.reversed(), row => "{row.position}", @columns, is_paged: false)
+    data_table.table(log.lines(session.herd), row => "{row.position}", @columns, is_paged: false)
 
   <data_table.Table
     table={@table}

@@ -1,6 +1,6 @@
-import test_tabs { css, in_row, role }
+import test_tabs { css, in_row, role, wait }
 import ./samples { reading }
-import ./visits { first_readings, measure_all, open_season, season_with }
+import ./visits { busy_season, first_readings, measure_all, open_season, season_with, tag_of }
 
 with test_tabs
 
@@ -36,6 +36,25 @@ test "readings stay in the book after their rabbits have left" {
   expect tab.texts(css(".log .tape-tag")) == ["156?", "155?", "164?!", "172?", "140?", "147?"]
   expect tab.texts(css(".log td")).filter(text => text != "")[..4]
     == ["1", "Rosemary", "156?", "shuffled about"]
+}
+
+test "a full book lists all sixty readings as they were taken, however it's sorted" {
+  herd = busy_season().herd
+  tab = open_season(busy_season())
+  tab.click(role(:tab, "Every reading"))
+  expect tab.texts(css(".log td")).chunks(4).map(cells => cells[..3].join(" "))
+    == herd.readings.reversed()
+      .map(taken => "{taken.week} {herd.rabbits[taken.rabbit].name} {tag_of(taken)}")
+
+  // The very first reading can be scrolled to.
+  tab.scroll_by(css(".log"), 0.0, 5000.0)
+  wait(1s)
+  (frame, oldest) =
+    (tab.bounding_box(css(".log")), tab.bounding_box(css(".log .tape-tag", text: "1")))
+  expect frame.y < oldest.y and oldest.y + oldest.height < frame.y + frame.height
+
+  tab.click(css(".log th button", text: "Tape"))
+  expect tab.texts(css(".log .tape-tag")) == herd.readings.sorted_by(taken => taken.mm).map(tag_of)
 }
 
 // A wild 230 earns Rosemary 80 × 144/1080 mm, and a still 180 earns Brie 30 × 144/244 mm.

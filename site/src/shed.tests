@@ -1,5 +1,6 @@
 import test_tabs { css, open_tab, role }
-import ./visits { first_readings, measure_all, open_season }
+import ./samples { reading }
+import ./visits { first_readings, measure_all, open_season, season_with }
 
 with test_tabs
 
@@ -38,6 +39,13 @@ test "six readings use up the week, and a reload neither refunds nor changes the
   tab.reload()
   expect tab.is_disabled("Measure Dill") and tab.is_visible("0 measurements left")
   expect tab.texts(css(".shed .tape-tag")) == ["147?", "156?", "140?", "172?", "164?!", "155?"]
+}
+
+test "a hutch shows its three newest readings, however absurd, and counts the rest" {
+  tab = open_season(season_with([150, 151, 414, 1, 999].map(mm => reading(10, mm, :wild))))
+  expect tab.texts(css(`[aria-label="Brie, a doe"] .tags > *`)) == ["+2", "414?!", "1?!", "999?!"]
+  expect tab.is_visible("Brie upset the water bowl, and you: 999 mm.")
+  expect tab.texts(css(".on-tape")).filter(mm => mm != "") == ["343"]
 }
 
 test "two tabs share one week's measurements" {

@@ -2,6 +2,9 @@
 import ./book { RabbitId, Reading }
 
 pub fn readings_of(readings: [Reading], id: RabbitId) -> List<Reading> {
+  claim every reading in readings { result.has(reading) == (reading.rabbit == id) }
+  claim result.size == readings.count(reading => reading.rabbit == id)
+
   readings.filter(reading => reading.rabbit == id)
 }
 

@@ -1,7 +1,7 @@
 // Ways for the page tests to open a season whose rabbits are known.
 import json
 import test_tabs { BrowserTab, open_blank_tab }
-import ./book { Reading }
+import ./book { RabbitId, Reading, Wriggle }
 import ./game { Game }
 import ./plan { Plan }
 
@@ -19,8 +19,10 @@ pub fn open_season(season: Game = Game(30)) -> BrowserTab {
 }
 
 // The same season, with readings that a test has chosen.
-pub fn season_with(readings: List<Reading>) -> Game {
-  saved = json.encode(Game(30)).replace(`"readings":[]`, `"readings":` + json.encode(readings))
+pub fn season_with(readings: List<Reading>) -> Game { with_readings(Game(30), readings) }
+
+fn with_readings(unmeasured: Game, readings: List<Reading>) -> Game {
+  saved = json.encode(unmeasured).replace(`"readings":[]`, `"readings":` + json.encode(readings))
   json.try_decode<Game>(saved) else panic("those readings don't fit the season")
 }
 
@@ -41,3 +43,34 @@ pub fn keep_all(tab: BrowserTab, names: [Str]) {
 
 // These give 147?, 140?, 172?, 164?!, 155? and 156?.
 pub const first_readings = ["Rosemary", "Basil", "Brie", "Stilton", "Misty", "Rosemary"]
+
+// Week ten, with all sixty readings taken. No two are alike, and they run from 1 mm to 414, so a
+// page that drops or tidies any of them is caught.
+pub fn busy_season() -> Game {
+  var season = Game(30), readings = List<Reading>()
+  for week in 1..=10 {
+    if week > 1 { breed_youngest(edit season) }
+    for turn in 0..6 {
+      // Albert is measured every week.
+      rabbit = if turn == 5 { RabbitId(1) } else { season.herd.residents(week)[(week + turn * turn) % 18] }
+      readings.push(Reading {
+        rabbit,
+        week,
+        mm: 1 + 7 * (readings.size * 23 % 60),
+        wriggle: Wriggle.all[turn % 3],
+      })
+    }
+  }
+
+  with_readings(season, readings)
+}
+
+// Keeps Agnes and Albert, and fills the other hutches with the youngest.
+pub fn breed_youngest(edit season: Game) {
+  var chosen = Plan()
+  chosen.fill(season.herd, [RabbitId(0), 1] + season.herd.residents(season.herd.week).reversed())
+  season.breed(chosen) catch _ { panic("that plan should have been allowed") }
+}
+
+// What a reading's scrap of tape should say.
+pub fn tag_of(reading: Reading) -> Text { "{reading.mm}" + ["", "?", "?!"][Int(reading.wriggle)] }
