@@ -113,10 +113,18 @@ pub fn Book.kits(self, week: Int) -> List<RabbitId> {
 
 // The rabbits in the shed during a week are that week's kits and their parents.
 pub fn Book.residents(self, week: Int) -> List<RabbitId> {
+  claim every id: RabbitId { result.has(id) == @is_resident(id, week) }
+
   @ids().filter(id => @is_resident(id, week))
 }
 
 pub fn Book.is_resident(self, id: RabbitId, week: Int) -> Bool {
+  claim result == any kit, entry in @rabbits {
+    entry.birth is some(birth)
+      and birth.week == week
+      and (id == kit or id == birth.parents.doe or id == birth.parents.buck)
+  }
+
   rabbit = @rabbits.get(id) else return false
   rabbit.birth?.week == week
     or @rabbits.any(

@@ -1,6 +1,6 @@
 import test_tabs { css, in_row, role }
 import ./rivals { Rival }
-import ./visits { open_season }
+import ./visits { breed_youngest, busy_season, open_season, tag_of }
 
 with test_tabs
 
@@ -42,5 +42,35 @@ test "every reading of the season can still be found at the end" {
       tags = in_row(words.title(season.herd.rabbits[reading.rabbit]), css(".tape-tag"))
       expect tab.texts(tags).has("{reading.mm}{words.squiggle(reading.wriggle)}")
     }
+  }
+}
+
+// The rows are worked out from the pedigree, without the code that the diary uses.
+test "every week lists its eighteen rabbits, each with its fate, its truth and its readings" {
+  var season = busy_season()
+  breed_youngest(edit season)
+  rabbits = season.herd.rabbits
+  truths = season.truths() else panic("the season isn't over")
+  tab = open_season(season)
+  for week in 1..=10 {
+    var expected = List<Text>()
+    for id, rabbit in rabbits {
+      is_parent = rabbits.any(kit => kit.birth?.week == week and kit.is_kit_of(id))
+      if rabbit.birth?.week != week and not is_parent { continue }
+      next_kit = rabbits.first_where(kit => kit.birth?.week == week + 1 and kit.is_kit_of(id))
+      fate = match next_kit?.birth?.parents {
+        some(pair) => "Bred with {rabbits[pair.doe + pair.buck - id].name}"
+        none => "Pet home"
+      }
+
+      taken = season.herd.readings.filter(reading => reading.rabbit == id and reading.week <= week)
+      expected.push(
+        "{words.title(rabbit)}|{fate}|{truths[id].inherited_mm}|{taken.map(tag_of).join("")}"
+      )
+    }
+
+    tab.click(role(:tab, "Week {week}"))
+    rows = tab.texts(css(".diary td")).chunks(7).map(cells => (cells[..3] + [cells[5]]).join("|"))
+    expect expected.size == 18 and rows.sorted() == expected.sorted()
   }
 }

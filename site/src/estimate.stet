@@ -21,7 +21,8 @@ pub fn as_of(herd: Book, week: Int) -> List<Estimate> {
 
 // The rabbits in the shed that week, best first. Of two that are level, the elder comes first.
 pub fn ranking(herd: Book, week: Int) -> List<Standing> {
-  claim is_permutation(result, standings(herd, week))
+  claim is_permutation(result.map(standing => standing.id), herd.residents(week))
+  claim every standing in result { standing.estimate == as_of(herd, week)[standing.id] }
   claim every i in 1..result.size { result[i - 1].estimate.best >= result[i].estimate.best }
 
   standings(herd, week).sorted_by(standing => -standing.estimate.best)

@@ -76,6 +76,11 @@ pub fn Game.breed(edit self, chosen: Plan) {
 // What each rabbit really was, by id.
 pub fn Game.truths(self) -> List<Truth>? {
   claim (result is none) == (@herd.week <= 10)
+  claim if result is some(truths) {
+    truths.size == @bodies.size and every id, body in @bodies {
+      truths[id].inherited_mm == body.inherited_mm() and truths[id].nursery_mm == body.nursery_mm
+    }
+  }
 
   if not @herd.is_closed() { return none }
   @bodies.map(body => Truth { inherited_mm: body.inherited_mm(), nursery_mm: body.nursery_mm })

@@ -23,6 +23,9 @@ pub type Winner = book | tape | neither
 pub data Regret { lost: Choice, kept: Choice }
 
 pub fn of(season: Game) -> Hindsight? {
+  claim result?.truths == season.truths()
+  claim if result is some(past) { past.herd == season.herd }
+
   Hindsight { herd: season.herd, truths: try season.truths() }
 }
 
@@ -38,6 +41,15 @@ pub fn Hindsight.progress(self) -> List<Int> {
 
 // These are in the order that the book ranked them then.
 pub fn Hindsight.choices(self, week: Int) -> List<Choice> {
+  // Everyone who was in the shed is here, with their own truth and all their readings up to then.
+  claim is_permutation(result.map(choice => choice.id), @herd.residents(week))
+  claim every choice in result { choice.truth == @truths[choice.id] }
+  claim every choice in result {
+    every reading in @herd.readings {
+      choice.readings.has(reading) == (reading.rabbit == choice.id and reading.week <= week)
+    }
+  }
+
   readings = @herd.readings_until(week)
   pairs = @herd.litters(week + 1).map(litter => litter.parents)
   estimate.ranking(@herd, week).map(standing => {

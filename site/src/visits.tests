@@ -52,7 +52,12 @@ pub fn busy_season() -> Game {
     if week > 1 { breed_youngest(edit season) }
     for turn in 0..6 {
       // Albert is measured every week.
-      rabbit = if turn == 5 { RabbitId(1) } else { season.herd.residents(week)[(week + turn * turn) % 18] }
+      rabbit = if turn == 5 {
+        RabbitId(1)
+      } else {
+        season.herd.residents(week)[(week + turn * turn) % 18]
+      }
+
       readings.push(Reading {
         rabbit,
         week,
