@@ -68,6 +68,17 @@ pub fn Game.breed(edit self, chosen: Plan) {
     )
   }
 
+  // The first doe and the first buck have the first four kits, and so on.
+  claim if succeeds {
+    first = old @herd.rabbits.size
+    @herd.rabbits.size == first + 12 and every i in 0..12 {
+      @herd.rabbits[first + i].birth is some(birth)
+        and birth.week == @herd.week
+        and birth.parents.doe == chosen.does.ids[i / 4]
+        and birth.parents.buck == chosen.bucks.ids[i / 4]
+    }
+  }
+
   if not @allows(chosen) { fail Refusal.unfit_plan }
   @herd.turn_page()
   @welcome(births.in_week(@seed, @herd.week, @herd.rabbits, chosen.pairs()))
@@ -87,6 +98,12 @@ pub fn Game.truths(self) -> List<Truth>? {
 }
 
 fn Game.allows(self, chosen: Plan) -> Bool {
+  claim result
+    == (@herd.week <= 10
+      and chosen.does.ids.size == 3
+      and chosen.bucks.ids.size == 3
+      and chosen.suits(@herd))
+
   not @herd.is_closed() and chosen.is_full() and chosen.suits(@herd)
 }
 

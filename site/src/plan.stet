@@ -29,12 +29,15 @@ pub fn Row.add(edit self, id: RabbitId) -> Bool {
 
 pub fn Row.remove(edit self, id: RabbitId) {
   claim not @ids.has(id)
+  claim every other in old @ids { other == id or @ids.has(other) }
 
   if @ids.find(id) is some(at) { _ = @ids.remove(at) }
 }
 
 // Puts a rabbit just before another, or else at the end.
 pub fn Row.move(edit self, id: RabbitId, next: RabbitId?) {
+  claim is_permutation(@ids, old @ids)
+
   from = @ids.find(id) else return
   _ = @ids.remove(from)
   @ids.insert(@ids.find_where(other => other == next) else @ids.size, id)
@@ -57,6 +60,14 @@ pub fn Plan.is_full(self) -> Bool { @vacancies(:doe) == 0 and @vacancies(:buck) 
 
 // Whether everyone in the plan lives in the shed, and is in the right row.
 pub fn Plan.suits(self, herd: Book) -> Bool {
+  claim result
+    == (every id in @does.ids {
+      herd.is_resident(id, herd.week) and herd.rabbits[id].sex == :doe
+    }
+      and every id in @bucks.ids {
+        herd.is_resident(id, herd.week) and herd.rabbits[id].sex == :buck
+      })
+
   @does.ids.all(id => is_available(herd, id, :doe))
     and @bucks.ids.all(id => is_available(herd, id, :buck))
 }
@@ -67,6 +78,9 @@ fn is_available(herd: Book, id: RabbitId, sex: Sex) -> Bool {
 
 // Gives each empty hutch to the first of these rabbits that can have it.
 pub fn Plan.fill(edit self, herd: Book, favorites: [RabbitId]) {
+  claim @does.ids[..old @does.ids.size] == old @does.ids
+    and @bucks.ids[..old @bucks.ids.size] == old @bucks.ids
+
   for id in favorites { _ = @row(herd.rabbits[id].sex).add(id) }
 }
 
