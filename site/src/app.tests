@@ -3,7 +3,7 @@ import test_tabs { BrowserTab, css, open_tab, role }
 import ./game { Game }
 import ./rivals { Rival }
 import ./samples { reading }
-import ./visits { hurry_through, open_season, season_with }
+import ./visits { busy_season, hurry_through, open_season, season_with }
 
 with test_tabs
 
@@ -27,6 +27,51 @@ test "until the show, different genes make no difference to the page" {
   season = season_with([reading(6, 230, :wild), reading(10, 180)])
   expect with_other_genes(season) != season
   expect all_that_shows(with_other_genes(season)) == all_that_shows(season)
+}
+
+// The same herd book, over rabbits that are each as long or as short in the ear as can be.
+fn with_extreme_genes(season: Game, is_long: fn(Int) -> Bool) -> Game {
+  bodies = List.filled_by(season.herd.rabbits.size, id => {
+    (gene, nursery_mm) = if is_long(id) { (2, 40) } else { (0, -40) }
+    "\{\"genes\":{json.encode(List.filled(72, gene))},\"nursery_mm\":{nursery_mm}}"
+  })
+
+  rest = json.encode(season).cut_text(`"bodies":`).0
+  json.decode<Game>(rest + `"bodies":[` + bodies.join(",") + "]}")
+}
+
+// The words on every screen, and how each rabbit in the shed is drawn.
+fn tour(season: Game) -> List<Text> {
+  tab = open_season(season)
+  tab.click("Fill from the book")
+  var seen: List<Text> = [tab.screen()]
+  for id in season.herd.residents(season.herd.week) {
+    rabbit = season.herd.rabbits[id]
+    hutch = `[aria-label="` + "{rabbit.name}, a {rabbit.sex.name}" + `"] `
+    for (part, name) in [
+      (hutch + ".portrait", "data-coat"),
+      (hutch + "g:first-of-type > .ear > .fur", "d"),
+      (hutch + "g:first-of-type > .hope", "d"),
+      (hutch + ".likely", "data-tip"),
+      (`.member[data-tip^="` + rabbit.name + `:"]`, "cy"),
+    ] {
+      seen.push(tab.attribute(css(part), name) else panic("{part} has no {name}"))
+    }
+
+    tab.click("Look up {rabbit.name}")
+    seen.append(tab.texts(role(:dialog)))
+    tab.press("escape")
+  }
+
+  tab.click(role(:tab, "Every reading"))
+  seen + [tab.screen()]
+}
+
+test "in the first week and the last, no screen tells the longest ears from the shortest" {
+  set_time_limit(5m)
+  season = each(season_with([reading(6, 230, :wild), reading(10, 180)]), busy_season())
+  expect tour(with_extreme_genes(season, id => id % 2 == 0))
+    == tour(with_extreme_genes(season, id => id % 2 == 1))
 }
 
 test "a save that can't be read is reported, and play goes on" {

@@ -1,4 +1,4 @@
-import ./book { Wriggle }
+import ./book { Coat, Wriggle }
 import ./samples { book_of, reading, tangled_families, two_families }
 
 test "with no readings, every rabbit gets the breed's own range" {
@@ -86,4 +86,32 @@ test "the estimates are the slow model's, rounded" (
   expect F64(found.best).is_near(mean, 0.501)
   expect F64(found.low).is_near(mean - 1.2816 * spread, 0.501)
   expect F64(found.high).is_near(mean + 1.2816 * spread, 0.501)
+}
+
+test "a rabbit's name and coat make no difference to the ranking" (
+  looks: List<(SampleId, Text, Coat)>,
+  taken: List<(SampleId, u8, Wriggle)>,
+) {
+  var disguised = copy tangled_families
+  for (id, name, coat) in looks { disguised[id] = Rabbit { ..disguised[id], name, coat } }
+  readings =
+    taken[..min(taken.size, 6)].map(((rabbit, mm, wriggle)) => reading(rabbit, mm, wriggle))
+  expect ranking(book_of(disguised, readings), 1) == ranking(book_of(tangled_families, readings), 1)
+}
+
+// The generated readings above stop at 255 mm, and there are seldom many.
+test "the book hears every reading of a full season, however absurd" {
+  readings = List.filled_by(
+    60,
+    i => reading(RabbitId(i * 5 % 12), 1 + 7 * (i * 23 % 60), Wriggle.all[i % 3]),
+  )
+  var herd = book_of(tangled_families)
+  for i, taken in readings {
+    if i > 0 and i % 6 == 0 { herd.turn_page() }
+    herd.record(Reading { ..taken, week: herd.week })
+  }
+
+  for id, found in as_of(herd, 10) {
+    expect F64(found.best).is_near(slow_model(readings, id).0, 0.501)
+  }
 }
