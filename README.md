@@ -20,29 +20,55 @@ It's written in Stet, whose pages are experimental. It has been tried only in Ch
 
 **The book ranks rabbits only by readings and family ties.**
 - The compiler checks that only game.stet can ask a rabbit about its genes, and that neither the
-  book's arithmetic nor the views can call game.stet. The arithmetic also knows the breed's general
-  figures, such as how far a tape strays.
-- Proved: a game gives out its true values once the tenth generation is born, and not before. The
-  ranking is in order of the book's best guess, and sorting it loses nobody.
-- Only tested: the estimates are right, against sums by hand and a second, slow model. About four
-  ranges in five hold the truth. Swapping every gene changes nothing in a test's reading of the
-  shed and the book, including an ear's drawing.
+  book's arithmetic nor the views can call game.stet, or play out a season to learn its truths. The
+  arithmetic also knows the breed's general figures, such as how far a tape strays.
+- Proved: the ranking has just the rabbits in the shed, in order of the book's best guess.
+- Only tested: the estimates are right, against sums by hand and a second, slow model. Names and
+  coats make no difference to them. About four ranges in five hold the truth.
+
+**Nothing shows a rabbit's genes before the show.**
+- Proved: the true values and the show's results are withheld until the tenth generation is born.
+- Proved: breeding writes the same names, coats and order in the book, whatever the herd's genes.
+  Each rabbit gets the entry and the luck that births.stet drew for it, and the compiler checks that
+  births.stet can't ask about genes. How much a rabbit wriggles doesn't depend on them either.
+- Only tested: entries and genes are drawn from one seed, and no proof rules out a link between the
+  draws. Over 500 seasons, no name, coat, sex or place goes with better genes or warmer nurseries.
+- Only tested: the page passes on no hint. In weeks one and ten, opposite genes give the same words
+  on every screen, the same ears, coats and family tree, and the same "Fill from the book".
 
 **Measuring never changes a rabbit.**
-- Proved: a measurement leaves every rabbit's genes, nursery and entry as they were, and the luck of
-  the week's births too. No other move changes a rabbit that's been born.
-- Only tested: the same pairs have the same kits, whether or not you measured.
+- Proved: a measurement leaves every rabbit's genes, nursery and entry as they were, and no other
+  move changes a rabbit that's been born. The same pairs have the same kits, whatever you measured.
 
 **Every reading stays in the book exactly as taken.**
-- Proved: a measurement adds just its own reading, and no move changes, removes or reorders one.
-- Proved: the page's "New season", which begins a blank book, acts only after you've confirmed it.
-- Only tested: readings survive a reload and a second tab, and can all still be found at the show.
+- Proved: a measurement adds just one reading, which is what the tape said of that rabbit. With the
+  same luck, the tape is out by as much for any rabbit, except that it never says less than 1 mm.
+- Proved: no move in a saved season changes, removes or reorders a reading, or makes one up.
+- Proved: "New season", which begins a blank book, acts only after a yes to that very question. The
+  compiler checks that the page writes to the save only there and in `session.play`.
+- Proved: the lines for "Every reading" have each reading's week, rabbit and length, newest first.
+- Only tested: that `session.play` does nothing but make the move and save it. The save is compared
+  with a plain game all through a season of sixty readings, with reloads, and a tab that has missed
+  another's reading doesn't save over it.
+- Only tested: that the page shows them. Readings from 1 mm to over 400 are read back from the log,
+  the shed, a rabbit's page and the show. How far the tape strays is only tested too.
+
+**After ten generations, the truth is beside every choice.**
+- Proved: each week's list has every rabbit that was in the shed, with its own true value and
+  nursery, and its readings up to then.
+- Only tested: who was bred with whom, what the book said at the time, and the table itself.
 
 **Time and room are short.**
-- Proved: a measurement succeeds just when the rabbit is found in the shed, the season is on, and
-  the week has had fewer than six. A plan has at most three rabbits in the does' row and three in the
-  bucks', with none twice in a row.
-- Only tested: finding who is in the shed, and that the pairs you planned are the ones that breed.
+- Proved: a measurement succeeds just when the rabbit is one of the week's kits or their parents,
+  the season is on, and the week has had fewer than six.
+- Proved: breeding succeeds just when the season is on, and the plan has three different does and
+  three different bucks from the shed. Those pairs, in order, have four kits each. If the plan or
+  the herd has changed since you pressed "Breed", nothing is bred.
+- Checked at run time, on each move and on loading: the saved plan has only rabbits from the shed.
+
+Most of the proofs are about calls that return. If a move panics, it's undone. The one about "New
+season" relies on Stet's experimental model of a page. A save that's edited by hand is checked for
+its shape as it's loaded, but not for honesty.
 
 All that's drawn is only tested, and so are the show's figures and the rivals. Over 30 test seasons,
 the book's breeder averages 180 mm, the tape's 169 and chance's 150.
@@ -66,10 +92,10 @@ It's all in site/src.
 
 | Part | Files |
 |-|-|
-| What the breeder knows | book, breed, kinship, estimate, evidence, tape, dispute |
+| What the breeder knows | book, breed, kinship, estimate, evidence, tape, dispute, log |
 | What's hidden | nature |
-| The season | game, plan, names, rivals, hindsight, judging |
-| The saved state | session |
+| The season | game, births, plan, names, rivals, hindsight, judging |
+| The saved state | save, session |
 | Views during the season | app, shed, planner, ledger, entry, help |
 | Views at the show | show, podium, diary |
 | Shared by the views | portrait, marks, charts, scale, words |
