@@ -56,14 +56,16 @@ It's written in Stet, whose pages are experimental. It has been tried only in Ch
 **After ten generations, the truth is beside every choice.**
 - Proved: each week's list has every rabbit that was in the shed, with its own true value and
   nursery, and its readings up to then.
-- Only tested: who was bred with whom, what the book said at the time, and the table itself.
+- Only tested: how genes add up to a true value, who was bred with whom, what the book said at the
+  time, and the table itself.
 
 **Time and room are short.**
 - Proved: a measurement succeeds just when the rabbit is one of the week's kits or their parents,
   the season is on, and the week has had fewer than six.
 - Proved: breeding succeeds just when the season is on, and the plan has three different does and
-  three different bucks from the shed. Those pairs, in order, have four kits each. If the plan or
-  the herd has changed since you pressed "Breed", nothing is bred.
+  three different bucks from the shed. Those pairs, in order, have four kits each.
+- Only tested: a "Breed anyway" does nothing if another tab has changed the plan, the week or the
+  season meanwhile.
 - Checked at run time, on each move and on loading: the saved plan has only rabbits from the shed.
 
 Most of the proofs are about calls that return. If a move panics, it's undone. The one about "New

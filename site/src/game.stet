@@ -154,9 +154,11 @@ pub fn Game.after_breeding(self, chosen: Plan) -> Game? {
   next
 }
 
-// Give the same book to a herd with any other genes, and breeding writes just the same in it.
+// Give the same book to a herd with any other genes, and breeding writes just the same in it. The
+// tape has the same luck too.
 pub proof fn genes_leave_no_mark(one: Game, other: Game, chosen: Plan) {
   require one.seed == other.seed and one.herd == other.herd
+  claim identical(one.luck_of_tape(), other.luck_of_tape())
   claim if one.after_breeding(chosen) returns first
       and other.after_breeding(chosen) returns second {
     first?.herd == second?.herd

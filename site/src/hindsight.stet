@@ -45,9 +45,8 @@ pub fn Hindsight.choices(self, week: Int) -> List<Choice> {
   claim is_permutation(result.map(choice => choice.id), @herd.residents(week))
   claim every choice in result { choice.truth == @truths[choice.id] }
   claim every choice in result {
-    every reading in @herd.readings {
-      choice.readings.has(reading) == (reading.rabbit == choice.id and reading.week <= week)
-    }
+    so_far = @herd.readings.filter(reading => reading.week <= week)
+    choice.readings == so_far.filter(reading => reading.rabbit == choice.id)
   }
 
   readings = @herd.readings_until(week)
