@@ -88,3 +88,20 @@ test "a tab that missed the end of the week can't measure or keep a rabbit that 
   expect tab.stored(:local, "season") == save_of(elsewhere)
   expect tab.is_visible("Week 2 of 10") and tab.count(css(".alert")) == 0
 }
+
+// Takes the steps, and opens the page again as if the browser had then been killed. A browser
+// writes the area :local to disk up to a minute late, so this undoes whatever the steps saved
+// there.
+fn after_crash(tab: BrowserTab, steps: fn()) -> BrowserTab {
+  on_disk = Map.of(tab.stored_keys(:local), key => (key, tab.stored(:local, key) else ""))
+  steps()
+  for key in tab.stored_keys(:local) { tab.store(:local, key, on_disk.get(key), is_heard: false) }
+  tab.close()
+  open_tab("/")
+}
+
+test "a reading is still in the book after the browser is killed" {
+  tab = open_season()
+  reopened = after_crash(tab, () => tab.click("Measure Rosemary"))
+  expect reopened.texts(css(".shed .tape-tag")) == ["147?"]
+}
