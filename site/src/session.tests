@@ -2,7 +2,7 @@ import json
 import test_tabs { BrowserTab, css, open_tab }
 import ./game { Game }
 import ./plan { Plan }
-import ./visits { first_readings, measure_all, open_season, save_of }
+import ./visits { first_readings, keep_all, measure_all, open_season, save_of }
 
 with test_tabs
 
@@ -104,4 +104,25 @@ test "a reading is still in the book after the browser is killed" {
   tab = open_season()
   reopened = after_crash(tab, () => tab.click("Measure Rosemary"))
   expect reopened.texts(css(".shed .tape-tag")) == ["147?"]
+}
+
+test "whatever the player did last, a killed browser comes back to just that" {
+  tab = open_season()
+  keep_all(tab, ["Brie", "Dill"])
+  buttons: List<Text> = each(
+    ["Measure Brie", "Measure Dill"],
+    ["Keep Agnes"],
+    ["Let Brie go"],
+    ["Fill from the book"],
+    ["Fill from the book", "Breed generation 1", "Breed anyway"],
+    ["New season", "Start over"],
+  )
+
+  var last_seen = ""
+  reopened = after_crash(tab, () => {
+    for button in buttons { tab.click(button) }
+    last_seen = tab.screen()
+  })
+
+  expect reopened.screen() == last_seen
 }
