@@ -50,6 +50,7 @@ It's written in Stet, whose pages are experimental. It has been tried only in Ch
 - Only tested: that `session.play` does nothing but make the move and save it. The save is compared
   with a plain game all through a season of sixty readings, with reloads, and a tab that has missed
   another's reading doesn't save over it.
+- Only tested: the season outlasts a browser that crashes or is killed.
 - Only tested: that the page shows them. Readings from 1 mm to over 400 are read back from the log,
   the shed, a rabbit's page and the show. How far the tape strays is only tested too.
 

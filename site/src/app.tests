@@ -76,8 +76,8 @@ test "in the first week and the last, no screen tells the longest ears from the 
 
 test "a save that can't be read is reported, and play goes on" {
   tab = open_season()
-  saved = tab.stored(:local, "season") else panic("nothing was saved")
-  tab.store(:local, "season", saved.replace(`"ids":[]`, `"ids":[99]`))
+  saved = tab.stored(:unsent, "season") else panic("nothing was saved")
+  tab.store(:unsent, "season", saved.replace(`"ids":[]`, `"ids":[99]`))
   tab.reload()
   expect tab.is_visible("Your saved season couldn't be read, so this is a new one.")
   tab.click("Measure Agnes")

@@ -1,13 +1,26 @@
 // The season in progress, which is saved in the browser. Views can change it only through here.
+import json
 import storage
 import ./estimate
 import ./save { Move, Saved }
 
 var first_seed = new_seed()
 
-live store = storage.slot("season", stand_in())
+// Older builds saved in :local. A season from there carries on, unless there's a newer save.
+var older_text = if Storage.get(:unsent, "season") is none {
+  Storage.get(:local, "season")
+} else {
+  none
+}
 
-pub live is_save_unreadable = @store.is_unreadable
+live older_save = json.try_decode<Saved>(@older_text else "")
+
+// This is the only area that outlasts a killed browser.
+live store = storage.slot("season", stand_in(), area: :unsent)
+
+pub live is_save_unreadable =
+  @store.is_unreadable or (@store.found is none and @older_text is not none and @older_save is none)
+
 pub live herd = @store.value.herd()
 pub live chosen = @store.value.chosen
 pub live estimates = estimate.as_of(@herd, @herd.week)
@@ -19,7 +32,7 @@ pub live exhibits = @store.value.exhibits()
 fn new_seed() -> u32 { u32(Random.below(1_000_000_000)) }
 
 // The season that's played while nothing is saved.
-fn stand_in() -> Saved { Saved(@first_seed) }
+fn stand_in() -> Saved { @older_save else Saved(@first_seed) }
 
 pub fn start_over() { @store.set(Saved(new_seed())) }
 

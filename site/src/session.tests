@@ -1,8 +1,9 @@
 import json
-import test_tabs { BrowserTab, css, open_tab }
+import test_tabs { BrowserTab, css, open_blank_tab, open_tab }
 import ./game { Game }
 import ./plan { Plan }
-import ./visits { first_readings, keep_all, measure_all, open_season, save_of }
+import ./samples { reading }
+import ./visits { first_readings, keep_all, measure_all, open_season, save_of, season_with }
 
 with test_tabs
 
@@ -11,7 +12,7 @@ data Stored { season: Game }
 Stored is json.Json
 
 fn saved_season(tab: BrowserTab) -> Game? {
-  json.try_decode<Stored>(try tab.stored(:local, "season"))?.season
+  json.try_decode<Stored>(try tab.stored(:unsent, "season"))?.season
 }
 
 // The plan that the page shows.
@@ -71,7 +72,7 @@ test "a tab that missed another's reading doesn't save over it" {
   tab = open_season()
   var elsewhere = Game(30)
   _ = elsewhere.measure(6)
-  tab.store(:local, "season", save_of(elsewhere), is_heard: false)
+  tab.store(:unsent, "season", save_of(elsewhere), is_heard: false)
   expect tab.is_visible("6 measurements left")
   tab.click(each("Measure Brie", "Keep Brie", "Fill from the book"))
   expect saved_season(tab)?.herd.readings.first() == elsewhere.herd.readings[0]
@@ -83,9 +84,9 @@ test "a tab that missed the end of the week can't measure or keep a rabbit that 
   var elsewhere = Game(30), pairs = Plan()
   pairs.fill(elsewhere.herd, elsewhere.herd.ids())
   elsewhere.breed(pairs)
-  tab.store(:local, "season", save_of(elsewhere), is_heard: false)
+  tab.store(:unsent, "season", save_of(elsewhere), is_heard: false)
   tab.click(each("Measure Brie", "Keep Brie"))
-  expect tab.stored(:local, "season") == save_of(elsewhere)
+  expect tab.stored(:unsent, "season") == save_of(elsewhere)
   expect tab.is_visible("Week 2 of 10") and tab.count(css(".alert")) == 0
 }
 
@@ -125,4 +126,28 @@ test "whatever the player did last, a killed browser comes back to just that" {
   })
 
   expect reopened.screen() == last_seen
+}
+
+fn open_older_save(text: Str) -> BrowserTab {
+  tab = open_blank_tab()
+  tab.store(:local, "season", text)
+  tab.visit("/")
+  tab
+}
+
+test "a season that an older build saved carries on, and doesn't come back once it's replaced" {
+  tab = open_older_save(save_of(season_with([reading(10, 211)])))
+  tab.click("Keep Brie")
+  tab.reload()
+  expect tab.texts(css(".shed .tape-tag")) == ["211"] and tab.texts(css(".tenant")) == ["Brie"]
+  for button in ["New season", "Start over"] { tab.click(button) }
+  tab.reload()
+  expect tab.count(css(".shed .tape-tag")) == 0
+}
+
+test "an older build's save that can't be read is reported until play goes on" {
+  tab = open_older_save("nibbled")
+  expect tab.is_visible("Your saved season couldn't be read, so this is a new one.")
+  tab.click("Measure Agnes")
+  expect tab.is_visible("5 measurements left") and tab.count(css(".alert")) == 0
 }

@@ -13,7 +13,7 @@ pub fn save_of(season: Game) -> Text {
 pub fn open_season(season: Game = Game(30)) -> BrowserTab {
   tab = open_blank_tab()
   tab.visit("/")
-  tab.store(:local, "season", save_of(season))
+  tab.store(:unsent, "season", save_of(season))
   tab.reload()
   tab
 }
