@@ -1,6 +1,6 @@
-import test_tabs { css, role }
+import test_tabs { css, open_tab, role }
 import ./samples { reading }
-import ./visits { busy_season, open_season, season_with, tag_of }
+import ./visits { busy_season, hurry_through, open_season, season_with, tag_of }
 
 with test_tabs
 
@@ -41,4 +41,13 @@ test "a rabbit's page accounts for every reading in a full book" {
   expect tab.texts(css(".story li:nth-child(5) .tape-tag")) == young.map(tag_of)
   expect tab.texts(css(".heard"))[..3]
     == ["{60 - own.size - young.size} readings", "0 readings", "0 readings"]
+}
+
+test "a page that's left open doesn't come back in another season, as another rabbit's" {
+  (first, second) = (open_season(), open_tab("/"))
+  hurry_through(first, 1)
+  first.click("Look up Pearl")
+  for button in ["New season", "Start over"] { second.click(button) }
+  hurry_through(first, 1)
+  expect first.count(role(:dialog)) == 0
 }

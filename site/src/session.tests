@@ -90,6 +90,13 @@ test "a tab that missed the end of the week can't measure or keep a rabbit that 
   expect tab.is_visible("Week 2 of 10") and tab.count(css(".alert")) == 0
 }
 
+test "a tab that missed a new season doesn't measure whoever has Brie's place in it" {
+  tab = open_season()
+  tab.store(:unsent, "season", save_of(Game(5)), is_heard: false)
+  tab.click("Measure Brie")
+  expect tab.is_visible("6 measurements left") and saved_season(tab) == Game(5)
+}
+
 // Takes the steps, and opens the page again as if the browser had then been killed. A browser
 // writes the area :local to disk up to a minute late, so this undoes whatever the steps saved
 // there.

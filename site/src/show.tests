@@ -1,4 +1,4 @@
-import test_tabs { css }
+import test_tabs { css, open_tab }
 import ./rivals { Rival }
 import ./visits { hurry_through, open_season }
 
@@ -55,4 +55,12 @@ test "the show's figures are right" {
   expect lessons[2]
     == "In week 8, Assam kicked the tape across the shed. Those ears were really 178 mm long."
   expect lessons[3] == "Left in week 3 with 184 mm to pass on, while you kept Crumble, who had 142."
+}
+
+test "a yes that's left open in one tab doesn't throw away a season that another has begun" {
+  (first, second) = (open_season(Rival.showman.play(30)), open_tab("/"))
+  first.click("New season")
+  for button in ["New season", "Start over", "Measure Agnes"] { second.click(button) }
+  first.click("Start over")
+  expect second.count(css(".shed .tape-tag")) == 1
 }
