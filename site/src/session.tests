@@ -1,9 +1,11 @@
 import json
 import test_tabs { BrowserTab, css, open_blank_tab, open_tab }
-import ./game { Game }
+import ./game { Game, Seed }
 import ./plan { Plan }
 import ./samples { reading }
-import ./visits { first_readings, keep_all, measure_all, open_season, save_of, season_with }
+import ./visits {
+  breed_youngest, first_readings, keep_all, measure_all, open_season, save_of, season_with,
+}
 
 with test_tabs
 
@@ -95,6 +97,24 @@ test "a tab that missed a new season doesn't measure whoever has Brie's place in
   tab.store(:unsent, "season", save_of(Game(5)), is_heard: false)
   tab.click("Measure Brie")
   expect tab.is_visible("6 measurements left") and saved_season(tab) == Game(5)
+}
+
+test "no button changes a week or a season that the player hasn't seen" {
+  var elsewhere = Game(each(Seed(30), 5))
+  if elsewhere.seed == 30 { breed_youngest(edit elsewhere) }
+  buttons: List<Text> = each(
+    ["New season", "Start over"],
+    ["Measure Agnes"],
+    ["Keep Agnes"],
+    ["Fill from the book"],
+    ["Fill from the book", "Breed generation 1", "Breed anyway"],
+  )
+
+  tab = open_season()
+  for button in buttons[..buttons.size - 1] { tab.click(button) }
+  tab.store(:unsent, "season", save_of(elsewhere), is_heard: false)
+  tab.click(buttons[buttons.size - 1])
+  expect tab.stored(:unsent, "season") == save_of(elsewhere)
 }
 
 // Takes the steps, and opens the page again as if the browser had then been killed. A browser
