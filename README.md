@@ -45,9 +45,9 @@ It's written in Stet, whose pages are experimental. It has been tried only in Ch
   same luck, the tape is out by as much for any rabbit, except that it never says less than 1 mm.
 - Proved: no move in a saved season changes, removes or reorders a reading, or makes one up.
 - Proved: "New season", which begins a blank book, acts only after a yes to that very question. The
-  compiler checks that the page writes to the save only there and in `session.play`.
+  compiler checks that the page writes to the save only there and when you make a move.
 - Proved: the lines for "Every reading" have each reading's week, rabbit and length, newest first.
-- Only tested: that `session.play` does nothing but make the move and save it. The save is compared
+- Only tested: that the page does nothing with a move but make it and save it. The save is compared
   with a plain game all through a season of sixty readings, with reloads, and a tab that has missed
   another's reading doesn't save over it.
 - Only tested: the season outlasts a browser that crashes or is killed.
@@ -65,9 +65,12 @@ It's written in Stet, whose pages are experimental. It has been tried only in Ch
   the season is on, and the week has had fewer than six.
 - Proved: breeding succeeds just when the season is on, and the plan has three different does and
   three different bucks from the shed. Those pairs, in order, have four kits each.
-- Only tested: a "Breed anyway" does nothing if another tab has changed the plan, the week or the
-  season meanwhile.
 - Checked at run time, on each move and on loading: the saved plan has only rabbits from the shed.
+
+**One tab can't spoil what you've done in another.**
+- Proved: a move that was meant for another week or season does nothing. Nor does "Breed anyway" if
+  the plan has changed, or "Start over" if anything in the book has.
+- Only tested: that the page remembers rightly which book and plan you were asked about.
 
 Most of the proofs are about calls that return. If a move panics, it's undone. The one about "New
 season" relies on Stet's experimental model of a page. A save that's edited by hand is checked for

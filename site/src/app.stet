@@ -12,10 +12,10 @@ import ./shed { Shed }
 import ./show { Show }
 
 // A herd book is thrown away only once the player has said so.
-claim before session.start_over() { dialog.confirm("Start a new season?") returned true }
+claim before session.start_over(_) { dialog.confirm("Start a new season?") returned true }
 
 // The only other way to write to the save is a move, and `Saved.play` is proved to lose nothing.
-claim never uses Storage.set except [session.start_over, session.play]
+claim never uses Storage.set except [session.start_over, session.play_among]
 
 view Page() {
   <main>
@@ -81,6 +81,7 @@ view Calendar() {
 action ask_to_start_over() {
   skip if running
 
+  agreed = session.herd
   detail = "You'll get six new founders and a blank herd book. This season will be gone."
   if await dialog.confirm(
     "Start a new season?",
@@ -88,6 +89,8 @@ action ask_to_start_over() {
     accept: "Start over",
     is_destructive: true,
   ) {
-    session.start_over()
+    if not session.start_over(agreed) {
+      toasts.show("The herd book has changed in another tab, so it's been kept.")
+    }
   }
 }

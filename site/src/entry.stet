@@ -8,13 +8,13 @@ import ./scale { Scale }
 import ./session
 import ./words
 
-var opened: RabbitId? = none
+// An id means nothing without its herd, which another tab may replace.
+var opened: (RabbitId, List<Rabbit>)? = none
 
-pub fn open(id: RabbitId) { @opened = id }
+pub fn open(id: RabbitId) { @opened = (id, session.herd.rabbits) }
 
 pub view OpenEntry() {
-  // The rabbit may be gone, if another tab has started a new season.
-  if @opened is some(id) and id < session.herd.rabbits.size { <Entry id={id}/> }
+  if @opened is some((id, among)) and among == session.herd.rabbits { <Entry id={id}/> }
 }
 
 view Entry(id: RabbitId) {

@@ -5,7 +5,6 @@ import widgets/toasts
 import ./book { Pair, RabbitId, Sex }
 import ./kinship { Kinship }
 import ./plan
-import ./save { Move }
 import ./session
 import ./words
 
@@ -38,7 +37,7 @@ pub view KeepButton(id: RabbitId) {
 action breed() {
   skip if running
 
-  agreed = Move.breed(session.chosen, session.herd.rabbits)
+  (agreed, among) = (session.chosen, session.herd.rabbits)
   left = session.herd.readings_left()
   if left > 0
       and not await dialog.confirm(
@@ -50,7 +49,7 @@ action breed() {
     return
   }
 
-  session.play(agreed)
+  session.play_among(:breed(agreed), among)
   Window.focus("masthead")
 }
 

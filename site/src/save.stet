@@ -14,11 +14,11 @@ pub type Move =
   | let_go(RabbitId)
   | put_before(RabbitId, next: RabbitId?)
   | fill_from_book
-  | breed(agreed: Plan, among: List<Rabbit>)
+  | breed(agreed: Plan)
 
 pub type Saved { season: Game, pub readonly chosen: Plan } where chosen.suits(season.herd)
   // No move loses a reading, or changes an entry or a rabbit.
-  claim every method { game.is_continuation(old @season, @season) }
+  claim every method except [start_over] { game.is_continuation(old @season, @season) }
 
 pub Saved is Json
 
@@ -38,15 +38,26 @@ pub fn Saved.exhibits(self) -> List<Exhibit> {
   judging.exhibits(@season)
 }
 
-// The page offers only moves that are allowed, so one is refused only if another tab got there
-// first. It then does nothing.
-pub fn Saved.play(edit self, move: Move) {
-  claim if move is not :measure(_) and move is not :breed(_, _) { @season == old @season }
-  claim if move is :measure(id) {
+// Only the very book that the player agreed to lose is thrown away.
+pub fn Saved.start_over(edit self, agreed: Book, seed: Seed) -> Bool {
+  claim result == (old @season.herd == agreed)
+  claim if result { self == Saved(seed) } else { self == old self }
+
+  if @season.herd != agreed { return false }
+  self = Saved(seed)
+  true
+}
+
+// `among` is the herd that the player was looking at. The page offers only moves that are allowed,
+// so one is refused only if another tab got there first. It then does nothing.
+pub fn Saved.play(edit self, move: Move, among: List<Rabbit>) {
+  claim if among != old @season.herd.rabbits { self == old self }
+  claim if move is not :measure(_) and move is not :breed(_) { @season == old @season }
+  claim if move is :measure(id) and among == old @season.herd.rabbits {
     @chosen == old @chosen and @season == (old @season).after_measuring(id)
   }
 
-  claim if move is :breed(agreed, among) and succeeds {
+  claim if move is :breed(agreed) and succeeds {
     if agreed == old @chosen and among == old @season.herd.rabbits {
       @season == (old @season).after_breeding(agreed)
     } else {
@@ -54,6 +65,7 @@ pub fn Saved.play(edit self, move: Move) {
     }
   }
 
+  if @season.herd.rabbits != among { return }
   match move {
     :measure(id) => _ = @season.measure(id) catch game.Refusal(_) { return }
     :keep(id) => @change_row(id, (edit row) => _ = row.add(id))
@@ -63,10 +75,7 @@ pub fn Saved.play(edit self, move: Move) {
       standings = estimate.ranking(@season.herd, @season.herd.week)
       @chosen.fill(@season.herd, standings.map(standing => standing.id))
     }
-    // The plan and the herd have to be still the ones that the player agreed to.
-    :breed(agreed, among) => if @chosen == agreed and @season.herd.rabbits == among {
-      @season.breed(replace(edit @chosen, Plan()))
-    }
+    :breed(agreed) => if @chosen == agreed { @season.breed(replace(edit @chosen, Plan())) }
   }
 }
 

@@ -1,6 +1,7 @@
 // The season in progress, which is saved in the browser. Views can change it only through here.
 import json
 import storage
+import ./book { Book, Rabbit }
 import ./estimate
 import ./save { Move, Saved }
 
@@ -34,11 +35,17 @@ fn new_seed() -> u32 { u32(Random.below(1_000_000_000)) }
 // The season that's played while nothing is saved.
 fn stand_in() -> Saved { @older_save else Saved(@first_seed) }
 
-pub fn start_over() { @store.set(Saved(new_seed())) }
+// Returns false if another tab has changed the book since the player agreed to lose it.
+pub fn start_over(agreed: Book) -> Bool {
+  seed = new_seed()
+  @store.change(saved => saved.start_over(agreed, seed))
+}
+
+pub fn play(move: Move) { play_among(move, @herd.rabbits) }
 
 // The proofs are about `Saved.play`, so a new kind of move belongs there, and not in this closure.
-pub fn play(move: Move) {
+pub fn play_among(move: Move, among: List<Rabbit>) {
   claim never uses Saved.new except [stand_in]
 
-  @store.change(saved => saved.play(move))
+  @store.change(saved => saved.play(move, among))
 }

@@ -64,3 +64,27 @@ test "a yes that's left open in one tab doesn't throw away a season that another
   first.click("Start over")
   expect second.count(css(".shed .tape-tag")) == 1
 }
+
+test "a reading that's taken after the question keeps the book, until it's asked again" {
+  (first, second) = (open_season(), open_tab("/"))
+  first.click("New season")
+  second.click("Measure Agnes")
+  first.click("Start over")
+  expect first.is_visible("The herd book has changed in another tab, so it's been kept.")
+  expect second.count(css(".shed .tape-tag")) == 1
+  for button in ["New season", "Start over"] { first.click(button) }
+  expect second.count(css(".shed .tape-tag")) == 0
+}
+
+test "a new season can begin with nothing saved, over a damaged save, or with no room to save" {
+  tab = open_season()
+  match each("nothing", "damaged", "full") {
+    "nothing" => tab.store(:unsent, "season", none)
+    "damaged" => tab.store(:unsent, "season", "nibbled")
+    else => tab.set_storage_full(true)
+  }
+
+  kits = tab.texts(css(".nursery .name"))
+  for button in ["New season", "Start over", "Measure Agnes"] { tab.click(button) }
+  expect tab.texts(css(".nursery .name")) != kits and tab.is_visible("5 measurements left")
+}
