@@ -1,7 +1,7 @@
 // Whatever a mouse can find out by resting on something, the keyboard can find out too.
 import test_tabs { BrowserTab, css, role, wait }
 import ./rivals { Rival }
-import ./visits { open_season }
+import ./visits { busy_season, open_season }
 
 with test_tabs
 
@@ -18,4 +18,17 @@ test "the keys can find what the last kit of the season was really like" {
   tab.focus(css(`.tree [tabindex="0"]`))
   expect tips_after(tab, "end")
     == ["{season.herd.rabbits[137].name}: {truths[137].inherited_mm} mm"]
+}
+
+// A rabbit's page explains its range, the shed prints the ranking's, and the log has each reading.
+const said_elsewhere = ".shed .likely, .ledger .range-bar, .workbench .tape-tag, .entry .tape-tag"
+
+test "on every screen, a tooltip can take the focus, unless the page says the same in words" {
+  screen = each("show", "ranking", "log", "rabbit", "help")
+  tab = open_season(if screen == "show" { Rival.showman.play(30) } else { busy_season() })
+  if screen != "show" { tab.click("Fill from the book") }
+  if screen == "log" { tab.click(role(:tab, "Every reading")) }
+  if screen == "rabbit" { tab.click("Look up Albert") }
+  if screen == "help" { tab.click("How to play") }
+  expect tab.count(css("[data-tip]:not([tabindex]):not(button)")) == tab.count(css(said_elsewhere))
 }
