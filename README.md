@@ -89,6 +89,7 @@ the book's breeder averages 180 mm, the tape's 169 and chance's 150.
   between their parents. Inbreeding uses up variety, and does no other harm.
 - Until the show, ears are drawn from the book, since true ones would give the game away.
   Differences are exaggerated.
+- In a chart, point at a dot to read it, or Tab to the chart and use Left, Right, Home and End.
 - One season is saved in the browser, genes and all, so a determined player could peek or tamper
   there. If two tabs save within a few milliseconds, the browser may lose one of the moves.
 

@@ -25,4 +25,4 @@ line { pointer-events: none }
 .tie.bred { stroke-opacity: 0.35 }
 .member { fill: var(--paper); stroke: var(--ink); stroke-width: 1.2 }
 .member.bred { fill: var(--ink) }
-.member:hover { stroke-width: 4 }
+.member:is(:hover, :focus-visible) { stroke-width: 4 }

@@ -1,5 +1,6 @@
 // Ear length over the generations. Positions are percentages, so that a chart can take any width
 // without stretching its text.
+import widgets/list_keys
 import ./book { Book, RabbitId }
 import ./judging { Exhibit }
 import ./scale { Scale }
@@ -10,7 +11,7 @@ const tree_columns: List<Text> = ["Founders"] + generations
 // The fraction of a column's width that one generation's rabbits are spread across.
 const generation_width = 0.6
 
-data Spot { x: Text, y: Text }
+data Spot { x: Text, y: Text, tip: Text, has_bred: Bool = false }
 
 fn across(column: F64, columns: [Text]) -> Text {
   "{(100.0 * (column + 0.5) / F64(columns.size)).round_to(1)}%"
@@ -20,7 +21,7 @@ fn height(mm: Int, axis: Scale) -> Text { "{(100.0 - axis.percent(mm)).round_to(
 
 view Plot(label: Str, axis: Scale, columns: [Text], children: view()) {
   <div class="plot">
-    <svg role="img" aria-label={label}>
+    <svg role="group" aria-label={label}>
       for mm in axis.ticks() {
         <line class="rule" x2="100%" y1={height(mm, axis)} y2={height(mm, axis)}/>
         <text x="-6" y={height(mm, axis)} dy="4" text-anchor="end">{mm}</text>
@@ -31,6 +32,34 @@ view Plot(label: Str, axis: Scale, columns: [Text], children: view()) {
       children()
     </svg>
   </div>
+}
+
+// The Tab key stops at one of these, and the arrow keys go to the others.
+view Dots(id: HtmlName, spots: List<Spot>, class: HtmlName? = none) {
+  var visited: Size = 0
+  live current: Size = if @visited < spots.size { @visited } else { 0 }
+
+  for i, spot in spots key i {
+    <circle
+      id="{id}-{i}"
+      class={class}
+      class.bred={spot.has_bred}
+      cx={spot.x}
+      cy={spot.y}
+      r="4"
+      role="img"
+      aria-label={spot.tip}
+      data-tip={spot.tip}
+      tabindex={if i == @current { 0 } else { -1 }}
+      on.focus={@visited = i}
+      on.keydown={
+        move = list_keys.move_for(event.key, :row) else return
+        event.prevent_default()
+        next = list_keys.item_after(move, i, spots.size, :stop, _ => true) else return
+        Window.focus("{id}-{next}")
+      }
+    />
+  }
 }
 
 pub view Race(exhibits: List<Exhibit>) {
@@ -57,6 +86,7 @@ view Trail(entered: Exhibit, axis: Scale) {
   live spots = List.filled_by(generations.size, i => Spot {
     x: across(F64(i), generations),
     y: height(entered.progress[i], axis),
+    tip: "{entered.breeder()}: {entered.progress[i]} mm",
   })
 
   <g class="trail" data-breeder={entered.rival?.name else "player"}>
@@ -64,13 +94,8 @@ view Trail(entered: Exhibit, axis: Scale) {
       if i > 0 {
         <line x1={@spots[i - 1].x} y1={@spots[i - 1].y} x2={spot.x} y2={spot.y}/>
       }
-      <circle
-        cx={spot.x}
-        cy={spot.y}
-        r="4"
-        data-tip="{entered.breeder()}: {entered.progress[i]} mm"
-      />
     }
+    <Dots id="trail-{entered.rival?.name else "player"}" spots={@spots}/>
   </g>
 }
 
@@ -84,25 +109,27 @@ fn tree_places(herd: Book) -> List<F64> {
   })
 }
 
-fn has_bred(herd: Book, id: RabbitId) -> Bool { herd.rabbits.any(rabbit => rabbit.is_kit_of(id)) }
-
 // `lengths` says how high to draw each rabbit, and `caption` says what those lengths are.
 pub view FamilyTree(herd: Book, lengths: List<Int>, caption: Str, ...section) {
   live axis = scale.covering(lengths)
   live places = tree_places(herd)
-  live spots = herd.ids()
-    .map(id => Spot { x: across(@places[id], tree_columns), y: height(lengths[id], @axis) })
+  live spots = herd.ids().map(id => Spot {
+    x: across(@places[id], tree_columns),
+    y: height(lengths[id], @axis),
+    tip: "{herd.rabbits[id].name}: {lengths[id]} mm",
+    has_bred: herd.rabbits.any(rabbit => rabbit.is_kit_of(id)),
+  })
 
   <section class="tree paper" ...>
     <h2>"The family tree"</h2>
-    <div class="scroller" tabindex="0">
+    <div class="scroller">
       <Plot label="Every rabbit, joined to its parents" axis={@axis} columns={tree_columns}>
         for id, spot in @spots key id {
           parents = herd.rabbits[id].birth?.parents else continue
           for parent in [parents.doe, parents.buck] {
             <line
               class="tie"
-              class.bred={has_bred(herd, id)}
+              class.bred={spot.has_bred}
               x1={@spots[parent].x}
               y1={@spots[parent].y}
               x2={spot.x}
@@ -110,16 +137,7 @@ pub view FamilyTree(herd: Book, lengths: List<Int>, caption: Str, ...section) {
             />
           }
         }
-        for id, spot in @spots key id {
-          <circle
-            class="member"
-            class.bred={has_bred(herd, id)}
-            cx={spot.x}
-            cy={spot.y}
-            r="4"
-            data-tip="{herd.rabbits[id].name}: {lengths[id]} mm"
-          />
-        }
+        <Dots id="tree" class="member" spots={@spots}/>
       </Plot>
     </div>
     <p class="footnote">"{caption} The solid ones became parents."</p>

@@ -1,6 +1,6 @@
 .diary { display: grid; grid-template-columns: minmax(0, 1fr); gap: 0.5rem }
 .diary :global([role="tabpanel"]) { margin: 0; padding: 0 }
-.diary :global(.range-bar) { min-width: 12rem }
+.diary :global(.labeled-range) { min-width: 15rem }
 .diary :global(.tape-tag) { margin-inline-end: 3px }
 
 .balance { margin: 0.25rem 0 0.5rem; font-size: 1rem }

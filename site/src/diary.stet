@@ -4,7 +4,7 @@ import extra/data_table { column }
 import widgets/tabs
 import ./dispute { Dispute }
 import ./hindsight { Choice, Hindsight, Winner }
-import ./marks { RangeBar, TapeTag }
+import ./marks { LabeledRange, TapeTag }
 import ./scale
 import ./tape
 import ./words
@@ -114,8 +114,10 @@ view ChoiceTable(past: Hindsight, choices: List<Choice>) {
         </span>
         "truth" => <strong class="in-truth">{row.truth}</strong>
         "best" => <span class="in-book">{row.best}</span>
-        "range" => <RangeBar found={choice.believed} axis={@axis} true_mm={row.truth}/>
-        "readings" => for i, reading in choice.readings key i { <TapeTag reading={reading}/> }
+        "range" => <LabeledRange found={choice.believed} axis={@axis} true_mm={row.truth}/>
+        "readings" => for i, reading in choice.readings key i {
+          <TapeTag reading={reading} tabindex="0"/>
+        }
         "nursery" => "{describe_nursery(row.nursery)}"
         else => "{row.name}"
       }

@@ -10,9 +10,9 @@ test "a week's choices are shown with the book of that week, and the truth" {
   tab.click(role(:tab, "Week 3"))
   rows = tab.texts(css(".diary td")).chunks(7).map(cells => cells.join("|"))
   expect rows.size == 18
-  expect rows[0] == "Denim ♂|Bred with Pearl|178|159||164|drafty, −12"
-  expect rows[9] == "Tweed ♂|Pet home|184|156|||drafty, −12"
-  expect rows[12] == "Crumble ♂|Bred with Chiffon|142|155||174?|warm, +14"
+  expect rows[0] == "Denim ♂|Bred with Pearl|178|159|150–169|164|drafty, −12"
+  expect rows[9] == "Tweed ♂|Pet home|184|156|143–170||drafty, −12"
+  expect rows[12] == "Crumble ♂|Bred with Chiffon|142|155|143–166|174?|warm, +14"
   expect tab.is_visible(
     "The six that you kept truly averaged 159 mm, and the twelve that left averaged 155."
   )

@@ -2,7 +2,7 @@
 import widgets/dialog
 import ./book { Rabbit, RabbitId }
 import ./evidence { Testimony }
-import ./marks { RangeBar, TapeTag }
+import ./marks { LabeledRange, TapeTag }
 import ./portrait { Portrait }
 import ./scale { Scale }
 import ./session
@@ -55,7 +55,7 @@ fn origin(rabbit: Rabbit, rabbits: [Rabbit]) -> Text {
 view Step(testimony: Testimony, axis: Scale) {
   <li class.silent={testimony.readings.is_empty()}>
     <strong>{testimony.witness.title}</strong>
-    <RangeBar found={testimony.so_far} axis={axis}/>
+    <LabeledRange found={testimony.so_far} axis={axis}/>
     <strong class="in-book">{testimony.so_far.best}</strong>
     <small class="heard">
       if testimony.witness == :others or testimony.readings.is_empty() {

@@ -19,6 +19,8 @@ test "a rabbit's page shows what each group of relatives adds" {
 
   // The two readings take 21.25 and 11.56 off a variance of 144, which leaves a margin of 13.51.
   expect tab.is_visible("Likely to pass on 154–182 mm")
+  ranges = tab.texts(css(".story .labeled-range"))
+  expect ranges[0] == "135–165" and ranges[4] == "154–182"
 }
 
 test "a page opens from the ranking too, and looking costs no time" {

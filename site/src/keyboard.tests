@@ -20,6 +20,25 @@ test "the keys can find what the last kit of the season was really like" {
     == ["{season.herd.rabbits[137].name}: {truths[137].inherited_mm} mm"]
 }
 
+// The Major's averages are those in charts.tests.
+test "the arrows follow a breeder's trail, and Tab goes on to the next breeder's" {
+  tab = open_season(Rival.showman.play(30))
+  tab.focus(css(`.trail[data-breeder="showman"] [tabindex="0"]`))
+  for mm in [148, 156, 161] {
+    expect tips_after(tab, "right") == ["Major Tapsell: {mm} mm"]
+  }
+
+  expect tips_after(tab, "left") == ["Major Tapsell: 156 mm"]
+  expect tips_after(tab, "tab") == ["Little Dot: 151 mm"]
+}
+
+test "Tab still stops at the tree when the rabbit that it last stopped at has gone" {
+  tab = open_season(busy_season())
+  tab.press_in(css(`.tree [tabindex="0"]`), "end")
+  for button in ["New season", "Start over"] { tab.click(button) }
+  expect tab.name_of(css(`.tree [tabindex="0"]`)) == "Agnes: 150 mm"
+}
+
 // A rabbit's page explains its range, the shed prints the ranking's, and the log has each reading.
 const said_elsewhere = ".shed .likely, .ledger .range-bar, .workbench .tape-tag, .entry .tape-tag"
 

@@ -94,7 +94,10 @@ view Ranking() {
           {row.name}
         </button>
         "best" => <strong class="in-book">{row.best}</strong>
-        "range" => <RangeBar found={session.estimates[row.id]} axis={@axis}/>
+        "range" => {
+          found = session.estimates[row.id]
+          <RangeBar found={found} axis={@axis} data-tip="{words.range(found)} mm"/>
+        }
         else => <span class="on-tape">{@table.cell_text(row, field)}</span>
       }
     }

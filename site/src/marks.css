@@ -14,6 +14,9 @@
 .tape-tag[data-wriggle="fidgety"] { rotate: -3deg }
 .tape-tag[data-wriggle="wild"] { rotate: 8deg }
 
+.labeled-range { display: flex; align-items: center; gap: 0.5rem }
+.labeled-range small { flex: none; min-width: 7.5ch; font-size: 0.72rem }
+.labeled-range .range-bar { min-width: 3rem }
 .range-bar { display: block; width: 100%; min-width: 5rem; height: 1.25rem; overflow: visible }
 .tick { stroke: var(--rule) }
 .band { stroke: var(--book); stroke-opacity: 0.35; stroke-width: 8 }

@@ -5,23 +5,24 @@ import ./scale { Scale }
 import ./words
 
 // A reading, on a scrap of yellow tape.
-pub view TapeTag(reading: Reading) {
+pub view TapeTag(reading: Reading, ...span) {
   <span
     class="tape-tag"
     data-wriggle={reading.wriggle.name}
     data-tip="Week {reading.week}: {words.remark(reading)}"
+    ...
   >
     "{reading.mm}{words.squiggle(reading.wriggle)}"
   </span>
 }
 
 // A likely range, with a dot at the best guess, and a stroke at the truth once that's known.
-pub view RangeBar(found: Estimate, axis: Scale, true_mm: Int? = none) {
+pub view RangeBar(found: Estimate, axis: Scale, true_mm: Int? = none, ...svg) {
   <svg
     class="range-bar"
     role="img"
     aria-label="Likely {words.range(found)} mm"
-    data-tip="{words.range(found)} mm"
+    ...
   >
     for mm in axis.ticks() {
       <line class="tick" x1="{axis.percent(mm)}%" x2="{axis.percent(mm)}%" y2="100%"/>
@@ -38,4 +39,12 @@ pub view RangeBar(found: Estimate, axis: Scale, true_mm: Int? = none) {
       <line class="truth" x1="{axis.percent(mm)}%" x2="{axis.percent(mm)}%" y1="10%" y2="90%"/>
     }
   </svg>
+}
+
+// The same, with its figures beside it.
+pub view LabeledRange(found: Estimate, axis: Scale, true_mm: Int? = none) {
+  <div class="labeled-range">
+    <small aria-hidden="true">{words.range(found)}</small>
+    <RangeBar found={found} axis={axis} true_mm={true_mm}/>
+  </div>
 }

@@ -118,7 +118,10 @@ view Outlook(pair: Pair, ties: Kinship) {
   <small class="outlook">
     "kits near {@midway} mm"
     if @percent > 0 {
-      <span data-tip="The closer the kin, the less variety their line has to choose from.">
+      <span
+        tabindex="0"
+        data-tip="The closer the kin, the less variety their line has to choose from."
+      >
         ", {@percent}% kin"
       </span>
     }
