@@ -65,3 +65,11 @@ test "the margin speaks up when the tape and the book disagree" {
     "Tape or family? No doe beats Rosemary's 230 mm on the tape. But with kin and wriggles counted, the book expects 161 from Rosemary, and 168 from Brie.",
   ]
 }
+
+test "the margin doesn't say that nobody beats 200 mm when a tag says 230" {
+  readings = [
+    reading(6, 200, :wild), reading(7, 230, :wild), reading(7, 120, :wild), reading(10, 180),
+  ]
+  tab = open_season(season_with(readings))
+  expect tab.has_text(css(".margin-note"), "No doe averages more than Rosemary's 200 mm")
+}
