@@ -1,4 +1,5 @@
 import test_tabs { css, in_row, role }
+import ./game { Game, Seed }
 import ./rivals { Rival }
 import ./visits { breed_youngest, busy_season, open_season, tag_of }
 
@@ -73,4 +74,30 @@ test "every week lists its eighteen rabbits, each with its fate, its truth and i
     rows = tab.texts(css(".diary td")).chunks(7).map(cells => (cells[..3] + [cells[5]]).join("|"))
     expect expected.size == 18 and rows.sorted() == expected.sorted()
   }
+}
+
+test "in a season of repeated readings, each ruling's figure is what it's said to be" {
+  var season = Game(each(Seed(30), 31, 32)), repeats = 0
+  for week in 1..=10 {
+    for turn in 0..6 { _ = season.measure(season.herd.kits(week)[5 * (turn % 3)]) }
+    breed_youngest(edit season)
+  }
+
+  tab = open_season(season)
+  for week in 1..=10 {
+    tab.click(role(:tab, "Week {week}"))
+    for ruling in tab.texts(css(".ruling")) {
+      sentence = ruling.cut_text(". ").1 else panic("a ruling has only its verdict")
+      [name, verb, figure, ..] = sentence.split(' ').list() else panic("a ruling has no figure")
+      lengths = season.herd.readings
+        .filter(taken => taken.week <= week and season.herd.rabbits[taken.rabbit].name == name)
+        .map(taken => taken.mm)
+      mm = figure.to_int() else panic("{figure} isn't a length")
+      is_average = 2 * (mm * lengths.size - lengths.sum()).abs() <= lengths.size
+      expect if verb == "averaged" { is_average } else { lengths.has(mm) }
+      if lengths.size > 1 { repeats += 1 }
+    }
+  }
+
+  expect repeats > 0
 }
