@@ -57,7 +57,7 @@ view Ruling(past: Hindsight, found: Dispute) {
 
   <p class="ruling">
     <strong>"{verdict(past.winner(found))} "</strong>
-    "{past.herd.rabbits[star].name} measured {found.star_tape_mm} mm, and had {past.truths[star].inherited_mm} to pass on. "
+    "{past.herd.rabbits[star].name} averaged {found.star_tape_mm} mm on the tape, and had {past.truths[star].inherited_mm} to pass on. "
     "The book preferred {past.herd.rabbits[pick].name}, who had {past.truths[pick].inherited_mm}."
   </p>
 }

@@ -18,7 +18,7 @@ test "a week's choices are shown with the book of that week, and the truth" {
     "The six that you kept truly averaged 159 mm, and the twelve that left averaged 155."
   )
   expect tab.texts(css(".ruling")) == [
-    "The family was right. Crumble measured 174 mm, and had 142 to pass on. The book preferred Denim, who had 178.",
+    "The family was right. Crumble averaged 174 mm on the tape, and had 142 to pass on. The book preferred Denim, who had 178.",
   ]
 
   // The axis runs from 130 to 190, and the book gave Tweed 143 to 170.
@@ -29,7 +29,7 @@ test "a week's choices are shown with the book of that week, and the truth" {
 test "the diary admits it when the tape was right" {
   tab = open_season(Rival.showman.play(30))
   expect tab.texts(css(".ruling")) == [
-    "The tape was right. Rosemary measured 161 mm, and had 162 to pass on. The book preferred Brie, who had 158.",
+    "The tape was right. Rosemary averaged 161 mm on the tape, and had 162 to pass on. The book preferred Brie, who had 158.",
   ]
 }
 

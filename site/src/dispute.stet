@@ -3,7 +3,7 @@ import ./book { Book, Sex }
 import ./estimate { Standing }
 import ./tape
 
-// The star measured longest, but the book ranks its own pick higher.
+// The star has the longest average on the tape, but the book ranks its own pick higher.
 pub data Dispute { week: Int, sex: Sex, star: Standing, star_tape_mm: Int, pick: Standing }
 
 pub fn in_week(herd: Book, week: Int) -> List<Dispute> {

@@ -50,7 +50,7 @@ view MarginNote() {
       star = session.herd.rabbits[found.star.id].name
       pick = session.herd.rabbits[found.pick.id].name
       <strong>"Tape or family? "</strong>
-      "No {found.sex.name} beats {star}'s {found.star_tape_mm} mm on the tape. "
+      "No {found.sex.name} averages more than {star}'s {found.star_tape_mm} mm on the tape. "
       "But with kin and wriggles counted, the book expects {found.star.estimate.best} from {star}, "
       "and {found.pick.estimate.best} from {pick}."
     } else {

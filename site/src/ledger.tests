@@ -62,7 +62,7 @@ test "the margin speaks up when the tape and the book disagree" {
   expect not open_season().has_text(css(".margin-note"), "Tape or family?")
   tab = open_season(season_with([reading(6, 230, :wild), reading(10, 180)]))
   expect tab.texts(css(".margin-note")) == [
-    "Tape or family? No doe beats Rosemary's 230 mm on the tape. But with kin and wriggles counted, the book expects 161 from Rosemary, and 168 from Brie.",
+    "Tape or family? No doe averages more than Rosemary's 230 mm on the tape. But with kin and wriggles counted, the book expects 161 from Rosemary, and 168 from Brie.",
   ]
 }
 
