@@ -18,12 +18,7 @@ pub view TapeTag(reading: Reading, ...span) {
 
 // A likely range, with a dot at the best guess, and a stroke at the truth once that's known.
 pub view RangeBar(found: Estimate, axis: Scale, true_mm: Int? = none, ...svg) {
-  <svg
-    class="range-bar"
-    role="img"
-    aria-label="Likely {words.range(found)} mm"
-    ...
-  >
+  <svg class="range-bar" role="img" aria-label="Likely {words.range(found)} mm" ...>
     for mm in axis.ticks() {
       <line class="tick" x1="{axis.percent(mm)}%" x2="{axis.percent(mm)}%" y2="100%"/>
     }
