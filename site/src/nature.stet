@@ -77,11 +77,12 @@ pub fn Body.measure(self, luck: Rng) -> (Int, Wriggle) {
 }
 
 // The tape has no favorites. With the same luck, any two rabbits wriggle alike, and it's out by
-// just as much for both, so long as it's on its marks.
+// just as much for both, unless that would take it below its first mark.
 pub proof fn tape_is_fair(one: Body, other: Body, luck: Rng) {
   claim one.measure(luck).1 == other.measure(luck).1
-  claim if one.measure(luck).0 > 1 and other.measure(luck).0 > 1 {
-    one.measure(luck).0 - one.ear_mm() == other.measure(luck).0 - other.ear_mm()
+  claim one.measure(luck).0 >= 1
+  claim if one.measure(luck).0 > 1 {
+    other.measure(luck).0 == max(1, other.ear_mm() + one.measure(luck).0 - one.ear_mm())
   }
 }
 

@@ -57,12 +57,17 @@ pub fn Saved.play(edit self, move: Move, among: List<Rabbit>) {
     @chosen == old @chosen and @season == (old @season).after_measuring(id)
   }
 
-  claim if move is :breed(agreed) and succeeds {
+  claim if move is :breed(agreed) {
     if agreed == old @chosen and among == old @season.herd.rabbits {
-      @season == (old @season).after_breeding(agreed)
+      @season == ((old @season).after_breeding(agreed) else old @season)
     } else {
       self == old self
     }
+  }
+
+  // A move that fails isn't saved, so one may fail only if the game refuses to breed.
+  claim if fails {
+    move is :breed(agreed) and (old @season).after_breeding(agreed) is none
   }
 
   if @season.herd.rabbits != among { return }
