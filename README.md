@@ -16,6 +16,14 @@ who began with the same rabbits: one trusts the book, one the tape, and one pick
 
 It's written in Stet, whose pages are experimental. It has been tried only in Chromium.
 
+## Questions for the owner
+
+- **Should letting a rabbit go leave its hutch empty?** Today the others in its row move up, so
+  replacing the first doe changes all three pairs. The planner shows the new pairs before you breed.
+- **Should "New season" keep the last book?** Today it asks first, and the book is then gone for good.
+- **Does it matter that a player can peek?** The genes are in the browser's save, where they can be
+  read or edited. Only a server could hide them.
+
 ## The rules, and how they're kept
 
 **The book ranks rabbits only by readings and family ties.**
@@ -50,9 +58,9 @@ It's written in Stet, whose pages are experimental. It has been tried only in Ch
 - Only tested: that the page does nothing with a move but make it and save it. The save is compared
   with a plain game all through a season of sixty readings, with reloads, and a tab that has missed
   another's reading doesn't save over it.
-- Only tested: the season outlasts a browser that crashes or is killed.
-- Only tested: that the page shows them. Readings from 1 mm to over 400 are read back from the log,
+- Only tested: that the page shows readings. Lengths from 1 mm to over 400 are read back from the log,
   the shed, a rabbit's page and the show. How far the tape strays is only tested too.
+- Only tested, in a simulated crash: the season outlasts a browser that's killed.
 
 **After ten generations, the truth is beside every choice.**
 - Proved: each week's list has every rabbit that was in the shed, with its own true value and
@@ -65,16 +73,17 @@ It's written in Stet, whose pages are experimental. It has been tried only in Ch
   the season is on, and the week has had fewer than six.
 - Proved: breeding succeeds just when the season is on, and the plan has three different does and
   three different bucks from the shed. Those pairs, in order, have four kits each.
+- Only tested: that "Keep", dragging and "Fill from the book" make the plan that you asked for.
 - Checked at run time, on each move and on loading: the saved plan has only rabbits from the shed.
 
-**One tab can't spoil what you've done in another.**
+**A tab that's out of date can't spoil your season.**
 - Proved: a move that was meant for another week or season does nothing. Nor does "Breed anyway" if
   the plan has changed, or "Start over" if anything in the book has.
 - Only tested: that the page remembers rightly which book and plan you were asked about.
 
 Most of the proofs are about calls that return. If a move panics, it's undone. The one about "New
 season" relies on Stet's experimental model of a page. A save that's edited by hand is checked for
-its shape as it's loaded, but not for honesty.
+its shape as it's loaded, but not for honesty or sense. If it breaks the page, "New season" mends it.
 
 All that's drawn is only tested, and so are the show's figures and the rivals. Over 30 test seasons,
 the book's breeder averages 180 mm, the tape's 169 and chance's 150.
@@ -90,8 +99,8 @@ the book's breeder averages 180 mm, the tape's 169 and chance's 150.
 - Until the show, ears are drawn from the book, since true ones would give the game away.
   Differences are exaggerated.
 - In a chart, point at a dot to read it, or Tab to the chart and use Left, Right, Home and End.
-- One season is saved in the browser, genes and all, so a determined player could peek or tamper
-  there. If two tabs save within a few milliseconds, the browser may lose one of the moves.
+- One season is saved in the browser. On a first visit, nothing is saved until you make a move. If
+  two tabs save within a few milliseconds, the browser may lose one of the moves.
 
 ## The code
 
