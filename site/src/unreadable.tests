@@ -1,8 +1,8 @@
 // A save that can't be read may be damaged, or a newer build's. Either way, it's still the
 // player's.
-import test_tabs { BrowserTab, css }
+import test_tabs { BrowserTab, TabStorageArea, css, open_tab, role }
 import ./game { Game }
-import ./visits { open_season }
+import ./visits { open_season, save_of }
 
 with test_tabs
 
@@ -18,4 +18,64 @@ test "filling from the book doesn't overwrite a damaged save" {
   tab.reload()
   if tab.is_visible("Fill from the book") { tab.click("Fill from the book") }
   expect saved_text(tab) == damaged
+}
+
+// Each way in which a save can come to be unreadable.
+fn spoiled(text: Str) -> Text {
+  each(
+    text.replace("readings", "readingz"),
+    text.first_bytes(text.size / 2),
+    "",
+    text.replace(`"ids":[`, `"ids":[99,`).replace(",]", "]"),
+    " \{\"version\": 9, \"seasons\": [{text}]}\n",
+  )
+}
+
+const any_buttons = ".measure:enabled, .resident [aria-pressed], .planner button:enabled"
+
+test "however it's spoiled and wherever it's kept, a save that can't be read offers no move" {
+  text = spoiled(save_of(Game(77)))
+  area = each(TabStorageArea.unsent, :local)
+  tab = open_tab("/")
+  tab.store(area, "season", text)
+  tab.reload()
+  expect tab.has_text(role(:alert), "couldn't be read") and tab.count(css(any_buttons)) == 0
+  for button in ["New season", "Cancel"] { tab.click(button) }
+  tab.reload()
+  expect tab.stored(area, "season") == text and tab.count(role(:alert)) == 1
+
+  for button in ["New season", "Start over"] { tab.click(button) }
+  tab.reload()
+  expect tab.is_visible("Week 1 of 10") and tab.count(css(".tape-tag")) == 0
+  expect tab.count(role(:alert)) == 0 and tab.count(css(any_buttons)) == 37
+}
+
+// A first visit's season is also what stands in for a missing save, so it's the easiest to mistake.
+test "nothing that was begun before a save was spoiled goes on to replace it" {
+  set_time_limit(5m)
+  tab = if each(true, false) { open_tab("/") } else { open_season(Game(77)) }
+  buttons: List<Text> = each(
+    ["Measure Agnes"],
+    ["Keep Agnes"],
+    ["Keep Agnes", "Let Agnes go"],
+    ["Fill from the book"],
+    ["Fill from the book", "Breed generation 1", "Breed anyway"],
+    ["New season", "Start over"],
+  )
+
+  (last, is_heard) = (buttons[buttons.size - 1], each(true, false))
+  for button in buttons[..buttons.size - 1] { tab.click(button) }
+  tab.store(:unsent, "season", "nibbled", is_heard)
+  if not is_heard or tab.is_visible(last) { tab.click(last) }
+  expect saved_text(tab) == "nibbled" and tab.has_text(css(".alert"), "couldn't be read")
+}
+
+test "a yes to losing a save that can't be read doesn't replace one that has taken its place" {
+  tab = open_tab("/")
+  tab.store(:unsent, "season", "nibbled")
+  tab.click("New season")
+  newer = each(save_of(Game(77)), "a newer build's")
+  tab.store(:unsent, "season", newer, is_heard: each(true, false))
+  tab.click("Start over")
+  expect saved_text(tab) == newer
 }
