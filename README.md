@@ -52,8 +52,6 @@ It's written in Stet, whose pages are experimental. It has been tried only in Ch
 - Proved: a measurement adds just one reading, which is what the tape said of that rabbit. With the
   same luck, the tape is out by as much for any rabbit, except that it never says less than 1 mm.
 - Proved: no move in a saved season changes, removes or reorders a reading, or makes one up.
-- Proved: "New season", which begins a blank book, acts only after a yes to that very question. The
-  compiler checks that the page writes to the save only there and when you make a move.
 - Proved: the lines for "Every reading" have each reading's week, rabbit and length, newest first.
 - Only tested: that the page does nothing with a move but make it and save it. The save is compared
   with a plain game all through a season of sixty readings, with reloads, and a tab that has missed
@@ -61,6 +59,14 @@ It's written in Stet, whose pages are experimental. It has been tried only in Ch
 - Only tested: that the page shows readings. Lengths from 1 mm to over 400 are read back from the log,
   the shed, a rabbit's page and the show. How far the tape strays is only tested too.
 - Only tested, in a simulated crash: the season outlasts a browser that's killed.
+
+**No saved season is replaced without your yes, even one that can't be read.**
+- Proved: "New season", which begins a blank book, acts only after a yes to that very question. The
+  compiler checks that the page writes to the save only there and when you make a move.
+- Proved: a move only ever adds to the season that's saved, and leaves text that can't be read
+  exactly as it is.
+- Only tested: that the page then says so and offers no moves, and that the browser's storage keeps
+  the text byte for byte, even if it's spoiled while the page is open.
 
 **After ten generations, the truth is beside every choice.**
 - Proved: each week's list has every rabbit that was in the shed, with its own true value and
@@ -78,7 +84,7 @@ It's written in Stet, whose pages are experimental. It has been tried only in Ch
 
 **A tab that's out of date can't spoil your season.**
 - Proved: a move that was meant for another week or season does nothing. Nor does "Breed anyway" if
-  the plan has changed, or "Start over" if anything in the book has.
+  the plan has changed, or "Start over" if anything in the book has, or in a save that can't be read.
 - Only tested: that the page remembers rightly which book and plan you were asked about.
 
 Most of the proofs are about calls that return. If a move panics, it's undone. The one about "New

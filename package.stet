@@ -12,6 +12,6 @@ limits site
   only site/src/game may use site/src/births.stet
   only site/src/judging may use site/src/rivals.Rival.play
   only site/src/save, site/src/judging may use site/src/hindsight.of, site/src/judging.exhibits
-  nobody may use json.encode
+  only site/src/save may use json.encode
 
 ui site/

@@ -14,7 +14,7 @@ import ./show { Show }
 // A herd book is thrown away only once the player has said so.
 claim before session.start_over(_) { dialog.confirm("Start a new season?") returned true }
 
-// The only other way to write to the save is a move, and `Saved.play` is proved to lose nothing.
+// The only other way to write to the save is a move, and `Contents.play` is proved to lose nothing.
 claim never uses Storage.set except [session.start_over, session.play_among]
 
 view Page() {
@@ -22,10 +22,14 @@ view Page() {
     <Masthead/>
     if session.is_save_unreadable {
       <p class="alert warning" role="alert">
-        "Your saved season couldn't be read, so this is a new one."
+        "Your saved season can't be read. It may be damaged, or from a newer version of the game. "
+        "It's been left as it is, and only “New season” will replace it."
       </p>
+    } else if session.past is some(past) {
+      <Show past={past}/>
+    } else {
+      <Workbench/>
     }
-    if session.past is some(past) { <Show past={past}/> } else { <Workbench/> }
     <entry.OpenEntry/>
     <dialog.ConfirmDialog/>
     <toasts.ToastList/>
@@ -55,7 +59,7 @@ view Masthead() {
       <h1>"The Longest Ears in Town"</h1>
       <p>"Measure a few rabbits, keep three pairs, and breed. The tape fibs, so ask the family."</p>
     </hgroup>
-    <Calendar/>
+    if not session.is_save_unreadable { <Calendar/> }
     <HelpButton/>
     <button class="ghost" on.click={ask_to_start_over()}>"New season"</button>
   </header>
@@ -81,7 +85,7 @@ view Calendar() {
 action ask_to_start_over() {
   skip if running
 
-  agreed = session.herd
+  agreed = session.stake
   detail = "You'll get six new founders and a blank herd book. This season will be gone."
   if await dialog.confirm(
     "Start a new season?",

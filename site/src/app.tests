@@ -74,16 +74,6 @@ test "in the first week and the last, no screen tells the longest ears from the 
     == tour(with_extreme_genes(season, id => id % 2 == 1))
 }
 
-test "a save that can't be read is reported, and play goes on" {
-  tab = open_season()
-  saved = tab.stored(:unsent, "season") else panic("nothing was saved")
-  tab.store(:unsent, "season", saved.replace(`"ids":[]`, `"ids":[99]`))
-  tab.reload()
-  expect tab.is_visible("Your saved season couldn't be read, so this is a new one.")
-  tab.click("Measure Agnes")
-  expect tab.is_visible("5 measurements left") and tab.count(css(".alert")) == 0
-}
-
 test "readings stay on the page when the browser can't save them" {
   tab = open_season()
   tab.set_storage_full(true)

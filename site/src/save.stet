@@ -18,9 +18,9 @@ pub type Move =
 
 pub type Saved { season: Game, pub readonly chosen: Plan } where chosen.suits(season.herd)
   // No move loses a reading, or changes an entry or a rabbit.
-  claim every method except [start_over] { game.is_continuation(old @season, @season) }
+  claim every method { game.is_continuation(old @season, @season) }
 
-pub Saved is Json
+pub Saved is Json { is_saved = true }
 
 pub fn Saved.new(seed: Seed) -> Saved { Saved { season: Game(seed), chosen: Plan() } }
 
@@ -36,16 +36,6 @@ pub fn Saved.exhibits(self) -> List<Exhibit> {
   claim if @season.herd.week <= 10 { result.is_empty() }
 
   judging.exhibits(@season)
-}
-
-// Only the very book that the player agreed to lose is thrown away.
-pub fn Saved.start_over(edit self, agreed: Book, seed: Seed) -> Bool {
-  claim result == (old @season.herd == agreed)
-  claim if result { self == Saved(seed) } else { self == old self }
-
-  if @season.herd != agreed { return false }
-  self = Saved(seed)
-  true
 }
 
 // `among` is the herd that the player was looking at. The page offers only moves that are allowed,
@@ -88,4 +78,60 @@ fn Saved.change_row(edit self, id: RabbitId, change: pure fn(edit Row)) {
   if @season.herd.is_resident(id, @season.herd.week) {
     change(edit @chosen.row(@season.herd.rabbits[id].sex))
   }
+}
+
+// What the browser holds. Text that can't be read is held too, so that it's never taken for a
+// first visit and saved over.
+pub type Contents = readable(Saved) | unreadable(Text)
+
+pub Contents is Json
+
+// What a new season would throw away. Only this file can look inside.
+pub type Stake { book: Book?, unread_text: Text? }
+
+pub fn from_text(text: Str) -> Contents {
+  if json.try_decode<Saved>(text) is some(saved) { :readable(saved) } else { :unreadable(text) }
+}
+
+pub fn to_text(contents: Contents) -> Text {
+  claim if contents is :unreadable(text) { result == text }
+
+  match contents {
+    :readable(saved) => json.encode(saved)
+    :unreadable(text) => text
+  }
+}
+
+pub fn Contents.saved(self) -> read Saved? {
+  :readable(saved) = self else return none
+  saved
+}
+
+pub fn Contents.stake(self) -> Stake {
+  match self {
+    :readable(saved) => Stake { book: saved.season.herd, unread_text: none }
+    :unreadable(text) => Stake { book: none, unread_text: text }
+  }
+}
+
+// Only the very book, or the very text, that the player agreed to lose is thrown away.
+pub fn Contents.start_over(edit self, agreed: Stake, seed: Seed) -> Bool {
+  claim result == (old @stake() == agreed)
+  claim if result and old self is :readable(saved) { agreed.book == saved.season.herd }
+  claim if result and old self is :unreadable(text) { agreed.unread_text == text }
+  claim if result { self == :readable(Saved(seed)) } else { self == old self }
+
+  if @stake() != agreed { return false }
+  self = :readable(Saved(seed))
+  true
+}
+
+// No move replaces a season, whether or not it can be read.
+pub fn Contents.play(edit self, move: Move, among: List<Rabbit>) {
+  claim match old self {
+    :readable(was) => self is :readable(now) and game.is_continuation(was.season, now.season)
+    :unreadable(text) => self == :unreadable(text)
+  }
+
+  if edit self is :readable(saved) { saved.play(move, among) }
 }

@@ -1,9 +1,9 @@
 // The season in progress, which is saved in the browser. Views can change it only through here.
-import json
 import storage
 import ./book { Book, Rabbit }
 import ./estimate
-import ./save { Move, Saved }
+import ./plan { Plan }
+import ./save { Contents, Move, Saved, Stake }
 
 var first_seed = new_seed()
 
@@ -14,29 +14,37 @@ var older_text = if Storage.get(:unsent, "season") is none {
   none
 }
 
-live older_save = json.try_decode<Saved>(@older_text else "")
-
 // This is the only area that outlasts a killed browser.
-live store = storage.slot("season", stand_in(), area: :unsent)
+live store = storage.slot(
+  "season",
+  stand_in(),
+  from_text: save.from_text,
+  to_text: save.to_text,
+  area: :unsent,
+)
 
-pub live is_save_unreadable =
-  @store.is_unreadable or (@store.found is none and @older_text is not none and @older_save is none)
+pub live is_save_unreadable = @store.value is :unreadable(_)
+pub live stake = @store.value.stake()
 
-pub live herd = @store.value.herd()
-pub live chosen = @store.value.chosen
+// These are empty while the save can't be read.
+pub live herd = @store.value.saved()?.herd() else Book()
+pub live chosen = @store.value.saved()?.chosen else Plan()
 pub live estimates = estimate.as_of(@herd, @herd.week)
 
 // These have nothing in them until the season is over.
-pub live past = @store.value.past()
-pub live exhibits = @store.value.exhibits()
+pub live past = @store.value.saved()?.past()
+pub live exhibits = @store.value.saved()?.exhibits() else []
 
 fn new_seed() -> u32 { u32(Random.below(1_000_000_000)) }
 
 // The season that's played while nothing is saved.
-fn stand_in() -> Saved { @older_save else Saved(@first_seed) }
+fn stand_in() -> Contents {
+  text = @older_text else return :readable(Saved(@first_seed))
+  save.from_text(text)
+}
 
-// Returns false if another tab has changed the book since the player agreed to lose it.
-pub fn start_over(agreed: Book) -> Bool {
+// Returns false if another tab has changed what's saved since the player agreed to lose it.
+pub fn start_over(agreed: Stake) -> Bool {
   seed = new_seed()
   @store.change(saved => saved.start_over(agreed, seed))
 }

@@ -171,10 +171,3 @@ test "a season that an older build saved carries on, and doesn't come back once 
   tab.reload()
   expect tab.count(css(".shed .tape-tag")) == 0
 }
-
-test "an older build's save that can't be read is reported until play goes on" {
-  tab = open_older_save("nibbled")
-  expect tab.is_visible("Your saved season couldn't be read, so this is a new one.")
-  tab.click("Measure Agnes")
-  expect tab.is_visible("5 measurements left") and tab.count(css(".alert")) == 0
-}

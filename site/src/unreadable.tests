@@ -10,14 +10,21 @@ fn saved_text(tab: BrowserTab) -> Text {
   tab.stored(:unsent, "season") else panic("nothing was saved")
 }
 
-test "filling from the book doesn't overwrite a damaged save" {
+test "a damaged save stays as it is, byte for byte, until a new season is agreed to" {
   tab = open_season(Game(77))
   tab.click("Measure Agnes")
   damaged = saved_text(tab).replace("readings", "readingz")
   tab.store(:unsent, "season", damaged)
   tab.reload()
-  if tab.is_visible("Fill from the book") { tab.click("Fill from the book") }
+  expect tab.has_text(role(:alert), "Your saved season can't be read.")
+  expect tab.texts(role(:button)) == ["How to play", "New season"]
+  for button in ["New season", "Cancel"] { tab.click(button) }
+  tab.reload()
   expect saved_text(tab) == damaged
+
+  for button in ["New season", "Start over"] { tab.click(button) }
+  expect tab.is_visible("Week 1 of 10") and tab.is_visible("6 measurements left")
+  expect tab.count(css(".tape-tag")) == 0 and saved_text(tab) != damaged
 }
 
 // Each way in which a save can come to be unreadable.
@@ -39,7 +46,7 @@ test "however it's spoiled and wherever it's kept, a save that can't be read off
   tab = open_tab("/")
   tab.store(area, "season", text)
   tab.reload()
-  expect tab.has_text(role(:alert), "couldn't be read") and tab.count(css(any_buttons)) == 0
+  expect tab.has_text(role(:alert), "can't be read") and tab.count(css(any_buttons)) == 0
   for button in ["New season", "Cancel"] { tab.click(button) }
   tab.reload()
   expect tab.stored(area, "season") == text and tab.count(role(:alert)) == 1
@@ -67,7 +74,7 @@ test "nothing that was begun before a save was spoiled goes on to replace it" {
   for button in buttons[..buttons.size - 1] { tab.click(button) }
   tab.store(:unsent, "season", "nibbled", is_heard)
   if not is_heard or tab.is_visible(last) { tab.click(last) }
-  expect saved_text(tab) == "nibbled" and tab.has_text(css(".alert"), "couldn't be read")
+  expect saved_text(tab) == "nibbled" and tab.has_text(css(".alert"), "can't be read")
 }
 
 test "a yes to losing a save that can't be read doesn't replace one that has taken its place" {
