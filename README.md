@@ -16,13 +16,14 @@ who began with the same rabbits: one trusts the book, one the tape, and one pick
 
 It's written in Stet, whose pages are experimental. It has been tried only in Chromium.
 
-## Questions for the owner
+## What the owner has decided
 
-- **Should letting a rabbit go leave its hutch empty?** Today the others in its row move up, so
-  replacing the first doe changes all three pairs. The planner shows the new pairs before you breed.
-- **Should "New season" keep the last book?** Today it asks first, and the book is then gone for good.
-- **Does it matter that a player can peek?** The genes are in the browser's save, where they can be
-  read or edited. Only a server could hide them.
+- **Letting a rabbit go leaves its hutch empty.** "Keep" takes the leftmost empty hutch in its row,
+  and "Fill from the book" gives the empty ones, left to right, to the best-ranked rabbits not yet
+  kept. A doe is paired with the buck directly below her. A rabbit can be dragged to any hutch in
+  its row, and the others move aside, empty or not.
+- **"New season" needn't keep the last book.** Asking first is enough.
+- **Peeking at the save doesn't matter.** It's among the limits below.
 
 ## The rules, and how they're kept
 
@@ -79,8 +80,15 @@ It's written in Stet, whose pages are experimental. It has been tried only in Ch
   the season is on, and the week has had fewer than six.
 - Proved: breeding succeeds just when the season is on, and the plan has three different does and
   three different bucks from the shed. Those pairs, in order, have four kits each.
-- Only tested: that "Keep", dragging and "Fill from the book" make the plan that you asked for.
 - Checked at run time, on each move and on loading: the saved plan has only rabbits from the shed.
+
+**Each hutch stays in its place, and the pairs that are bred are the pairs that were shown.**
+- Proved: keeping a rabbit, letting one go and filling from the book leave every other rabbit in the
+  hutch that it had.
+- Proved: the litters, in order, are those of the plan's three columns.
+- Only tested: that "Keep", dragging and "Fill from the book" put the rabbit where you asked, that
+  the page draws the plan, and that empty hutches outlast a reload. Seasons that were saved before
+  hutches could be left empty have the same pairs.
 
 **A tab that's out of date can't spoil your season.**
 - Proved: a move that was meant for another week or season does nothing. Nor does "Breed anyway" if
@@ -105,8 +113,12 @@ the book's breeder averages 180 mm, the tape's 169 and chance's 150.
 - Until the show, ears are drawn from the book, since true ones would give the game away.
   Differences are exaggerated.
 - In a chart, point at a dot to read it, or Tab to the chart and use Left, Right, Home and End.
-- One season is saved in the browser. On a first visit, nothing is saved until you make a move. If
-  two tabs save within a few milliseconds, the browser may lose one of the moves.
+- One season is saved in the browser. On a first visit, nothing is saved until you make a move.
+
+## Limits
+
+- If two tabs save within a few milliseconds, the browser may lose one of the moves.
+- A player can peek. The genes are in the browser's save, where they can be read or edited.
 
 ## The code
 

@@ -74,8 +74,8 @@ pub fn Game.breed(edit self, chosen: Plan) {
     @herd.rabbits.size == first + 12 and every i in 0..12 {
       @herd.rabbits[first + i].birth is some(birth)
         and birth.week == @herd.week
-        and birth.parents.doe == chosen.does.ids[i / 4]
-        and birth.parents.buck == chosen.bucks.ids[i / 4]
+        and birth.parents.doe == chosen.does.hutches[i / 4]
+        and birth.parents.buck == chosen.bucks.hutches[i / 4]
     }
   }
 
@@ -100,8 +100,8 @@ pub fn Game.truths(self) -> List<Truth>? {
 fn Game.allows(self, chosen: Plan) -> Bool {
   claim result
     == (@herd.week <= 10
-      and chosen.does.ids.size == 3
-      and chosen.bucks.ids.size == 3
+      and not chosen.does.hutches.has(none)
+      and not chosen.bucks.hutches.has(none)
       and chosen.suits(@herd))
 
   not @herd.is_closed() and chosen.is_full() and chosen.suits(@herd)

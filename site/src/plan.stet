@@ -1,49 +1,92 @@
-// Who gets the six hutches next week. The first doe is paired with the first buck, and so on.
+// Who gets the six hutches next week. Each doe is paired with the buck directly below her.
 import json { Json }
 import ./book { Book, Pair, RabbitId, Sex }
 
 pub const pair_count = 3
 
-// The three hutches for one sex.
-pub type Row { pub readonly ids: List<RabbitId> }
-  claim @ids.size <= pair_count
-  // allow(slow-guard): a row has three rabbits at most.
-  claim every later in 0..@ids.size {
-    every earlier in 0..later { @ids[earlier] != @ids[later] }
+// A hutch's place in its row, from the left.
+pub type Column = Size where it < pair_count
+
+// The three hutches for one sex. Any of them may be empty, and no rabbit has two.
+pub type Row { pub readonly hutches: List<RabbitId?> }
+  claim @hutches.size == pair_count
+  claim every later in 0..pair_count {
+    every earlier in 0..later {
+      @hutches[later] is none or @hutches[earlier] != @hutches[later]
+    }
   }
 
 pub data Plan { does: Row, bucks: Row }
 
-pub Row is Json
+// Older builds saved only the ids, and kept those rabbits to the left. They can still read this.
+pub data SavedRow is Json { ids: List<RabbitId>, columns: List<Column> = [0, 1, 2] }
+
+pub Row is StandIn {
+  fn stand_in(self) -> SavedRow {
+    SavedRow {
+      ids: @hutches.filter_map(tenant => tenant),
+      columns: columns().filter(column => @hutches[column] is not none),
+    }
+  }
+
+  fn from_stand_in(take saved: SavedRow) -> Row? {
+    var row = Row()
+    for i, id in saved.ids {
+      column = try saved.columns.get(i)
+      if row.has(id) or row.hutches[column] is not none { return none }
+      row.hutches[column] = id
+    }
+
+    row
+  }
+}
+
 pub Plan is Json
+
+pub fn columns() -> List<Column> { [0, 1, 2] }
+
+fn Row.new() -> Row { Row { hutches: [none, none, none] } }
+
+pub fn Row.has(self, id: RabbitId) -> Bool { @hutches.has(id) }
 
 // Returns false if the hutches are full, or the rabbit has one already.
 pub fn Row.add(edit self, id: RabbitId) -> Bool {
-  claim result == (old @ids.size < 3 and not old @ids.has(id))
-  claim if result { @ids == old @ids + [id] } else { identical(self, old self) }
+  claim result == (old @hutches.has(none) and not old @hutches.has(id))
+  claim if not result { identical(self, old self) }
 
-  if @ids.size == pair_count or @ids.has(id) { return false }
-  @ids.push(id)
+  // It takes the leftmost empty hutch, and no other changes.
+  claim if result {
+    every column, was in old @hutches {
+      is_leftmost_empty = was is none and not (old @hutches)[..column].has(none)
+      @hutches[column] == if is_leftmost_empty { some(id) } else { was }
+    }
+  }
+
+  if @has(id) { return false }
+  column = @hutches.find(none) else return false
+  @hutches[column] = id
   true
 }
 
 pub fn Row.remove(edit self, id: RabbitId) {
-  claim not @ids.has(id)
-  claim every other in old @ids { other == id or @ids.has(other) }
+  claim every column, was in old @hutches {
+    @hutches[column] == if was == id { none } else { was }
+  }
 
-  if @ids.find(id) is some(at) { _ = @ids.remove(at) }
+  if @hutches.find(id) is some(column) { @hutches[column] = none }
 }
 
-// Puts a rabbit just before another, or else at the end.
-pub fn Row.move(edit self, id: RabbitId, next: RabbitId?) {
-  claim is_permutation(@ids, old @ids)
+// The other hutches move aside and keep their order, whether or not they're empty.
+pub fn Row.move(edit self, id: RabbitId, to: Column) {
+  claim if old @hutches.has(id) { @hutches[to] == id } else { identical(self, old self) }
+  claim @hutches.filter(tenant => tenant != id) == old @hutches.filter(tenant => tenant != id)
 
-  from = @ids.find(id) else return
-  _ = @ids.remove(from)
-  @ids.insert(@ids.find_where(other => other == next) else @ids.size, id)
+  from = @hutches.find(id) else return
+  _ = @hutches.remove(from)
+  @hutches.insert(to, id)
 }
 
-pub fn Plan.new() -> Plan { Plan { does: Row { ids: [] }, bucks: Row { ids: [] } } }
+pub fn Plan.new() -> Plan { Plan { does: Row(), bucks: Row() } }
 
 pub fn Plan.row(self, sex: Sex) -> edit Row {
   match sex {
@@ -52,39 +95,67 @@ pub fn Plan.row(self, sex: Sex) -> edit Row {
   }
 }
 
-pub fn Plan.has(self, id: RabbitId) -> Bool { @does.ids.has(id) or @bucks.ids.has(id) }
+pub fn Plan.has(self, id: RabbitId) -> Bool { @does.has(id) or @bucks.has(id) }
 
-pub fn Plan.vacancies(self, sex: Sex) -> Int { pair_count - @row(sex).ids.size }
+pub fn Plan.has_room(self, sex: Sex) -> Bool { @row(sex).hutches.has(none) }
 
-pub fn Plan.is_full(self) -> Bool { @vacancies(:doe) == 0 and @vacancies(:buck) == 0 }
+pub fn Plan.is_full(self) -> Bool { not @has_room(:doe) and not @has_room(:buck) }
 
 // Whether everyone in the plan lives in the shed, and is in the right row.
 pub fn Plan.suits(self, herd: Book) -> Bool {
   claim result
-    == (every id in @does.ids {
-      herd.is_resident(id, herd.week) and herd.rabbits[id].sex == :doe
+    == (every tenant in @does.hutches {
+      if tenant is some(id) {
+        herd.is_resident(id, herd.week) and herd.rabbits[id].sex == :doe
+      }
     }
-      and every id in @bucks.ids {
-        herd.is_resident(id, herd.week) and herd.rabbits[id].sex == :buck
+      and every tenant in @bucks.hutches {
+        if tenant is some(id) {
+          herd.is_resident(id, herd.week) and herd.rabbits[id].sex == :buck
+        }
       })
 
-  @does.ids.all(id => is_available(herd, id, :doe))
-    and @bucks.ids.all(id => is_available(herd, id, :buck))
+  @does.hutches.all(tenant => is_suitable(herd, tenant, :doe))
+    and @bucks.hutches.all(tenant => is_suitable(herd, tenant, :buck))
 }
 
-fn is_available(herd: Book, id: RabbitId, sex: Sex) -> Bool {
+fn is_suitable(herd: Book, tenant: RabbitId?, sex: Sex) -> Bool {
+  id = tenant else return true
   herd.is_resident(id, herd.week) and herd.rabbits[id].sex == sex
 }
 
-// Gives each empty hutch to the first of these rabbits that can have it.
+// Whether every rabbit that had a hutch still has that very one, unless it's the one that's
+// leaving.
+pub spec fn moves_nobody(earlier: Plan, later: Plan, leaving: RabbitId?) -> Bool {
+  every column in 0..pair_count {
+    (doe, buck) = (earlier.does.hutches[column], earlier.bucks.hutches[column])
+    (doe is none or doe == leaving or later.does.hutches[column] == doe)
+      and (buck is none or buck == leaving or later.bucks.hutches[column] == buck)
+  }
+}
+
+// Gives each empty hutch, from the left, to the first of these rabbits that can have it.
 pub fn Plan.fill(edit self, herd: Book, favorites: [RabbitId]) {
-  claim @does.ids[..old @does.ids.size] == old @does.ids
-    and @bucks.ids[..old @bucks.ids.size] == old @bucks.ids
+  claim moves_nobody(old self, self, none)
 
   for id in favorites { _ = @row(herd.rabbits[id].sex).add(id) }
 }
 
+pub fn Plan.pair(self, column: Column) -> Pair? {
+  claim match result {
+    some(pair) => pair.doe == @does.hutches[column] and pair.buck == @bucks.hutches[column]
+    none => @does.hutches[column] is none or @bucks.hutches[column] is none
+  }
+
+  Pair { doe: try @does.hutches[column], buck: try @bucks.hutches[column] }
+}
+
 pub fn Plan.pairs(self) -> List<Pair> {
-  count = min(@does.ids.size, @bucks.ids.size)
-  List.filled_by(count, i => Pair { doe: @does.ids[i], buck: @bucks.ids[i] })
+  claim if @is_full() {
+    result.size == 3 and every column, pair in result {
+      pair.doe == @does.hutches[column] and pair.buck == @bucks.hutches[column]
+    }
+  }
+
+  columns().filter_map(column => @pair(column))
 }

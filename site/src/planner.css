@@ -9,12 +9,9 @@
 .thirds { display: grid; grid-template-columns: repeat(3, minmax(0, 1fr)); gap: 6px; min-height: 0; margin: 0; padding: 0 }
 .hint { grid-column: 1 / -1 }
 
-/* The kept rabbits lie on top of the empty hutches. */
-.hutch-row { display: grid }
-.hutch-row > .thirds { grid-area: 1 / 1 }
-
 .vacancy {
   display: grid;
+  flex: 1;
   place-items: center;
   height: 2rem;
   border: 1px dashed var(--muted-foreground);
@@ -34,6 +31,9 @@
   border-radius: 6px;
   background: color-mix(in srgb, var(--kept) 14%, var(--paper));
 }
+
+.hutch-row :global(li:has(.vacancy)) { padding: 0; border: 0; background: none; cursor: default }
+.hutch-row :global(li:has(.vacancy) button) { display: none }
 
 .let-go { flex: none; width: 1.5rem; min-width: 0; height: 100%; min-height: 0; margin: 0; padding: 0 }
 .tenant { flex: 1; font-family: var(--font-heading); font-size: clamp(0.78rem, 2vw, 0.95rem); text-align: center }

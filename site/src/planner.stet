@@ -15,7 +15,7 @@ pub view KeepButton(id: RabbitId) {
   fn toggle() {
     if @is_kept {
       session.play(:let_go(id))
-    } else if session.chosen.vacancies(@rabbit.sex) > 0 {
+    } else if session.chosen.has_room(@rabbit.sex) {
       session.play(:keep(id))
     } else {
       toasts.show(
@@ -61,7 +61,10 @@ pub view Planner() {
       <HutchRow sex={:doe}/>
       <HutchRow sex={:buck}/>
       <div class="thirds">
-        for pair in session.chosen.pairs() key pair.doe { <Outlook pair={pair} ties={@ties}/> }
+        for column in plan.columns() {
+          pair = session.chosen.pair(column) else continue
+          <Outlook pair={pair} ties={@ties} style.grid-column="{column + 1}"/>
+        }
         if session.chosen.pairs().is_empty() {
           <small class="hint">
             "Each doe is paired with the buck below her. Drag to change partners."
@@ -81,23 +84,39 @@ pub view Planner() {
   </section>
 }
 
+// An empty hutch is known by how many are to its left, which a drag doesn't change.
+type Hutch = taken(RabbitId) | empty(Int)
+
 view HutchRow(sex: Sex) {
+  live tenants = session.chosen.row(sex).hutches
+  live hutches: List<Hutch> = plan.columns().map(column => match @tenants[column] {
+    some(id) => Hutch.taken(id)
+    none => Hutch.empty(@tenants[..column].count(tenant => tenant is none))
+  })
+
   <div class="hutch-row" data-sex={sex.name}>
-    <div class="thirds" aria-hidden="true">
-      for _ in 0..plan.pair_count {
-        <span class="vacancy">"Keep a {sex.name} {words.sign(sex)}"</span>
-      }
-    </div>
     <Sortable
       class="thirds"
-      items={session.chosen.row(sex).ids}
-      id={id => id}
-      name={id => session.herd.rabbits[id].name}
+      items={@hutches}
+      id={hutch => hutch}
+      name={hutch => if hutch is :taken(id) {
+        session.herd.rabbits[id].name
+      } else {
+        "an empty hutch"
+      }}
       label="Next week's {sex.name}s"
       flow={:across}
-      on.move={session.play(:put_before(value.id, value.before))}
+      on.move={if value.id is :taken(id) { session.play(:put(id, value.to.index)) }}
     >
-      view row(id) { <Tenant id={id}/> }
+      view row(hutch) {
+        match hutch {
+          :taken(id) => <Tenant id={id}/>
+          // It moves aside for a rabbit, but can't be picked up.
+          :empty(_) => <span class="vacancy" on.pointerdown={event.stop_propagation()}>
+            "Keep a {sex.name} {words.sign(sex)}"
+          </span>
+        }
+      }
     </Sortable>
   </div>
 }
@@ -111,11 +130,11 @@ view Tenant(id: RabbitId) {
   </button>
 }
 
-view Outlook(pair: Pair, ties: Kinship) {
+view Outlook(pair: Pair, ties: Kinship, ...small) {
   live midway = (session.estimates[pair.doe].best + session.estimates[pair.buck].best + 1) / 2
   live percent = ties.percent(pair.doe, pair.buck)
 
-  <small class="outlook">
+  <small class="outlook" ...>
     "kits near {@midway} mm"
     if @percent > 0 {
       <span

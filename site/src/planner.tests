@@ -1,4 +1,6 @@
-import test_tabs { css, open_tab }
+import json
+import test_tabs { BrowserTab, css, open_tab }
+import ./game { Game }
 import ./visits { first_readings, keep_all, measure_all, open_season }
 
 with test_tabs
@@ -28,7 +30,7 @@ test "a fourth doe has to wait until another is let go" {
   expect tab.is_visible("You're keeping three does already. Let one go to make room for Sorrel.")
   tab.click("Let Agnes go")
   keep_all(tab, ["Sorrel", "Brie"])
-  expect tab.texts(css(".tenant")) == ["Misty", "Sorrel"]
+  expect tab.texts(css(".tenant")) == ["Sorrel", "Misty"]
 }
 
 test "the book fills only the hutches that are empty" {
@@ -98,4 +100,92 @@ test "a yes in one tab doesn't breed a later week, or another season" {
 
   first.click("Breed anyway")
   expect first.is_visible("Week {week} of 10") and first.count(css(".tenant")) == 6
+}
+
+const founders = ["Agnes", "Mabel", "Winnie", "Albert", "Monty", "Walter"]
+
+fn with_founders_kept() -> BrowserTab {
+  tab = open_season(Game(77))
+  keep_all(tab, founders)
+  tab
+}
+
+// The does' hutches and then the bucks', with a dash for one that's empty.
+fn hutches(tab: BrowserTab) -> List<Text> {
+  tab.texts(css(".hutch-row :is(.tenant, .vacancy)"))
+    .map(text => if text.starts_with("Keep a") { "-" } else { text })
+}
+
+// For each column, whether an outlook is drawn under it.
+fn outlook_columns(tab: BrowserTab) -> List<Bool> {
+  outlooks = tab.bounding_boxes(css(".outlook"))
+  tab.bounding_boxes(css(`[data-sex="buck"] li`))
+    .map(hutch => outlooks.any(box => (box.x - hutch.x).abs() < 1.0))
+}
+
+test "replacing the first doe leaves the other two pairs alone" {
+  tab = with_founders_kept()
+  tab.click(each("Let Agnes go", "Keep Agnes"))
+  for _ in 0..2 {
+    expect hutches(tab) == ["-", "Mabel", "Winnie", "Albert", "Monty", "Walter"]
+    expect tab.texts(css(".outlook")) == ["kits near 150 mm", "kits near 150 mm"]
+    expect outlook_columns(tab) == [false, true, true] and tab.is_disabled("Breed generation 1")
+    tab.reload()
+  }
+
+  for button in ["Keep Cherry", "Breed generation 1", "Breed anyway"] { tab.click(button) }
+  expect tab.texts(css(".hutch .name"))
+    == ["Cherry ♀", "Albert ♂", "Mabel ♀", "Monty ♂", "Winnie ♀", "Walter ♂"]
+}
+
+test "the book gives the empty hutches, from the left, to its best rabbits" {
+  tab = with_founders_kept()
+  tab.click("Measure Ribbon")
+  expect tab.texts(css(".shed .tape-tag")) == ["124?"]
+  for button in ["Let Agnes go", "Let Winnie go", "Fill from the book"] { tab.click(button) }
+  expect hutches(tab) == ["Winnie", "Mabel", "Cherry", "Albert", "Monty", "Walter"]
+}
+
+test "an empty hutch moves aside for a rabbit, by a drag, the keys or two taps" {
+  tab = with_founders_kept()
+  tab.click("Let Agnes go")
+  match each("drag", "keys", "taps") {
+    "drag" => tab.drag(css(".tenant", text: "Winnie"), css(".vacancy"))
+    "keys" => {
+      tab.focus("Move Winnie")
+      for key in ["space", "left", "left", "space"] { tab.press(key) }
+    }
+    else => {
+      tab.tap("Move Winnie")
+      tab.tap(css(".vacancy"))
+    }
+  }
+
+  expect hutches(tab)[..3] == ["Winnie", "-", "Mabel"]
+  expect outlook_columns(tab) == [true, false, true]
+  tab.click("Keep Peach")
+  expect hutches(tab) == ["Winnie", "Peach", "Mabel", "Albert", "Monty", "Walter"]
+}
+
+test "a lone rabbit can reach any hutch, and has a partner only directly below" {
+  tab = open_season(Game(77))
+  keep_all(tab, ["Agnes", "Albert"])
+  tab.drag(css(".tenant", text: "Agnes"), css(`[data-sex="doe"] li:nth-child(3)`))
+  expect hutches(tab) == ["-", "-", "Agnes", "Albert", "-", "-"] and tab.count(css(".outlook")) == 0
+  tab.focus("Move Albert")
+  for key in ["space", "right", "right", "space"] { tab.press(key) }
+  tab.reload()
+  expect hutches(tab) == ["-", "-", "Agnes", "-", "-", "Albert"]
+  expect outlook_columns(tab) == [false, false, true]
+}
+
+test "a season that was saved before hutches could be left empty has the same pairs" {
+  var season = Game(77)
+  _ = season.measure(6)
+  tab = open_tab("/")
+  chosen = `{"does":{"ids":[2,10]},"bucks":{"ids":[3]}}`
+  tab.store(:unsent, "season", `{"season":` + json.encode(season) + `,"chosen":` + chosen + "}")
+  tab.reload()
+  expect tab.texts(css(`[aria-label="Ribbon, a doe"] .tape-tag`)) == ["124?"]
+  expect hutches(tab) == ["Mabel", "Cherry", "-", "Monty", "-", "-"]
 }

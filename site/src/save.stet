@@ -6,13 +6,13 @@ import ./estimate
 import ./game { Game, Seed }
 import ./hindsight { Hindsight }
 import ./judging { Exhibit }
-import ./plan { Plan, Row }
+import ./plan { Column, Plan, Row }
 
 pub type Move =
   | measure(RabbitId)
   | keep(RabbitId)
   | let_go(RabbitId)
-  | put_before(RabbitId, next: RabbitId?)
+  | put(RabbitId, Column)
   | fill_from_book
   | breed(agreed: Plan)
 
@@ -47,6 +47,13 @@ pub fn Saved.play(edit self, move: Move, among: List<Rabbit>) {
     @chosen == old @chosen and @season == (old @season).after_measuring(id)
   }
 
+  // Keeping, letting go and filling never move another rabbit's hutch.
+  claim if move is :keep(_) or move is :fill_from_book {
+    plan.moves_nobody(old @chosen, @chosen, none)
+  }
+
+  claim if move is :let_go(id) { plan.moves_nobody(old @chosen, @chosen, id) }
+
   claim if move is :breed(agreed) {
     if agreed == old @chosen and among == old @season.herd.rabbits {
       @season == ((old @season).after_breeding(agreed) else old @season)
@@ -65,7 +72,7 @@ pub fn Saved.play(edit self, move: Move, among: List<Rabbit>) {
     :measure(id) => _ = @season.measure(id) catch game.Refusal(_) { return }
     :keep(id) => @change_row(id, (edit row) => _ = row.add(id))
     :let_go(id) => @change_row(id, (edit row) => row.remove(id))
-    :put_before(id, next) => @change_row(id, (edit row) => row.move(id, next))
+    :put(id, column) => @change_row(id, (edit row) => row.move(id, column))
     :fill_from_book => {
       standings = estimate.ranking(@season.herd, @season.herd.week)
       @chosen.fill(@season.herd, standings.map(standing => standing.id))

@@ -54,7 +54,9 @@ test "however it's spoiled and wherever it's kept, a save that can't be read off
   for button in ["New season", "Start over"] { tab.click(button) }
   tab.reload()
   expect tab.is_visible("Week 1 of 10") and tab.count(css(".tape-tag")) == 0
-  expect tab.count(role(:alert)) == 0 and tab.count(css(any_buttons)) == 37
+
+  // Each rabbit has two buttons, each hutch a handle, and then there's "Fill from the book".
+  expect tab.count(role(:alert)) == 0 and tab.count(css(any_buttons)) == 18 * 2 + 6 + 1
 }
 
 // A first visit's season is also what stands in for a missing save, so it's the easiest to mistake.
