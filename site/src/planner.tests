@@ -1,5 +1,5 @@
 import json
-import test_tabs { BrowserTab, css, open_tab }
+import test_tabs { BrowserTab, css, open_tab, wait }
 import ./game { Game }
 import ./visits { first_readings, keep_all, measure_all, open_season }
 
@@ -188,4 +188,24 @@ test "a season that was saved before hutches could be left empty has the same pa
   tab.reload()
   expect tab.texts(css(`[aria-label="Ribbon, a doe"] .tape-tag`)) == ["124?"]
   expect hutches(tab) == ["Mabel", "Cherry", "-", "Monty", "-", "-"]
+}
+
+// The names in a row, as they're drawn from left to right.
+fn drawn(tab: BrowserTab, sex: Str) -> List<Text> {
+  tenants = css(`[data-sex="` + sex + `"] .tenant`)
+  (names, boxes) = (tab.texts(tenants), tab.bounding_boxes(tenants))
+  List.filled_by(names.size, i => i).sorted_by(i => boxes[i].x.to_int_clamped()).map(i => names[i])
+}
+
+test "pressing Breed with a doe still in hand doesn't breed her from the hutch that she's left" {
+  tab = with_founders_kept()
+  measure_all(tab, List.filled(6, "Ribbon"))
+  tab.focus("Move Agnes")
+  for key in ["space", "right"] { tab.press(key) }
+  wait(1s)
+  expect drawn(tab, "doe") == ["Mabel", "Agnes", "Winnie"]
+  tab.point_at(css(".actions .primary"), 9.0, 9.0)
+  tab.pointer_down()
+  tab.pointer_up()
+  expect tab.is_visible("Week 1 of 10") or tab.texts(css(".hutch .name"))[0] == "Mabel ♀"
 }
