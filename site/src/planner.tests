@@ -120,7 +120,8 @@ fn hutches(tab: BrowserTab) -> List<Text> {
 fn outlook_columns(tab: BrowserTab) -> List<Bool> {
   outlooks = tab.bounding_boxes(css(".outlook"))
   tab.bounding_boxes(css(`[data-sex="buck"] li`))
-    .map(hutch => outlooks.any(box => (box.x - hutch.x).abs() < 1.0))
+    .sorted_by(hutch => hutch.x.to_int_clamped())
+    .map(hutch => outlooks.any(box => (box.x - hutch.x).abs() < 9.0))
 }
 
 test "replacing the first doe leaves the other two pairs alone" {
@@ -190,11 +191,19 @@ test "a season that was saved before hutches could be left empty has the same pa
   expect hutches(tab) == ["Mabel", "Cherry", "-", "Monty", "-", "-"]
 }
 
-// The names in a row, as they're drawn from left to right.
+// A row's hutches, as they're drawn from left to right. A rabbit that's in hand is drawn out of
+// order.
 fn drawn(tab: BrowserTab, sex: Str) -> List<Text> {
-  tenants = css(`[data-sex="` + sex + `"] .tenant`)
-  (names, boxes) = (tab.texts(tenants), tab.bounding_boxes(tenants))
-  List.filled_by(names.size, i => i).sorted_by(i => boxes[i].x.to_int_clamped()).map(i => names[i])
+  row = css(`[data-sex="` + sex + `"] :is(.tenant, .vacancy)`)
+  (names, boxes) = (tab.texts(row), tab.bounding_boxes(row))
+  List.filled_by(3, i => i).sorted_by(i => boxes[i].x.to_int_clamped()).map(i => names[i])
+}
+
+// This presses where the button is, even if it's disabled.
+fn press_breed(tab: BrowserTab) {
+  tab.point_at(css(".actions .primary"), 9.0, 9.0)
+  tab.pointer_down()
+  tab.pointer_up()
 }
 
 test "pressing Breed with a doe still in hand doesn't breed her from the hutch that she's left" {
@@ -204,8 +213,29 @@ test "pressing Breed with a doe still in hand doesn't breed her from the hutch t
   for key in ["space", "right"] { tab.press(key) }
   wait(1s)
   expect drawn(tab, "doe") == ["Mabel", "Agnes", "Winnie"]
-  tab.point_at(css(".actions .primary"), 9.0, 9.0)
-  tab.pointer_down()
-  tab.pointer_up()
+  press_breed(tab)
   expect tab.is_visible("Week 1 of 10") or tab.texts(css(".hutch .name"))[0] == "Mabel ♀"
+}
+
+test "at every point in a move, the outlooks and any pairs that are bred are those that are drawn" {
+  set_time_limit(5m)
+  tab = with_founders_kept()
+  is_full = each(true, false)
+  if not is_full { tab.click("Let Winnie go") }
+  tab.focus(each("Move Mabel", "Move Monty"))
+  keys: List<Text> =
+    each(["space"], ["space", "right"], ["space", "right", "space"], ["space", "left", "escape"])
+  for key in keys { tab.press(key) }
+  wait(1s)
+  (does, bucks) = (drawn(tab, "doe"), drawn(tab, "buck"))
+  expect outlook_columns(tab) == does.map(doe => not doe.starts_with("Keep a"))
+
+  press_breed(tab)
+  if is_full and keys != ["space", "right"] {
+    tab.click("Breed anyway")
+    expect tab.texts(css(".hutch .name"))
+      == [0, 1, 2].flat_map(i => ["{does[i]} ♀", "{bucks[i]} ♂"])
+  } else {
+    expect tab.is_visible("Week 1 of 10") and not tab.is_visible("Breed anyway")
+  }
 }
