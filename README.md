@@ -89,6 +89,7 @@ It's written in Stet, whose pages are experimental. It has been tried only in Ch
 - Only tested: that "Keep", dragging and "Fill from the book" put the rabbit where you asked, that
   the page draws the plan, and that empty hutches outlast a reload. Seasons that were saved before
   hutches could be left empty have the same pairs.
+- Only tested: you can't breed while a rabbit is in hand over another hutch.
 
 **A tab that's out of date can't spoil your season.**
 - Proved: a move that was meant for another week or season does nothing. Nor does "Breed anyway" if

@@ -1,10 +1,10 @@
 // Choosing next week's pairs, and breeding them.
-import extra/sortable { Sortable }
+import extra/sortable
 import widgets/dialog
 import widgets/toasts
-import ./book { Pair, RabbitId, Sex }
+import ./book { Book, Pair, RabbitId, Sex }
 import ./kinship { Kinship }
-import ./plan
+import ./plan { Plan, Row }
 import ./session
 import ./words
 
@@ -53,19 +53,61 @@ action breed() {
   Window.focus("masthead")
 }
 
+// An empty hutch is known by how many are to its left, which a drag doesn't change.
+type Hutch = taken(RabbitId) | empty(Int)
+
+fn hutches_of(row: Row) -> List<Hutch> {
+  plan.columns().map(column => match row.hutches[column] {
+    some(id) => Hutch.taken(id)
+    none => Hutch.empty(row.hutches[..column].count(tenant => tenant is none))
+  })
+}
+
+fn name_of(hutch: Hutch, herd: Book) -> Text {
+  if hutch is :taken(id) { herd.rabbits[id].name } else { "an empty hutch" }
+}
+
+fn put_down(move: sortable.Move<Hutch>) {
+  if move.id is :taken(id) { session.play(:put(id, move.to.index)) }
+}
+
+// A rabbit that's in hand is drawn where it would land.
+fn as_drawn(take row: Row, in_hand: sortable.Move<Hutch>?) -> Row {
+  if in_hand is some(move) and move.id is :taken(id) { row.move(id, move.to.index) }
+  row
+}
+
 pub view Planner() {
   live ties = Kinship(session.herd.rabbits)
+  live does = sortable.board(
+    [hutches_of(session.chosen.does)],
+    hutch => hutch,
+    hutch => name_of(hutch, session.herd),
+    flow: :across,
+    on.move: put_down(value),
+  )
+  live bucks = sortable.board(
+    [hutches_of(session.chosen.bucks)],
+    hutch => hutch,
+    hutch => name_of(hutch, session.herd),
+    flow: :across,
+    on.move: put_down(value),
+  )
+  live shown = Plan {
+    does: as_drawn(session.chosen.does, @does.planned),
+    bucks: as_drawn(session.chosen.bucks, @bucks.planned),
+  }
 
   <section class="planner paper" aria-label="Next week's pairs">
     <div class="pairs">
-      <HutchRow sex={:doe}/>
-      <HutchRow sex={:buck}/>
+      <HutchRow sex={:doe} board={@does}/>
+      <HutchRow sex={:buck} board={@bucks}/>
       <div class="thirds">
         for column in plan.columns() {
-          pair = session.chosen.pair(column) else continue
+          pair = @shown.pair(column) else continue
           <Outlook pair={pair} ties={@ties} style.grid-column="{column + 1}"/>
         }
-        if session.chosen.pairs().is_empty() {
+        if @shown.pairs().is_empty() {
           <small class="hint">
             "Each doe is paired with the buck below her. Drag to change partners."
           </small>
@@ -76,7 +118,11 @@ pub view Planner() {
       <button disabled={session.chosen.is_full()} on.click={session.play(:fill_from_book)}>
         "Fill from the book"
       </button>
-      <button class="primary" disabled={not session.chosen.is_full()} on.click={breed()}>
+      <button
+        class="primary"
+        disabled={not @shown.is_full() or @shown != session.chosen}
+        on.click={breed()}
+      >
         "Breed generation {session.herd.week}"
       </button>
       <small>"The rest go to pet homes."</small>
@@ -84,30 +130,9 @@ pub view Planner() {
   </section>
 }
 
-// An empty hutch is known by how many are to its left, which a drag doesn't change.
-type Hutch = taken(RabbitId) | empty(Int)
-
-view HutchRow(sex: Sex) {
-  live tenants = session.chosen.row(sex).hutches
-  live hutches: List<Hutch> = plan.columns().map(column => match @tenants[column] {
-    some(id) => Hutch.taken(id)
-    none => Hutch.empty(@tenants[..column].count(tenant => tenant is none))
-  })
-
+view HutchRow(sex: Sex, board: sortable.board<Hutch, Hutch>) {
   <div class="hutch-row" data-sex={sex.name}>
-    <Sortable
-      class="thirds"
-      items={@hutches}
-      id={hutch => hutch}
-      name={hutch => if hutch is :taken(id) {
-        session.herd.rabbits[id].name
-      } else {
-        "an empty hutch"
-      }}
-      label="Next week's {sex.name}s"
-      flow={:across}
-      on.move={if value.id is :taken(id) { session.play(:put(id, value.to.index)) }}
-    >
+    <sortable.Column class="thirds" board={board} index={0} label="Next week's {sex.name}s">
       view row(hutch) {
         match hutch {
           :taken(id) => <Tenant id={id}/>
@@ -117,7 +142,7 @@ view HutchRow(sex: Sex) {
           </span>
         }
       }
-    </Sortable>
+    </sortable.Column>
   </div>
 }
 

@@ -118,10 +118,9 @@ fn hutches(tab: BrowserTab) -> List<Text> {
 
 // For each column, whether an outlook is drawn under it.
 fn outlook_columns(tab: BrowserTab) -> List<Bool> {
-  outlooks = tab.bounding_boxes(css(".outlook"))
-  tab.bounding_boxes(css(`[data-sex="buck"] li`))
-    .sorted_by(hutch => hutch.x.to_int_clamped())
-    .map(hutch => outlooks.any(box => (box.x - hutch.x).abs() < 9.0))
+  pairs = tab.bounding_box(css(".pairs"))
+  middles = tab.bounding_boxes(css(".outlook")).map(box => box.x + box.width / 2.0 - pairs.x)
+  [1.0, 3.0, 5.0].map(sixths => middles.any(x => (x - pairs.width * sixths / 6.0).abs() < 5.0))
 }
 
 test "replacing the first doe leaves the other two pairs alone" {
@@ -201,7 +200,8 @@ fn drawn(tab: BrowserTab, sex: Str) -> List<Text> {
 
 // This presses where the button is, even if it's disabled.
 fn press_breed(tab: BrowserTab) {
-  tab.point_at(css(".actions .primary"), 9.0, 9.0)
+  (actions, button) = (tab.bounding_box(css(".actions")), tab.bounding_box("Breed generation 1"))
+  tab.point_at(css(".actions"), 9.0, button.y - actions.y + 9.0)
   tab.pointer_down()
   tab.pointer_up()
 }
@@ -214,12 +214,13 @@ test "pressing Breed with a doe still in hand doesn't breed her from the hutch t
   wait(1s)
   expect drawn(tab, "doe") == ["Mabel", "Agnes", "Winnie"]
   press_breed(tab)
-  expect tab.is_visible("Week 1 of 10") or tab.texts(css(".hutch .name"))[0] == "Mabel ♀"
+  expect tab.is_visible("Week 1 of 10")
 }
 
 test "at every point in a move, the outlooks and any pairs that are bred are those that are drawn" {
   set_time_limit(5m)
-  tab = with_founders_kept()
+  tab = open_season(Game(77))
+  tab.click("Fill from the book")
   is_full = each(true, false)
   if not is_full { tab.click("Let Winnie go") }
   tab.focus(each("Move Mabel", "Move Monty"))
