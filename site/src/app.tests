@@ -40,6 +40,20 @@ fn with_extreme_genes(season: Game, is_long: fn(Int) -> Bool) -> Game {
   json.decode<Game>(rest + `"bodies":[` + bodies.join(",") + "]}")
 }
 
+// What's written and drawn on the rabbit's page that's open, which is then closed.
+fn read_page(tab: BrowserTab) -> List<Text> {
+  var seen = tab.texts(role(:dialog)) + ["{tab.count(css(".entry *"))} elements"]
+  for (part, name) in [
+    (".entry g:first-of-type > .ear > .fur", "d"),
+    (".entry li:last-child .guess", "cx"),
+  ] {
+    seen.push(tab.attribute(css(part), name) else panic("{part} has no {name}"))
+  }
+
+  tab.press("escape")
+  seen
+}
+
 // The words on every screen, and how each rabbit in the shed is drawn.
 fn tour(season: Game) -> List<Text> {
   tab = open_season(season)
@@ -59,8 +73,13 @@ fn tour(season: Game) -> List<Text> {
     }
 
     tab.click("Look up {rabbit.name}")
-    seen.append(tab.texts(role(:dialog)))
-    tab.press("escape")
+    seen.append(read_page(tab))
+  }
+
+  // In week ten, this is a rabbit from each generation that has left.
+  for id in 2..season.herd.rabbits.size - 12 by 11 {
+    tab.press_in(css("#tree-{id}"), "enter")
+    seen.append(read_page(tab))
   }
 
   tab.click(role(:tab, "Every reading"))

@@ -131,3 +131,20 @@ pub fn Book.is_resident(self, id: RabbitId, week: Int) -> Bool {
       kit => kit.birth is some(birth) and birth.week == week and birth.parents.has(id)
     )
 }
+
+// The last week that a rabbit spent in the shed, if it's no longer there.
+pub fn Book.week_left(self, id: RabbitId) -> Int? {
+  claim every week in 1..=@week {
+    (result == week)
+      == (week < @week
+        and @is_resident(id, week)
+        and every later in week + 1..=@week { not @is_resident(id, later) })
+  }
+
+  if @is_resident(id, @week) { return none }
+  for week in reverse 1..@week {
+    if @is_resident(id, week) { return week }
+  }
+
+  none
+}

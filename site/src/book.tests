@@ -31,3 +31,14 @@ test "a saved book reads back, unless a reading is of a rabbit that isn't in it"
   expect json.try_decode<Book>(saved) == herd
   expect json.try_decode<Book>(saved.replace(`"rabbit":4`, `"rabbit":8`)) is none
 }
+
+test "a rabbit leaves in the week that it isn't kept" {
+  var herd = book_of(two_families)
+  herd.turn_page()
+  herd.enter(kit("Cora", :doe, 4, 3, week: 2))
+  herd.enter(kit("Cal", :buck, 4, 3, week: 2))
+  herd.turn_page()
+  herd.enter(kit("Dora", :doe, 4, 9, week: 3))
+  expect [RabbitId(0), 3, 8, 4, 9].map(id => herd.week_left(id))
+    == [some(1), some(2), some(2), none, none]
+}

@@ -23,6 +23,6 @@ line { pointer-events: none }
 .scroller .plot { min-width: 46rem }
 .tie { stroke: var(--ink); stroke-opacity: 0.1 }
 .tie.bred { stroke-opacity: 0.35 }
-.member { fill: var(--paper); stroke: var(--ink); stroke-width: 1.2 }
+.member { fill: var(--paper); stroke: var(--ink); stroke-width: 1.2; cursor: pointer }
 .member.bred { fill: var(--ink) }
 .member:is(:hover, :focus-visible) { stroke-width: 4 }

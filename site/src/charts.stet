@@ -2,6 +2,7 @@
 // without stretching its text.
 import widgets/list_keys
 import ./book { Book, RabbitId }
+import ./entry
 import ./judging { Exhibit }
 import ./scale { Scale }
 
@@ -11,7 +12,7 @@ const tree_columns: List<Text> = ["Founders"] + generations
 // The fraction of a column's width that one generation's rabbits are spread across.
 const generation_width = 0.6
 
-data Spot { x: Text, y: Text, tip: Text, has_bred: Bool = false }
+data Spot { x: Text, y: Text, tip: Text, has_bred: Bool = false, rabbit: RabbitId? = none }
 
 fn across(column: F64, columns: [Text]) -> Text {
   "{(100.0 * (column + 0.5) / F64(columns.size)).round_to(1)}%"
@@ -34,7 +35,8 @@ view Plot(label: Str, axis: Scale, columns: [Text], children: view()) {
   </div>
 }
 
-// The Tab key stops at one of these, and the arrow keys go to the others.
+// The Tab key stops at one of these, and the arrow keys go to the others. One that stands for a
+// rabbit is a button, which opens its page.
 view Dots(id: HtmlName, spots: List<Spot>, class: HtmlName? = none) {
   var visited: Size = 0
   live current: Size = if @visited < spots.size { @visited } else { 0 }
@@ -47,12 +49,18 @@ view Dots(id: HtmlName, spots: List<Spot>, class: HtmlName? = none) {
       cx={spot.x}
       cy={spot.y}
       r="4"
-      role="img"
+      role={if spot.rabbit is none { "img" } else { "button" }}
       aria-label={spot.tip}
       data-tip={spot.tip}
       tabindex={if i == @current { 0 } else { -1 }}
       on.focus={@visited = i}
+      on.click={if spot.rabbit is some(rabbit) { entry.open(rabbit) }}
       on.keydown={
+        if spot.rabbit is some(rabbit) and event.key is "Enter" | " " {
+          event.prevent_default()
+          return entry.open(rabbit)
+        }
+
         move = list_keys.move_for(event.key, :row) else return
         event.prevent_default()
         next = list_keys.item_after(move, i, spots.size, :stop, _ => true) else return
@@ -118,6 +126,7 @@ pub view FamilyTree(herd: Book, lengths: List<Int>, caption: Str, ...section) {
     y: height(lengths[id], @axis),
     tip: "{herd.rabbits[id].name}: {lengths[id]} mm",
     has_bred: herd.rabbits.any(rabbit => rabbit.is_kit_of(id)),
+    rabbit: id,
   })
 
   <section class="tree paper" ...>
@@ -140,6 +149,6 @@ pub view FamilyTree(herd: Book, lengths: List<Int>, caption: Str, ...section) {
         <Dots id="tree" class="member" spots={@spots}/>
       </Plot>
     </div>
-    <p class="footnote">"{caption} The solid ones became parents."</p>
+    <p class="footnote">"{caption} The solid ones became parents. Click any to open its page."</p>
   </section>
 }

@@ -1,5 +1,8 @@
 .entry { width: min(36rem, 100vw - 1rem); max-width: none; background: var(--paper) }
 
+.look-up { display: inline; min-height: 0; padding: 0; color: inherit; font: inherit; text-decoration: underline dotted; text-underline-offset: 0.2em; cursor: pointer }
+.look-up:hover { text-decoration-style: solid }
+
 .heading { display: flex; align-items: end; gap: 1rem; margin-bottom: 1rem }
 .heading p { margin: 0.2rem 0 0 }
 .likeness { flex: none; width: 6.5rem; height: 8.2rem }

@@ -1,4 +1,4 @@
-// One rabbit's page in the herd book, which opens over the shed.
+// One rabbit's page in the herd book, which opens over the shed or the show.
 import widgets/dialog
 import ./book { Rabbit, RabbitId }
 import ./evidence { Testimony }
@@ -12,6 +12,11 @@ import ./words
 var opened: (RabbitId, List<Rabbit>)? = none
 
 pub fn open(id: RabbitId) { @opened = (id, session.herd.rabbits) }
+
+// A name that opens its rabbit's page.
+pub view Link(id: RabbitId, children: view()) {
+  <button class="look-up plain" aria-haspopup="dialog" on.click={open(id)}>children()</button>
+}
 
 pub view OpenEntry() {
   if @opened is some((id, among)) and among == session.herd.rabbits { <Entry id={id}/> }
@@ -31,6 +36,9 @@ view Entry(id: RabbitId) {
       <div>
         <h2>{words.title(@rabbit)}</h2>
         <p class="muted">{origin(@rabbit, session.herd.rabbits)}</p>
+        if session.herd.week_left(id) is some(week) {
+          <p class="muted">"Left in week {week}, for a pet home"</p>
+        }
         <p>"Likely to pass on " <strong class="in-book">"{words.range(@found)} mm"</strong></p>
       </div>
     </div>
@@ -49,7 +57,14 @@ view Entry(id: RabbitId) {
 fn origin(rabbit: Rabbit, rabbits: [Rabbit]) -> Text {
   birth = rabbit.birth else return "One of your six founders"
   (mother, father) = (rabbits[birth.parents.doe], rabbits[birth.parents.buck])
-  "Born to {mother.name} and {father.name} in week {birth.week}"
+  day = if birth.week > book.weeks_in_season { "on show day" } else { "in week {birth.week}" }
+  generation = if birth.week == 1 {
+    "the starting generation"
+  } else {
+    "generation {birth.week - 1}"
+  }
+
+  "Born to {mother.name} and {father.name} {day}, in {generation}"
 }
 
 view Step(testimony: Testimony, axis: Scale) {

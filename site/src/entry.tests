@@ -1,4 +1,5 @@
-import test_tabs { css, open_tab, role }
+import test_tabs { BrowserTab, css, open_tab, role }
+import ./game { Game }
 import ./samples { reading }
 import ./visits { busy_season, hurry_through, open_season, season_with, tag_of }
 
@@ -8,7 +9,7 @@ with test_tabs
 test "a rabbit's page shows what each group of relatives adds" {
   tab = open_season(season_with([reading(12, 168), reading(2, 211), reading(0, 120)]))
   tab.click("Look up Brie")
-  expect tab.is_visible("Born to Mabel and Monty in week 1")
+  expect tab.is_visible("Born to Mabel and Monty in week 1, in the starting generation")
   expect tab.texts(css(".heard"))
     == ["1 reading", "Mabel 211", "Stilton 168", "0 readings", "0 readings"]
   expect tab.texts(css(".story .in-book")) == ["150", "168", "168", "168", "168"]
@@ -52,4 +53,66 @@ test "a page that's left open doesn't come back in another season, as another ra
   for button in ["New season", "Start over"] { second.click(button) }
   hurry_through(first, 1)
   expect first.count(role(:dialog)) == 0
+}
+
+// Week 2 of a season in which Ribbon was measured and let go.
+fn after_ribbon_left() -> BrowserTab {
+  tab = open_season(Game(77))
+  tab.click("Measure Ribbon")
+  hurry_through(tab, 1)
+  tab
+}
+
+fn dot(name: Str) -> Text { css(`.member[data-tip^="` + name + `:"]`) }
+
+fn heading(tab: BrowserTab) -> List<Text> { tab.texts(css(".entry .heading :is(h2, p)")) }
+
+test "a rabbit that has left still has a page, which gives the focus back to whatever opened it" {
+  set_time_limit(2m)
+  tab = after_ribbon_left()
+  tab.click(role(:tab, "Every reading"))
+  opener = each(css(".log button", text: "Ribbon"), dot("Ribbon"))
+  way = each("click", "enter", "space")
+  if way == "click" { tab.click(opener) } else { tab.press_in(opener, way) }
+  expect heading(tab) == [
+    "Ribbon ♀",
+    "Born to Agnes and Albert in week 1, in the starting generation",
+    "Left in week 1, for a pet home",
+    "Likely to pass on 129–154 mm",
+  ]
+  expect tab.texts(css(".entry .tape-tag")) == ["124?"]
+
+  if way == "enter" { tab.press("escape") } else { tab.click("Close") }
+  expect tab.count(role(:dialog)) == 0 and tab.is_focused(opener)
+}
+
+test "a kit's page gives its generation, and doesn't say that it has left" {
+  tab = after_ribbon_left()
+  tab.click(dot("Scarlet"))
+  expect heading(tab) == [
+    "Scarlet ♀",
+    "Born to Mabel and Monty in week 2, in generation 1",
+    "Likely to pass on 135–165 mm",
+  ]
+}
+
+// Her mother's fidgety 168 gives Peach 18 × 72/436 mm, and leaves a margin of 14.73.
+test "a later reading of a relative moves the page of a rabbit that has left" {
+  tab = after_ribbon_left()
+  tab.click(dot("Peach"))
+  expect tab.is_visible("Likely to pass on 135–165 mm")
+  tab.click("Close")
+  tab.click("Measure Mabel")
+  expect tab.texts(css(".shed .tape-tag")) == ["168?"]
+  tab.click(dot("Peach"))
+  expect heading(tab)[2..] == ["Left in week 1, for a pet home", "Likely to pass on 138–168 mm"]
+}
+
+test "each name in a sorted log opens that rabbit's page" {
+  tab = open_season(season_with([reading(10, 211), reading(0, 120), reading(12, 168)]))
+  tab.click(role(:tab, "Every reading"))
+  tab.click(css(".log th button", text: "Tape"))
+  name = each("Brie", "Agnes", "Stilton")
+  tab.click(css(".log button", text: name))
+  expect tab.is_visible(role(:dialog, "{name}'s page"))
 }

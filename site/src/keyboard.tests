@@ -51,3 +51,17 @@ test "on every screen, a tooltip can take the focus, unless the page says the sa
   if screen == "help" { tab.click("How to play") }
   expect tab.count(css("[data-tip]:not([tabindex]):not(button)")) == tab.count(css(said_elsewhere))
 }
+
+test "Tab reaches the oldest name in a full log, and comes back to it from that rabbit's page" {
+  set_time_limit(2m)
+  herd = busy_season().herd
+  tab = open_season(busy_season())
+  tab.click(role(:tab, "Every reading"))
+  tab.focus(css(".log th button", text: "Tape"))
+  for _ in 0..60 { tab.press("tab") }
+  for _ in 0..2 {
+    tab.press("enter")
+    expect tab.is_visible(role(:dialog, "{herd.rabbits[herd.readings[0].rabbit].name}'s page"))
+    tab.press("escape")
+  }
+}

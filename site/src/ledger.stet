@@ -126,8 +126,10 @@ view ReadingLog() {
     class="entries log"
   >
     view cell(row, field) {
+      reading = session.herd.readings[row.position]
       match field {
-        "mm" => <TapeTag reading={session.herd.readings[row.position]}/>
+        "name" => <entry.Link id={reading.rabbit}>{row.name}</entry.Link>
+        "mm" => <TapeTag reading={reading}/>
         else => "{@table.cell_text(row, field)}"
       }
     }
