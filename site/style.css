@@ -35,6 +35,7 @@ h3 { font-size: 1.1rem }
 
 .footnote { margin: 0.5rem 0 0; color: var(--muted-foreground); font-size: 0.78rem; line-height: 1.35 }
 .in-book { color: var(--book) }
+.in-truth { color: var(--truth) }
 
 /* Tables are set close, like the ruled lines of a ledger. */
 .entries { border: 0; background: none }

@@ -13,4 +13,3 @@
 }
 
 .kept { color: var(--kept); font-weight: 700 }
-.in-truth { color: var(--truth) }

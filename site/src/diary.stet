@@ -3,6 +3,7 @@ import fields
 import extra/data_table { column }
 import widgets/tabs
 import ./dispute { Dispute }
+import ./entry
 import ./hindsight { Choice, Hindsight, Winner }
 import ./marks { LabeledRange, TapeTag }
 import ./scale
@@ -57,8 +58,11 @@ view Ruling(past: Hindsight, found: Dispute) {
 
   <p class="ruling">
     <strong>"{verdict(past.winner(found))} "</strong>
-    "{past.herd.rabbits[star].name} averaged {found.star_tape_mm} mm on the tape, and had {past.truths[star].inherited_mm} to pass on. "
-    "The book preferred {past.herd.rabbits[pick].name}, who had {past.truths[pick].inherited_mm}."
+    <entry.Link id={star}>{past.herd.rabbits[star].name}</entry.Link>
+    " averaged {found.star_tape_mm} mm on the tape, and had {past.truths[star].inherited_mm} to pass on. "
+    "The book preferred "
+    <entry.Link id={pick}>{past.herd.rabbits[pick].name}</entry.Link>
+    ", who had {past.truths[pick].inherited_mm}."
   </p>
 }
 
@@ -76,10 +80,6 @@ fn row_for(past: Hindsight, choice: Choice, rank: Int) -> ChoiceRow {
     best: choice.believed.best,
     nursery: choice.truth.nursery_mm,
   }
-}
-
-fn describe_nursery(mm: Int) -> Text {
-  if mm > 0 { "warm, +{mm}" } else if mm < 0 { "drafty, −{-mm}" } else { "ordinary" }
 }
 
 view ChoiceTable(past: Hindsight, choices: List<Choice>) {
@@ -109,17 +109,20 @@ view ChoiceTable(past: Hindsight, choices: List<Choice>) {
     view cell(row, field) {
       choice = choices[row.rank]
       match field {
-        "fate" => <span class={if choice.partner is none { "muted" } else { "kept" }}>
-          {row.fate}
-        </span>
+        "fate" => match choice.partner {
+          some(partner) => <span class="kept">
+            "Bred with " <entry.Link id={partner}>{past.herd.rabbits[partner].name}</entry.Link>
+          </span>
+          none => <span class="muted">{row.fate}</span>
+        }
         "truth" => <strong class="in-truth">{row.truth}</strong>
         "best" => <span class="in-book">{row.best}</span>
         "range" => <LabeledRange found={choice.believed} axis={@axis} true_mm={row.truth}/>
         "readings" => for i, reading in choice.readings key i {
           <TapeTag reading={reading} tabindex="0"/>
         }
-        "nursery" => "{describe_nursery(row.nursery)}"
-        else => "{row.name}"
+        "nursery" => "{words.nursery(row.nursery)}"
+        else => <entry.Link id={choice.id}>{row.name}</entry.Link>
       }
     }
   </data_table.Table>

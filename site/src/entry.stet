@@ -40,6 +40,13 @@ view Entry(id: RabbitId) {
           <p class="muted">"Left in week {week}, for a pet home"</p>
         }
         <p>"Likely to pass on " <strong class="in-book">"{words.range(@found)} mm"</strong></p>
+        if session.past is some(past) {
+          truth = past.truths[id]
+          <p>
+            "Truly had " <strong class="in-truth">"{truth.inherited_mm} mm"</strong> " to pass on"
+          </p>
+          <p>"Nursery: {words.nursery(truth.nursery_mm)}"</p>
+        }
       </div>
     </div>
     <h3>"How the book got there"</h3>

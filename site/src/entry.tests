@@ -1,7 +1,8 @@
 import test_tabs { BrowserTab, css, open_tab, role }
 import ./game { Game }
 import ./samples { reading }
-import ./visits { busy_season, hurry_through, open_season, season_with, tag_of }
+import ./rivals { Rival }
+import ./visits { ribbons_show, busy_season, hurry_through, open_season, season_with, tag_of }
 
 with test_tabs
 
@@ -115,4 +116,60 @@ test "each name in a sorted log opens that rabbit's page" {
   name = each("Brie", "Agnes", "Stilton")
   tab.click(css(".log button", text: name))
   expect tab.is_visible(role(:dialog, "{name}'s page"))
+}
+
+test "at the show, and not in any week before, a rabbit's page gives the truth" {
+  set_time_limit(2m)
+  tab = after_ribbon_left()
+  for week in 2..=10 {
+    tab.press_in(dot("Ribbon"), "enter")
+    expect heading(tab)[3..] == ["Likely to pass on 129–154 mm"]
+    tab.click("Close")
+    hurry_through(tab, week)
+  }
+
+  expect tab.texts(css(".log td")).filter(text => text != "")
+    == ["1", "Ribbon", "124?", "heard the gate"]
+  for opener in [css(".diary button", text: "Ribbon ♀"), css(".log button", text: "Ribbon")] {
+    tab.click(opener)
+    expect heading(tab)[2..] == [
+      "Left in week 1, for a pet home",
+      "Likely to pass on 129–154 mm",
+      "Truly had 128 mm to pass on",
+      "Nursery: warm, +1",
+    ]
+
+    tab.click("Close")
+    expect tab.is_focused(opener)
+  }
+}
+
+test "generation ten were born on show day, and each one's page has the truth that its dot has" {
+  set_time_limit(2m)
+  season = ribbons_show()
+  truths = season.truths() else panic("the season isn't over")
+  tab = open_season(season)
+  for id in 126..138 {
+    (name, mm) = (season.herd.rabbits[id].name, truths[id].inherited_mm)
+    tab.click("{name}: {mm} mm")
+    [title, birth, _, truth, _] = heading(tab) else panic("the page says too much or too little")
+    expect title.starts_with("{name} ") and birth.ends_with(" on show day, in generation 10")
+    expect truth == "Truly had {mm} mm to pass on"
+    tab.click("Close")
+  }
+}
+
+// The figures are those in diary.tests.
+test "a partner's name in the diary opens a page, and so does a name in a ruling" {
+  tab = open_season(Rival.showman.play(30))
+  tab.click(role(:tab, "Week 3"))
+  (place, name, mm, nursery) = each(
+    (".diary .kept button", "Crumble", 142, "warm, +14"),
+    (".ruling button", "Crumble", 142, "warm, +14"),
+    (".ruling button", "Denim", 178, "drafty, −12"),
+  )
+
+  tab.click(css(place, text: name))
+  expect heading(tab)[0] == "{name} ♂"
+  expect heading(tab)[4..] == ["Truly had {mm} mm to pass on", "Nursery: {nursery}"]
 }

@@ -40,7 +40,7 @@ test "Tab still stops at the tree when the rabbit that it last stopped at has go
 }
 
 // A rabbit's page explains its range, the shed prints the ranking's, and the log has each reading.
-const said_elsewhere = ".shed .likely, .ledger .range-bar, .workbench .tape-tag, .entry .tape-tag"
+const said_elsewhere = ".shed .likely, .ledger .range-bar, :is(.shed, .log, .entry) .tape-tag"
 
 test "on every screen, a tooltip can take the focus, unless the page says the same in words" {
   screen = each("show", "ranking", "log", "rabbit", "help")

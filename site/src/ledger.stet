@@ -36,7 +36,7 @@ pub view Ledger() {
     <tabs.Panel id="chapters">
       match @chapter {
         :ranking => <Ranking/>
-        :readings => <ReadingLog/>
+        :readings => <ReadingLog empty="Nothing yet. Measure a rabbit, and it goes in the book for good."/>
       }
     </tabs.Panel>
   </section>
@@ -108,7 +108,7 @@ view Ranking() {
   </p>
 }
 
-view ReadingLog() {
+pub view ReadingLog(empty: Str) {
   live columns = [
     column("week", "Week", sortable: false, width: 56),
     column("name", "Rabbit", width: 80),
@@ -121,7 +121,7 @@ view ReadingLog() {
   <data_table.Table
     table={@table}
     label="Every reading"
-    empty="Nothing yet. Measure a rabbit, and it goes in the book for good."
+    empty={empty}
     cards={false}
     class="entries log"
   >

@@ -4,3 +4,4 @@
 .lesson p { margin: 0; color: var(--muted-foreground) }
 .revealed { --tree-ink: var(--truth) }
 .figure { display: block; color: var(--truth); font: 700 1.8rem / 1.5 var(--font-heading) }
+.readings h2 { margin-bottom: 0.5rem }

@@ -2,6 +2,7 @@
 import ./charts { FamilyTree, Race }
 import ./diary { Diary }
 import ./hindsight { Hindsight }
+import ./ledger { ReadingLog }
 import ./podium { Podium }
 import ./session
 import ./words
@@ -23,6 +24,10 @@ pub view Show(past: Hindsight) {
       lengths={past.truths.map(truth => truth.inherited_mm)}
       caption="Each rabbit is drawn at what it really had to pass on, in mm."
     />
+    <section class="readings paper">
+      <h2>"Every reading"</h2>
+      <ReadingLog empty="No rabbit was measured this season."/>
+    </section>
   </div>
 }
 

@@ -1,6 +1,6 @@
 import test_tabs { css, open_tab }
 import ./rivals { Rival }
-import ./visits { hurry_through, open_season }
+import ./visits { breed_youngest, busy_season, hurry_through, open_season, tag_of }
 
 with test_tabs
 
@@ -20,6 +20,7 @@ test "the show comes after the tenth generation, even with nothing measured" {
   expect tab.is_visible("Show day")
     and tab.count(css(".show")) == 1
     and tab.count(css(".shed")) == 0
+  expect tab.is_visible("No rabbit was measured this season.")
   expect tab.is_visible("You never took the tape out of its drawer.")
   expect tab.is_visible("The book never had to argue with a spectacular reading.")
 }
@@ -87,4 +88,13 @@ test "a new season can begin with nothing saved, over a damaged save, or with no
   kits = tab.texts(css(".nursery .name"))
   for button in ["New season", "Start over", "Measure Agnes"] { tab.click(button) }
   expect tab.texts(css(".nursery .name")) != kits and tab.is_visible("5 measurements left")
+}
+
+test "the show lists all sixty readings as they were taken" {
+  var season = busy_season()
+  breed_youngest(edit season)
+  tab = open_season(season)
+  expect tab.texts(css(".log td")).chunks(4).map(cells => cells[..3].join(" "))
+    == season.herd.readings.reversed()
+      .map(taken => "{taken.week} {season.herd.rabbits[taken.rabbit].name} {tag_of(taken)}")
 }

@@ -2,6 +2,7 @@
 import json
 import test_tabs { BrowserTab, open_blank_tab }
 import ./book { RabbitId, Reading, Wriggle }
+import ./estimate
 import ./game { Game }
 import ./plan { Plan }
 
@@ -68,6 +69,19 @@ pub fn busy_season() -> Game {
   }
 
   with_readings(season, readings)
+}
+
+// The show, after Ribbon alone was measured and the book chose every pair.
+pub fn ribbons_show() -> Game {
+  var season = Game(77)
+  _ = season.measure(6) catch _ { panic("Ribbon should have been measured") }
+  for week in 1..=10 {
+    var chosen = Plan()
+    chosen.fill(season.herd, estimate.ranking(season.herd, week).map(standing => standing.id))
+    season.breed(chosen) catch _ { panic("that plan should have been allowed") }
+  }
+
+  season
 }
 
 // Keeps Agnes and Albert, and fills the other hutches with the youngest.

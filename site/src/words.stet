@@ -48,3 +48,7 @@ pub table squiggle(wriggle: Wriggle) -> Str {
 pub fn title(rabbit: Rabbit) -> Text { "{rabbit.name} {sign(rabbit.sex)}" }
 
 pub fn range(found: Estimate) -> Text { "{found.low}–{found.high}" }
+
+pub fn nursery(mm: Int) -> Text {
+  if mm > 0 { "warm, +{mm}" } else if mm < 0 { "drafty, −{-mm}" } else { "ordinary" }
+}
