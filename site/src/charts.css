@@ -20,7 +20,9 @@ line { pointer-events: none }
 
 .tree { --ink: var(--tree-ink, var(--book)) }
 .scroller { overflow-x: auto }
-.scroller .plot { min-width: 46rem }
+/* This is wide enough that no dot covers the middle of the one before it. */
+.scroller .plot { min-width: calc(2rem + var(--columns) * 5rem) }
+.axis-title { margin: 0; color: var(--muted-foreground); font-size: 0.75rem; font-weight: 700; text-align: center }
 .tie { stroke: var(--ink); stroke-opacity: 0.1 }
 .tie.bred { stroke-opacity: 0.35 }
 .member { fill: var(--paper); stroke: var(--ink); stroke-width: 1.2; cursor: pointer }

@@ -10,7 +10,7 @@ const generations: List<Text> = ["Start", "1", "2", "3", "4", "5", "6", "7", "8"
 const tree_columns: List<Text> = ["Founders"] + generations
 
 // The fraction of a column's width that one generation's rabbits are spread across.
-const generation_width = 0.6
+const generation_width = 0.75
 
 data Spot { x: Text, y: Text, tip: Text, has_bred: Bool = false, rabbit: RabbitId? = none }
 
@@ -121,8 +121,9 @@ fn tree_places(herd: Book) -> List<F64> {
 pub view FamilyTree(herd: Book, lengths: List<Int>, caption: Str, ...section) {
   live axis = scale.covering(lengths)
   live places = tree_places(herd)
+  live columns: List<Text> = tree_columns[..herd.week + 1]
   live spots = herd.ids().map(id => Spot {
-    x: across(@places[id], tree_columns),
+    x: across(@places[id], @columns),
     y: height(lengths[id], @axis),
     tip: "{herd.rabbits[id].name}: {lengths[id]} mm",
     has_bred: herd.rabbits.any(rabbit => rabbit.is_kit_of(id)),
@@ -131,8 +132,8 @@ pub view FamilyTree(herd: Book, lengths: List<Int>, caption: Str, ...section) {
 
   <section class="tree paper" ...>
     <h2>"The family tree"</h2>
-    <div class="scroller">
-      <Plot label="Every rabbit, joined to its parents" axis={@axis} columns={tree_columns}>
+    <div class="scroller" style.--columns="{@columns.size}">
+      <Plot label="Every rabbit, joined to its parents" axis={@axis} columns={@columns}>
         for id, spot in @spots key id {
           parents = herd.rabbits[id].birth?.parents else continue
           for parent in [parents.doe, parents.buck] {
@@ -149,6 +150,7 @@ pub view FamilyTree(herd: Book, lengths: List<Int>, caption: Str, ...section) {
         <Dots id="tree" class="member" spots={@spots}/>
       </Plot>
     </div>
+    <p class="axis-title">"Each column is a generation"</p>
     <p class="footnote">"{caption} The solid ones became parents. Click any to open its page."</p>
   </section>
 }

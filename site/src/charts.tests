@@ -1,19 +1,21 @@
-import test_tabs { css }
+import test_tabs { css, role }
+import ./game { Game }
 import ./rivals { Rival }
 import ./samples { reading }
-import ./visits { open_season, season_with }
+import ./visits { breed_youngest, hurry_through, open_season, season_with }
 
 with test_tabs
 
-// A still 211 puts Brie at 186 and her parents at 168, on an axis from 140 to 190.
+// A still 211 puts Brie at 186 and her parents at 168, on an axis from 140 to 190. She's the fifth
+// of twelve in the second of two columns, and Mabel is the third of six in the first.
 test "during the season, the tree draws the book's guesses and joins kits to their parents" {
   tab = open_season(season_with([reading(10, 211)]))
   expect tab.count(css(".member")) == 18 and tab.count(css(".member.bred")) == 6
   expect tab.attribute(css(`[data-tip="Brie: 186 mm"]`), "cy") == "8%"
-  expect tab.attribute(css(`[data-tip="Brie: 186 mm"]`), "cx") == "11.9%"
-  expect tab.attribute(css(`.bred[data-tip="Mabel: 168 mm"]`), "cx") == "3.8%"
-  expect tab.count(css(`.tie[x2="11.9%"][y2="8%"][y1="44%"]`)) == 2
-  expect tab.count(css(`.tie[x1="3.8%"]`)) == 4
+  expect tab.attribute(css(`[data-tip="Brie: 186 mm"]`), "cx") == "70.3%"
+  expect tab.attribute(css(`.bred[data-tip="Mabel: 168 mm"]`), "cx") == "21.9%"
+  expect tab.count(css(`.tie[x2="70.3%"][y2="8%"][y1="44%"]`)) == 2
+  expect tab.count(css(`.tie[x1="21.9%"]`)) == 4
 }
 
 test "at the show, the tree draws the truth" {
@@ -34,4 +36,36 @@ test "each breeder's trail follows their own herd" {
 
   level_with_170 = tab.attribute(css(".race text", text: "170"), "y")
   expect tab.attribute(css(`[data-tip="Major Tapsell: 170 mm"]`), "cy") == level_with_170
+}
+
+test "the generations born so far fill the tree's width, each over its own number" {
+  tab = open_season(Game(77))
+  tab.resize(each(1280, 390), 800)
+  hurry_through(tab, 1)
+  expect tab.is_visible("Each column is a generation")
+  expect tab.texts(css(`.tree text[y="100%"][text-anchor="middle"]`)) == ["Founders", "Start", "1"]
+  expect not tab.overflows_horizontally(css(".scroller"))
+
+  plot = tab.bounding_box(css(".tree svg"))
+  for (name, title, third) in [
+    ("Agnes", "Founders", 0.0), ("Ribbon", "Start", 1.0), ("Scarlet", "1", 2.0),
+  ] {
+    for part in [css(`[data-tip="` + name + `: 150 mm"]`), css(".tree text", text: title)] {
+      expect (3.0 * (tab.bounding_box(part).x - plot.x) / plot.width).floor() == third
+    }
+  }
+}
+
+// With nothing measured, a whole generation is level.
+test "on a phone, each dot in a crowded generation can be pressed" {
+  var season = Game(77)
+  for _ in 1..10 { breed_youngest(edit season) }
+  tab = open_season(season)
+  tab.resize(390, 800)
+  for id in 114..118 {
+    name = season.herd.rabbits[id].name
+    tab.click("{name}: 150 mm")
+    expect tab.is_visible(role(:dialog, "{name}'s page"))
+    tab.click("Close")
+  }
 }
