@@ -5,7 +5,7 @@ import widgets/tabs
 import ./dispute { Dispute }
 import ./entry
 import ./hindsight { Choice, Hindsight, Winner }
-import ./marks { LabeledRange, TapeTag }
+import ./marks { LabeledRange, LabeledRuler, TapeTag }
 import ./scale
 import ./tape
 import ./words
@@ -106,6 +106,15 @@ view ChoiceTable(past: Hindsight, choices: List<Choice>) {
     cards={false}
     class="entries pin-first"
   >
+    view header(index, heading) {
+      if heading.field == "range" {
+        <th scope="col" class="stretch">
+          {heading.label} <LabeledRuler axis={@axis} most_numbers={7}/>
+        </th>
+      } else {
+        <data_table.Header table={@table} index={index} column={heading}/>
+      }
+    }
     view cell(row, field) {
       choice = choices[row.rank]
       match field {

@@ -2,7 +2,7 @@
 import widgets/dialog
 import ./book { Rabbit, RabbitId }
 import ./evidence { Testimony }
-import ./marks { LabeledRange, TapeTag }
+import ./marks { LabeledRange, LabeledRuler, TapeTag }
 import ./portrait { Portrait }
 import ./scale { Scale }
 import ./session
@@ -34,7 +34,7 @@ view Entry(id: RabbitId) {
         <Portrait coat={@rabbit.coat} ear_mm={@found.best} hoped_mm={@found.high}/>
       </div>
       <div>
-        <h2>{words.title(@rabbit)}</h2>
+        <h2 tabindex="-1" autofocus>{words.title(@rabbit)}</h2>
         <p class="muted">{origin(@rabbit, session.herd.rabbits)}</p>
         if session.herd.week_left(id) is some(week) {
           <p class="muted">"Left in week {week}, for a pet home"</p>
@@ -50,6 +50,7 @@ view Entry(id: RabbitId) {
       </div>
     </div>
     <h3>"How the book got there"</h3>
+    <div class="story-scale"><LabeledRuler axis={@axis} most_numbers={7}/></div>
     <ol class="story">
       for testimony in @story { <Step testimony={testimony} axis={@axis}/> }
     </ol>

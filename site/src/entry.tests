@@ -173,3 +173,10 @@ test "a partner's name in the diary opens a page, and so does a name in a ruling
   expect heading(tab)[0] == "{name} ♂"
   expect heading(tab)[4..] == ["Truly had {mm} mm to pass on", "Nursery: {nursery}"]
 }
+
+test "on a phone, a long page opens at its top" {
+  tab = open_season(busy_season())
+  tab.resize(360, 667)
+  tab.click("Look up Albert")
+  expect tab.bounding_box(css(".entry h2")).y > tab.bounding_box(role(:dialog)).y
+}

@@ -12,6 +12,7 @@
 .kept { color: var(--kept); font-weight: 700 }
 .kept::after { content: " ✓" }
 .log { max-height: 32rem }
+.ledger .stretch { white-space: normal }
 
 .margin-note {
   align-content: center;
@@ -26,3 +27,9 @@
 }
 
 .margin-note.disputed { background: color-mix(in srgb, var(--tape) 25%, var(--paper)) }
+
+/* On a phone, the names give up their spare room to the scale. */
+@media (width < 30rem) {
+  .ranked { min-width: 0 }
+  .ledger :global(.entries :is(th, td)) { padding-inline: 0.2rem }
+}

@@ -7,7 +7,7 @@ import ./dispute
 import ./entry
 import ./estimate
 import ./log
-import ./marks { RangeBar, TapeTag }
+import ./marks { RangeBar, Ruler, TapeTag }
 import ./scale
 import ./session
 import ./tape
@@ -79,11 +79,18 @@ view Ranking() {
     column("name", "Rabbit"),
     column("tape_mm", "Tape"),
     column("best", "Book"),
-    column("range", "Likely range", cell_class: "stretch", has_data: false),
+    column("range", "Likely range, mm", cell_class: "stretch", has_data: false),
   ]
   live table = data_table.table(@rows, row => "{row.id}", @columns)
 
   <data_table.Table table={@table} label="Ranking" cards={false} class="entries">
+    view header(index, heading) {
+      if heading.field == "range" {
+        <th scope="col" class="stretch">{heading.label} <Ruler axis={@axis} most_numbers={4}/></th>
+      } else {
+        <data_table.Header table={@table} index={index} column={heading}/>
+      }
+    }
     view cell(row, field) {
       match field {
         "name" => <button

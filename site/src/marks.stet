@@ -43,3 +43,21 @@ pub view LabeledRange(found: Estimate, axis: Scale, true_mm: Int? = none) {
     <RangeBar found={found} axis={axis} true_mm={true_mm}/>
   </div>
 }
+
+// The numbers for the grid lines of the bars below it, which have to be just as wide.
+pub view Ruler(axis: Scale, most_numbers: Int) {
+  <svg class="ruler" role="img" aria-label="A scale from {axis.low} to {axis.high} mm">
+    for mm in axis.numbered_ticks(most_numbers) {
+      <text x="{axis.percent(mm)}%" y="10" text-anchor="middle">{mm}</text>
+      <line x1="{axis.percent(mm)}%" x2="{axis.percent(mm)}%" y1="12" y2="100%"/>
+    }
+  </svg>
+}
+
+// The same, for bars that have their figures beside them.
+pub view LabeledRuler(axis: Scale, most_numbers: Int) {
+  <div class="labeled-ruler">
+    <small>"mm"</small>
+    <Ruler axis={axis} most_numbers={most_numbers}/>
+  </div>
+}

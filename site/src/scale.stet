@@ -19,5 +19,15 @@ pub fn Scale.ticks(self) -> List<Int> {
   List.filled_by((@high - @low) / 10 + 1, i => @low + 10 * i)
 }
 
+// Evenly spaced ticks, few enough that their numbers don't run together.
+pub fn Scale.numbered_ticks(self, most: Int) -> List<Int> {
+  require most > 0
+
+  ticks = @ticks()
+  ticks.chunks(ticks.size.ceil_div(most)).map(group => group[0])
+}
+
+expect covering([135, 170]).numbered_ticks(6) == [130, 140, 150, 160, 170, 180]
+expect covering([135, 170]).numbered_ticks(4) == [130, 150, 170]
 expect covering([135, 170]).ticks() == [130, 140, 150, 160, 170, 180]
 expect covering([135, 170]).percent(145) == 30.0
