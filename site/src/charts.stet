@@ -134,6 +134,10 @@ pub view FamilyTree(herd: Book, lengths: List<Int>, caption: Str, ...section) {
     <h2>"The family tree"</h2>
     <div class="scroller" style.--columns="{@columns.size}">
       <Plot label="Every rabbit, joined to its parents" axis={@axis} columns={@columns}>
+        for column in 1..@columns.size {
+          x = across(F64(column) - 0.5, @columns)
+          <line class="rule" x1={x} x2={x} y2="100%"/>
+        }
         for id, spot in @spots key id {
           parents = herd.rabbits[id].birth?.parents else continue
           for parent in [parents.doe, parents.buck] {
