@@ -1,7 +1,7 @@
-import test_tabs { css, in_row, role }
+import test_tabs { BrowserTab, css, in_row, role }
 import ./game { Game, Seed }
 import ./rivals { Rival }
-import ./visits { breed_youngest, busy_season, open_season, tag_of }
+import ./visits { breed_youngest, busy_season, open_season, ribbons_show, tag_of }
 
 with test_tabs
 
@@ -100,4 +100,30 @@ test "in a season of repeated readings, each ruling's figure is what it's said t
   }
 
   expect repeats > 0
+}
+
+fn fits_window(tab: BrowserTab, width: Int) -> Bool {
+  tab.bounding_boxes(css(`.diary :is(td, td > *, .labeled-range > *, [role="tab"])`))
+      .all(box => box.x >= 0.0 and box.x + box.width <= F64(width))
+    and ["html", ".diary .entries"].all(part => not tab.overflows_horizontally(css(part)))
+}
+
+test "on a phone, a rabbit's whole row shows with no sideways scrolling" {
+  tab = open_season(ribbons_show())
+  tab.resize(390, 800)
+  expect tab.texts(in_row("Ribbon ♀", css("td")))
+    == ["Ribbon ♀", "Pet home", "128", "141", "129–154", "124?", "warm, +1"]
+  expect fits_window(tab, 390)
+}
+
+test "a row with thirteen readings fits a phone, whichever way it's held" {
+  var season = busy_season()
+  breed_youngest(edit season)
+  tab = open_season(season)
+  tab.click(role(:tab, "Week 10"))
+  expect tab.count(in_row("Albert ♂", css(".tape-tag"))) == 13
+  for width in [360, 390, 844] {
+    tab.resize(width, 800)
+    expect fits_window(tab, width)
+  }
 }

@@ -46,6 +46,7 @@ test "the diary has a scale that its bars can be read from" {
   var season = busy_season()
   breed_youngest(edit season)
   tab = open_season(season)
+  tab.resize(each(1280, 360), 800)
   for week in [1, 10] {
     tab.click(role(:tab, "Week {week}"))
     check_scale(tab, ".diary", "td .in-book")
