@@ -5,7 +5,7 @@ import ./book
 import ./charts { FamilyTree }
 import ./entry
 import ./help { HelpButton }
-import ./ledger { Ledger }
+import ./ledger { Ledger, MarginNote }
 import ./planner { Planner }
 import ./session
 import ./shed { Shed }
@@ -41,6 +41,7 @@ view Workbench() {
   <div class="workbench">
     <div class="yard">
       <Shed/>
+      <MarginNote is_above_pairs={true}/>
       <Planner/>
     </div>
     <Ledger/>

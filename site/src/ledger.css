@@ -27,6 +27,13 @@
 }
 
 .margin-note.disputed { background: color-mix(in srgb, var(--tape) 25%, var(--paper)) }
+.above-pairs { display: none }
+
+/* Here the book lies below the Breed button, so a dispute moves up to where it's seen in time. */
+@media (width < 73rem) {
+  .disputed { display: none }
+  .disputed.above-pairs { display: block }
+}
 
 /* On a phone, the names give up their spare room to the scale. */
 @media (width < 30rem) {

@@ -42,10 +42,15 @@ pub view Ledger() {
   </section>
 }
 
-view MarginNote() {
+// It's drawn in the book and above the pairs, and the window's width decides which one shows.
+pub view MarginNote(is_above_pairs: Bool = false) {
   live disputes = dispute.in_week(session.herd, session.herd.week)
 
-  <p class="margin-note" class.disputed={not @disputes.is_empty()}>
+  <p
+    class="margin-note"
+    class.above-pairs={is_above_pairs}
+    class.disputed={not @disputes.is_empty()}
+  >
     if @disputes.max_by(found => found.star_tape_mm) is some(found) {
       star = session.herd.rabbits[found.star.id].name
       pick = session.herd.rabbits[found.pick.id].name

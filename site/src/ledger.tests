@@ -73,3 +73,15 @@ test "the margin doesn't say that nobody beats 200 mm when a tag says 230" {
   tab = open_season(season_with(readings))
   expect tab.has_text(css(".margin-note"), "No doe averages more than Rosemary's 200 mm")
 }
+
+test "a dispute shows once: above the pairs on a phone, and in the book beside them on a desktop" {
+  tab = open_season(season_with([reading(6, 230, :wild), reading(10, 180)]))
+  width = each(390, 844, 1280)
+  tab.resize(width, 390)
+  expect tab.screen().split_text("Tape or family?").list().size == 2
+  expect tab.is_visible(css(".ledger .disputed")) == (width == 1280)
+  if width < 1280 {
+    note = tab.bounding_box(css(".above-pairs"))
+    expect note.height > 0.0 and note.y + note.height <= tab.bounding_box(css(".pairs")).y
+  }
+}
