@@ -2,7 +2,7 @@
 // player's.
 import test_tabs { BrowserTab, TabStorageArea, css, open_tab, role }
 import ./game { Game }
-import ./visits { open_season, save_of }
+import ./visits { open_season, ribbons_show, save_of }
 
 with test_tabs
 
@@ -87,4 +87,14 @@ test "a yes to losing a save that can't be read doesn't replace one that has tak
   tab.store(:unsent, "season", newer, is_heard: each(true, false))
   tab.click("Start over")
   expect saved_text(tab) == newer
+}
+
+test "a save that's spoiled closes the show and any page that's open, until it's mended" {
+  tab = open_season(ribbons_show())
+  text = saved_text(tab)
+  tab.click(css(".log button", text: "Ribbon"))
+  tab.store(:unsent, "season", "nibbled")
+  expect tab.texts(role(:button)) == ["How to play", "New season"] and tab.count(role(:alert)) == 1
+  tab.store(:unsent, "season", text)
+  expect tab.count(css(".show")) == 1 and tab.count(role(:alert)) == 0
 }
