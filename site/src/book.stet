@@ -134,6 +134,7 @@ pub fn Book.is_resident(self, id: RabbitId, week: Int) -> Bool {
 
 // The last week that a rabbit spent in the shed, if it's no longer there.
 pub fn Book.week_left(self, id: RabbitId) -> Int? {
+  claim if result is some(week) { 1 <= week < @week }
   claim every week in 1..=@week {
     (result == week)
       == (week < @week

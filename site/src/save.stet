@@ -91,12 +91,15 @@ fn Saved.change_row(edit self, id: RabbitId, change: pure fn(edit Row)) {
 // first visit and saved over.
 pub type Contents = readable(Saved) | unreadable(Text)
 
+// A slot asks for this line, but reads and writes by `from_text` and `to_text`.
 pub Contents is Json
 
 // What a new season would throw away. Only this file can look inside.
 pub type Stake { book: Book?, unread_text: Text? }
 
 pub fn from_text(text: Str) -> Contents {
+  claim if result is :unreadable(held) { held == text }
+
   if json.try_decode<Saved>(text) is some(saved) { :readable(saved) } else { :unreadable(text) }
 }
 
@@ -140,5 +143,14 @@ pub fn Contents.play(edit self, move: Move, among: List<Rabbit>) {
     :unreadable(text) => self == :unreadable(text)
   }
 
+  claim if old self is :readable(was) { self == :readable(was.after_playing(move, among)) }
+
   if edit self is :readable(saved) { saved.play(move, among) }
+}
+
+// Only a claim calls this.
+fn Saved.after_playing(self, move: Move, among: List<Rabbit>) -> Saved {
+  var next = copy self
+  next.play(move, among) catch _ { return next }
+  next
 }
