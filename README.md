@@ -5,9 +5,10 @@ genes and a warm nursery, every reading adds a wriggle, and only the genes are p
 
 Each week, **measure** up to six times, **keep** three does and three bucks for your six hutches, and
 **breed** them. The herd book turns the whole family's readings into a likely range for what each
-rabbit will pass on. Click a rabbit to see what its parents, siblings and young add. After ten
-generations, the truth is shown beside every choice, and your herd is judged against three neighbors
-who began with the same rabbits: one trusts the book, one the tape, and one picks at random.
+rabbit will pass on. Click a rabbit, its name or its dot in the family tree to see what its parents,
+siblings and young add, even after it has left. After ten generations, the truth is shown beside
+every choice and on every rabbit's page, and your herd is judged against three neighbors who began
+with the same rabbits: one trusts the book, one the tape, and one picks at random.
 
     stet run --watch    # serves it at http://127.0.0.1:8080, with Node 22.15 or later
     stet test           # some page tests need Chromium
@@ -44,6 +45,7 @@ It's written in Stet, whose pages are experimental. It has been tried only in Ch
   draws. Over 500 seasons, no name, coat, sex or place goes with better genes or warmer nurseries.
 - Only tested: the page passes on no hint. In weeks one and ten, opposite genes give the same words
   on every screen, the same ears, coats and family tree, and the same "Fill from the book".
+  That includes the pages of all the rabbits in the shed, and of some that have left.
 
 **Measuring never changes a rabbit.**
 - Proved: a measurement leaves every rabbit's genes, nursery and entry as they were, and no other
@@ -64,8 +66,8 @@ It's written in Stet, whose pages are experimental. It has been tried only in Ch
 **No saved season is replaced without your yes, even one that can't be read.**
 - Proved: "New season", which begins a blank book, acts only after a yes to that very question. The
   compiler checks that the page writes to the save only there and when you make a move.
-- Proved: a move only ever adds to the season that's saved, and leaves text that can't be read
-  exactly as it is.
+- Proved: a move keeps every rabbit and reading of the season that's saved, and leaves text that
+  can't be read exactly as it is.
 - Only tested: that the page then says so and offers no moves, and that the browser's storage keeps
   the text byte for byte, even if it's spoiled while the page is open.
 
@@ -74,6 +76,13 @@ It's written in Stet, whose pages are experimental. It has been tried only in Ch
   nursery, and its readings up to then.
 - Only tested: how genes add up to a true value, who was bred with whom, what the book said at the
   time, and the table itself.
+
+**Every rabbit has a page, even one that has left.**
+- Proved: a rabbit is said to have left just when it's no longer in the shed, and in the last week
+  that it was there.
+- Only tested: that a name in "Every reading" or the diary, or a dot in the tree, opens the right
+  page, and gets the focus back. The page has the book's latest figures and, at the show, the
+  rabbit's true value and nursery.
 
 **Time and room are short.**
 - Proved: a measurement succeeds just when the rabbit is one of the week's kits or their parents,
@@ -86,14 +95,14 @@ It's written in Stet, whose pages are experimental. It has been tried only in Ch
 - Proved: keeping a rabbit, letting one go and filling from the book leave every other rabbit in the
   hutch that it had.
 - Proved: the litters, in order, are those of the plan's three columns.
-- Only tested: that "Keep", dragging and "Fill from the book" put the rabbit where you asked, that
-  the page draws the plan, and that empty hutches outlast a reload. Seasons that were saved before
-  hutches could be left empty have the same pairs.
+- Only tested: that keeping, letting go, dragging and filling make the plan that you asked for, that
+  the page draws it, and that empty hutches outlast a reload. Seasons that were saved before hutches
+  could be left empty have the same pairs.
 - Only tested: you can't breed while a rabbit is in hand over another hutch.
 
 **A tab that's out of date can't spoil your season.**
 - Proved: a move that was meant for another week or season does nothing. Nor does "Breed anyway" if
-  the plan has changed, or "Start over" if anything in the book has, or in a save that can't be read.
+  the plan has changed, or "Start over" if the book or the unreadable text has.
 - Only tested: that the page remembers rightly which book and plan you were asked about.
 
 Most of the proofs are about calls that return. If a move panics, it's undone. The one about "New
@@ -113,7 +122,12 @@ the book's breeder averages 180 mm, the tape's 169 and chance's 150.
   between their parents. Inbreeding uses up variety, and does no other harm.
 - Until the show, ears are drawn from the book, since true ones would give the game away.
   Differences are exaggerated.
-- In a chart, point at a dot to read it, or Tab to the chart and use Left, Right, Home and End.
+- The kits of week 1 are the starting generation, "Start" in the charts, so week 2's are generation
+  1. Generation ten are born on show day, and neither they nor their parents have left.
+- In a chart, point at a dot to read it, or Tab to the chart and use Left, Right, Home and End. In
+  the tree, Enter or Space opens the rabbit's page.
+- An empty hutch moves aside for a rabbit, but can't be picked up itself.
+- "Tape or family?" is above the pairs in any window so narrow that the book lies below them.
 - One season is saved in the browser. On a first visit, nothing is saved until you make a move.
 
 ## Limits
@@ -137,4 +151,6 @@ It's all in site/src.
 
 It uses Stet's look, data table, sortable list, tabs, dialogs, toasts and tooltips. It leaves out
 extra/zoomable, since the family tree fits a desktop and just scrolls sideways on a phone, and
-widgets/shortcuts, since nearly every command is about one rabbit and has its own button.
+widgets/shortcuts, since nearly every command is about one rabbit and has its own button. On a phone
+the diary folds its rows by its own styles, since the table's cards have no labels for the figures
+and no place for the scale.
