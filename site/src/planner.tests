@@ -167,6 +167,14 @@ test "an empty hutch moves aside for a rabbit, by a drag, the keys or two taps" 
   expect hutches(tab) == ["Winnie", "Peach", "Mabel", "Albert", "Monty", "Walter"]
 }
 
+test "an empty hutch can't be picked up" {
+  tab = open_season(Game(77))
+  for button in ["Fill from the book", "Let Agnes go"] { tab.click(button) }
+  tab.drag(css(".vacancy"), css(".tenant", text: "Winnie"))
+  expect hutches(tab)[..3] == ["-", "Mabel", "Winnie"]
+  expect tab.is_visible("Move Mabel") and not tab.is_visible("Move an empty hutch")
+}
+
 test "a lone rabbit can reach any hutch, and has a partner only directly below" {
   tab = open_season(Game(77))
   keep_all(tab, ["Agnes", "Albert"])
