@@ -26,6 +26,21 @@ It's written in Stet, whose pages are experimental. It has been tried only in Ch
 - **"New season" needn't keep the last book.** Asking first is enough.
 - **Peeking at the save doesn't matter.** It's among the limits below.
 
+## The fairs
+
+- The village fair is in week 4, with 10 families, the county fair in week 6, with 40, and the
+  national in week 8, with 160. A family is two unrelated parents and their litter of four, and the
+  seller has measured each once.
+- Two young bucks are for sale: the one with the longest reading and, from the other families, the
+  one whom the book rates highest. Ties go to the first drawn. They're the same whatever you've done.
+- Their two families and the sellers' twelve readings enter the book for good. Those use none of your
+  six, and are weighed like any others. You may measure the two bucks, but not their relatives.
+- "Buy" takes the leftmost empty buck's hutch, and you may have only one of the two. Until you breed,
+  you can let him go and buy the other. "Fill from the book" never buys. An unsold buck goes home.
+- Each neighbor is offered the same two, ranks them with the shed's bucks, and keeps one at most.
+- If you neither buy nor measure at a fair, it changes none of your rabbits, readings or ranges.
+- A season that was saved before there were fairs has none, for you or your neighbors.
+
 ## The rules, and how they're kept
 
 **The book ranks rabbits only by readings and family ties.**
