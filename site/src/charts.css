@@ -1,5 +1,7 @@
-.plot { padding: 1rem 0 1.5rem 2rem }
-svg { display: block; width: 100%; height: 18rem; overflow: visible }
+.plot { display: grid; grid-template-columns: 2rem minmax(0, 1fr) }
+svg { box-sizing: content-box; width: 100%; height: 18rem; padding-block: 1rem 1.5rem; overflow: visible }
+/* The scale stays in view while the tree scrolls under it. */
+.lengths { position: sticky; left: 0; background: var(--paper) }
 text { fill: var(--muted-foreground); font-size: 0.75rem }
 line { pointer-events: none }
 .rule { stroke: var(--rule) }
@@ -19,9 +21,10 @@ line { pointer-events: none }
 .legend [data-breeder="player"]::before { border-top-style: solid }
 
 .tree { --ink: var(--tree-ink, var(--book)) }
-.scroller { overflow-x: auto }
+/* A reversed row starts out scrolled to its right end, where the newest generation is. */
+.scroller { display: flex; flex-direction: row-reverse; overflow-x: auto; scroll-padding-left: 2rem }
 /* This is wide enough that no dot covers the middle of the one before it. */
-.scroller .plot { min-width: calc(2rem + var(--columns) * 5rem) }
+.scroller .plot { flex: 1; min-width: calc(2rem + var(--columns) * 5rem) }
 .axis-title { margin: 0; color: var(--muted-foreground); font-size: 0.75rem; font-weight: 700; text-align: center }
 .tie { stroke: var(--ink); stroke-opacity: 0.1 }
 .tie.bred { stroke-opacity: 0.35 }

@@ -22,10 +22,14 @@ fn height(mm: Int, axis: Scale) -> Text { "{(100.0 - axis.percent(mm)).round_to(
 
 view Plot(label: Str, axis: Scale, columns: [Text], children: view()) {
   <div class="plot">
+    <svg class="lengths">
+      for mm in axis.ticks() {
+        <text x="100%" dx="-6" y={height(mm, axis)} dy="4" text-anchor="end">{mm}</text>
+      }
+    </svg>
     <svg role="group" aria-label={label}>
       for mm in axis.ticks() {
         <line class="rule" x2="100%" y1={height(mm, axis)} y2={height(mm, axis)}/>
-        <text x="-6" y={height(mm, axis)} dy="4" text-anchor="end">{mm}</text>
       }
       for i, title in columns key i {
         <text x={across(F64(i), columns)} y="100%" dy="18" text-anchor="middle">{title}</text>
@@ -132,7 +136,8 @@ pub view FamilyTree(herd: Book, lengths: List<Int>, caption: Str, ...section) {
 
   <section class="tree paper" ...>
     <h2>"The family tree"</h2>
-    <div class="scroller" style.--columns="{@columns.size}">
+    // A new key opens it at the newest generation again, however far back it had been scrolled.
+    <div class="scroller" key={herd.week} style.--columns="{@columns.size}">
       <Plot label="Every rabbit, joined to its parents" axis={@axis} columns={@columns}>
         for column in 1..@columns.size {
           x = across(F64(column) - 0.5, @columns)

@@ -1,4 +1,4 @@
-import test_tabs { css, role }
+import test_tabs { BrowserTab, css, role, wait }
 import ./game { Game }
 import ./rivals { Rival }
 import ./samples { reading }
@@ -46,7 +46,7 @@ test "the generations born so far fill the tree's width, each over its own numbe
   expect tab.texts(css(`.tree text[y="100%"][text-anchor="middle"]`)) == ["Founders", "Start", "1"]
   expect not tab.overflows_horizontally(css(".scroller"))
 
-  plot = tab.bounding_box(css(".tree svg"))
+  plot = tab.bounding_box(css(`.tree svg[role="group"]`))
   for (name, title, third) in [
     ("Agnes", "Founders", 0.0), ("Ribbon", "Start", 1.0), ("Scarlet", "1", 2.0),
   ] {
@@ -67,5 +67,30 @@ test "on a phone, each dot in a crowded generation can be pressed" {
     tab.click("{name}: 150 mm")
     expect tab.is_visible(role(:dialog, "{name}'s page"))
     tab.click("Close")
+  }
+}
+
+// Whether all of these lie between the tree's left and right edges.
+fn is_in_view(tab: BrowserTab, target: Str) -> Bool {
+  (frame, boxes) = (tab.bounding_box(css(".scroller")), tab.bounding_boxes(target))
+  not boxes.is_empty()
+    and boxes.all(box => frame.x <= box.x and box.x + box.width <= frame.x + frame.width)
+}
+
+test "on a phone, the tree opens at the newest generation each week, with its scale in view" {
+  set_time_limit(2m)
+  var season = Game(77)
+  for _ in 1..9 { breed_youngest(edit season) }
+  tab = open_season(season)
+  tab.resize(390, 800)
+  (founder, scale) = (css("#tree-0"), css(".tree .lengths text"))
+  for week in 9..=11 {
+    expect is_in_view(tab, css(".member:nth-last-of-type(-n + 12)"))
+    expect is_in_view(tab, scale) and not is_in_view(tab, founder)
+
+    tab.scroll_by(css(".scroller"), -2000.0, 0.0)
+    wait(1s)
+    expect is_in_view(tab, scale) and is_in_view(tab, founder)
+    if week < 11 { hurry_through(tab, week) }
   }
 }
