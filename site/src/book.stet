@@ -12,15 +12,36 @@ pub type Sex = doe | buck
 pub type Coat = cream | fawn | ginger | cocoa | silver | slate
 pub type Wriggle = still | fidgety | wild
 
+pub table Fair | week: Int | families: Int | title: Str {
+  village      | 4         | 10            | "village fair"
+  county       | 6         | 40            | "county fair"
+  national     | 8         | 160           | "national fair"
+}
+
 pub data Pair { doe: RabbitId, buck: RabbitId }
 
 // Rabbits with the same Birth are littermates, and shared a nursery.
 pub data Birth { week: Int, parents: Pair }
 
-// The founders were bought in, so the book has no record of their births.
-pub data Rabbit { name: Text, sex: Sex, coat: Coat, birth: Birth? }
+// The book has no record of the births of the founders, or of a seller's breeding pair. A seller's
+// rabbit names its fair, and of each family there, one young buck is offered for sale.
+pub data Rabbit {
+  name: Text,
+  sex: Sex,
+  coat: Coat,
+  birth: Birth?,
+  fair: Fair? = none,
+  is_offered: Bool = false,
+}
 
-pub data Reading { rabbit: RabbitId, week: Int, mm: Int, wriggle: Wriggle }
+pub data Reading {
+  rabbit: RabbitId,
+  week: Int,
+  mm: Int,
+  wriggle: Wriggle,
+  is_sellers: Bool = false,
+}
+
 pub data Litter { parents: Pair, kits: List<RabbitId> }
 
 pub type Book {
@@ -33,7 +54,7 @@ pub type Book {
   claim every id in 0..@rabbits.size { @rabbits[id].has_parents_before(id) }
   claim every reading in @readings { reading.rabbit < @rabbits.size }
   claim every week in 1..=weeks_in_season {
-    @readings.count(reading => reading.week == week) <= readings_a_week
+    @readings.count(reading => reading.week == week and not reading.is_sellers) <= readings_a_week
   }
   // The book is written in ink.
   claim every method { is_continuation(old self, self) }
@@ -55,6 +76,11 @@ pub fn Rabbit.is_kit_of(self, parent: RabbitId) -> Bool {
   @birth is some(birth) and birth.parents.has(parent)
 }
 
+// This is none unless the rabbit was born in the breeder's own shed.
+pub fn Rabbit.home_birth(self) -> Birth? {
+  if @fair is none { @birth } else { none }
+}
+
 pub fn Rabbit.has_parents_before(self, id: RabbitId) -> Bool {
   birth = @birth else return true
   birth.parents.doe < id and birth.parents.buck < id
@@ -67,10 +93,16 @@ pub fn Book.ids(self) -> List<RabbitId> { List.filled_by(@rabbits.size, id => Si
 pub fn Book.is_closed(self) -> Bool { @week > weeks_in_season }
 
 pub fn Book.readings_left(self) -> Int {
-  claim (result > 0) == (@week <= 10 and @readings.count(reading => reading.week == @week) < 6)
+  spec used = @readings.count(reading => reading.week == @week and not reading.is_sellers)
+  claim result == if @week <= 10 { 6 - used } else { 0 }
 
   if @is_closed() { return 0 }
-  readings_a_week - @readings.count(reading => reading.week == @week)
+  readings_a_week - @readings.count(reading => reading.week == @week and not reading.is_sellers)
+}
+
+// The readings that the breeder took.
+pub fn Book.own_readings(self) -> List<Reading> {
+  @readings.filter(reading => not reading.is_sellers)
 }
 
 pub fn Book.enter(edit self, rabbit: Rabbit) {
@@ -81,7 +113,7 @@ pub fn Book.enter(edit self, rabbit: Rabbit) {
 
 pub fn Book.record(edit self, reading: Reading) {
   proved require reading.rabbit < @rabbits.size and reading.week == @week
-  proved require @readings_left() > 0
+  proved require reading.is_sellers or @readings_left() > 0
 
   @readings.push(reading)
 }
@@ -99,7 +131,7 @@ pub fn Book.readings_until(self, week: Int) -> List<Reading> {
 pub fn Book.litters(self, week: Int) -> List<Litter> {
   var kits_of = Map<Pair, List<RabbitId>>()
   for id, rabbit in @rabbits {
-    if rabbit.birth is some(birth) and birth.week == week {
+    if rabbit.home_birth() is some(birth) and birth.week == week {
       kits_of.get_or_insert(birth.parents, []).push(id)
     }
   }
@@ -120,16 +152,40 @@ pub fn Book.residents(self, week: Int) -> List<RabbitId> {
 
 pub fn Book.is_resident(self, id: RabbitId, week: Int) -> Bool {
   claim result == any kit, entry in @rabbits {
-    entry.birth is some(birth)
+    entry.fair is none
+      and entry.birth is some(birth)
       and birth.week == week
       and (id == kit or id == birth.parents.doe or id == birth.parents.buck)
   }
 
   rabbit = @rabbits.get(id) else return false
-  rabbit.birth?.week == week
+  rabbit.home_birth()?.week == week
     or @rabbits.any(
-      kit => kit.birth is some(birth) and birth.week == week and birth.parents.has(id)
+      kit => kit.home_birth() is some(birth) and birth.week == week and birth.parents.has(id)
     )
+}
+
+// A buck is for sale all through the week of his fair, even while he has a hutch.
+pub fn Book.is_for_sale(self, id: RabbitId, week: Int) -> Bool {
+  rabbit = @rabbits.get(id) else return false
+  rabbit.is_offered and rabbit.fair?.week == week
+}
+
+pub fn Book.for_sale(self, week: Int) -> List<RabbitId> {
+  @ids().filter(id => @is_for_sale(id, week))
+}
+
+// Those that can be measured, ranked and bred in a week.
+pub fn Book.candidates(self, week: Int) -> List<RabbitId> {
+  claim every id: RabbitId {
+    result.has(id) == (@is_resident(id, week) or @is_for_sale(id, week))
+  }
+
+  @ids().filter(id => @is_candidate(id, week))
+}
+
+pub fn Book.is_candidate(self, id: RabbitId, week: Int) -> Bool {
+  @is_resident(id, week) or @is_for_sale(id, week)
 }
 
 // The last week that a rabbit spent in the shed, if it's no longer there.

@@ -1,4 +1,4 @@
-import ./samples { book_of, kit, reading, two_families }
+import ./samples { book_at_fair, book_of, kit, reading, two_families }
 
 test "littermates are listed together, with their parents" {
   expect book_of(two_families).litters(1) == [
@@ -41,4 +41,37 @@ test "a rabbit leaves in the week that it isn't kept" {
   herd.enter(kit("Dora", :doe, 4, 9, week: 3))
   expect [RabbitId(0), 3, 8, 4, 9].map(id => herd.week_left(id))
     == [some(1), some(2), some(2), none, none]
+}
+
+test "a seller's family is in the book but not the shed, and its buck is for sale for one week" {
+  var herd = book_at_fair()
+  expect herd.kits(4) == [8, 9, 10, 11] and herd.residents(4) == [0, 1, 2, 3, 8, 9, 10, 11]
+  expect herd.for_sale(4) == [16, 22] and herd.candidates(4) == herd.residents(4) + [16, 22]
+  expect herd.for_sale(3) == []
+
+  herd.turn_page()
+  herd.enter(kit("Cora", :doe, 8, 22, week: 5))
+  expect herd.for_sale(5) == [] and herd.candidates(5) == [8, 22, 24]
+}
+
+test "of a fair's twelve, only a buck that was bought ever leaves the shed" {
+  var herd = book_at_fair()
+  herd.turn_page()
+  herd.enter(kit("Cora", :doe, 8, 22, week: 5))
+  herd.enter(kit("Cal", :buck, 8, 22, week: 5))
+  herd.turn_page()
+  herd.enter(kit("Dora", :doe, 24, 25, week: 6))
+  expect herd.ids()[12..24].filter(id => herd.week_left(id) is not none) == [22]
+  expect herd.week_left(22) == 5
+}
+
+test "a seller's readings use none of the week's six, and are saved as the seller's" {
+  var herd = book_at_fair()
+  expect herd.readings.size == 12 and herd.readings_left() == 6
+  for _ in 0..6 { herd.record(Reading { ..reading(16, 158), week: 4 }) }
+  expect herd.readings_left() == 0 and herd.own_readings().size == 6
+
+  saved = json.encode(herd)
+  expect json.try_decode<Book>(saved) == herd
+  expect json.try_decode<Book>(saved.replace(`"is_sellers":true`, `"is_sellers":false`)) is none
 }

@@ -19,9 +19,10 @@ pub fn as_of(herd: Book, week: Int) -> List<Estimate> {
   from_readings(herd.rabbits, herd.readings_until(week))
 }
 
-// The rabbits in the shed that week, best first. Of two that are level, the elder comes first.
+// The rabbits in the shed that week and any bucks for sale, best first. Of two that are level, the
+// one that was entered first comes first.
 pub fn ranking(herd: Book, week: Int) -> List<Standing> {
-  claim is_permutation(result.map(standing => standing.id), herd.residents(week))
+  claim is_permutation(result.map(standing => standing.id), herd.candidates(week))
   claim every standing in result { standing.estimate == as_of(herd, week)[standing.id] }
   claim every i in 1..result.size { result[i - 1].estimate.best >= result[i].estimate.best }
 
@@ -30,7 +31,7 @@ pub fn ranking(herd: Book, week: Int) -> List<Standing> {
 
 fn standings(herd: Book, week: Int) -> List<Standing> {
   estimates = as_of(herd, week)
-  herd.residents(week).map(id => Standing { id, estimate: estimates[id] })
+  herd.candidates(week).map(id => Standing { id, estimate: estimates[id] })
 }
 
 pub fn from_readings(rabbits: [Rabbit], readings: [Reading]) -> List<Estimate> {

@@ -1,5 +1,5 @@
 import ./book { Coat, Wriggle }
-import ./samples { book_of, reading, tangled_families, two_families }
+import ./samples { book_at_fair, book_of, reading, tangled_families, two_families }
 
 test "with no readings, every rabbit gets the breed's own range" {
   expect from_readings(two_families, [])
@@ -28,6 +28,17 @@ test "a later reading doesn't change what the book said at the time" {
   expect ranking(herd, 1) == said
   expect said.map(standing => standing.id) == [4, 0, 1, 5, 2, 3, 6, 7]
   expect as_of(herd, 2)[4].best < 160
+}
+
+test "a buck for sale is ranked with the shed, by his family's record and any reading of mine" {
+  var herd = book_at_fair()
+  steady = Standing { id: 22, estimate: Estimate { low: 160, best: 169, high: 178 } }
+  flashy = Standing { id: 16, estimate: Estimate { low: 141, best: 153, high: 165 } }
+  expect ranking(herd, 4).size == 10 and ranking(herd, 4)[..2] == [steady, flashy]
+
+  herd.record(Reading { ..reading(16, 158), week: 4 })
+  expect ranking(herd, 4)[..2]
+    == [steady, Standing { id: 16, estimate: Estimate { low: 146, best: 155, high: 164 } }]
 }
 
 // The slow model uses neither kinship nor a factor. Its unknowns are independent: what's new in

@@ -41,8 +41,9 @@ pub fn Hindsight.progress(self) -> List<Int> {
 
 // These are in the order that the book ranked them then.
 pub fn Hindsight.choices(self, week: Int) -> List<Choice> {
-  // Everyone who was in the shed is here, with their own truth and all their readings up to then.
-  claim is_permutation(result.map(choice => choice.id), @herd.residents(week))
+  // Everyone who was in the shed or for sale is here, with their own truth and all their readings
+  // up to then.
+  claim is_permutation(result.map(choice => choice.id), @herd.candidates(week))
   claim every choice in result { choice.truth == @truths[choice.id] }
   claim every choice in result {
     so_far = @herd.readings.filter(reading => reading.week <= week)

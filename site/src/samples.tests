@@ -38,3 +38,42 @@ pub fn book_of(rabbits: [Rabbit], readings: [Reading] = []) -> Book {
   for taken in readings { herd.record(taken) }
   herd
 }
+
+// The mother, the father, two daughters and two sons, as their seller read them.
+pub type FamilyReadings = List<(Int, Wriggle)>
+
+// In each of these, the first son is the one to look at.
+pub const flashy_family: FamilyReadings = [
+  (141, :still), (148, :fidgety), (139, :fidgety), (152, :still), (214, :wild), (144, :fidgety),
+]
+
+pub const steady_family: FamilyReadings = [
+  (171, :still), (180, :fidgety), (178, :still), (169, :fidgety), (176, :still), (175, :fidgety),
+]
+
+// Week 4, when the first two families have been bred again. The rabbits from 12 on are the flashy
+// family and the steady one, and 16 and 22 are for sale.
+pub fn book_at_fair() -> Book {
+  var herd = book_of(two_families)
+  for _ in 1..4 { herd.turn_page() }
+  for (name, sex, doe) in [
+    ("Ava", Sex.doe, 0),
+    ("Al", :buck, 0),
+    ("Bo", :doe, 2),
+    ("Bud", :buck, 2),
+  ] {
+    herd.enter(kit(name, sex, doe, doe + 1, week: 4))
+  }
+
+  for family in [flashy_family, steady_family] {
+    mother = herd.rabbits.size
+    for i, (mm, wriggle) in family {
+      (name, sex) = ("Stranger {mother + i}", if i is 0 | 2 | 3 { Sex.doe } else { Sex.buck })
+      entry = if i < 2 { founder(name, sex) } else { kit(name, sex, mother, mother + 1, week: 4) }
+      herd.enter(Rabbit { ..entry, fair: :village, is_offered: i == 4 })
+      herd.record(Reading { rabbit: mother + i, week: 4, mm, wriggle, is_sellers: true })
+    }
+  }
+
+  herd
+}
