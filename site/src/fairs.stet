@@ -1,0 +1,59 @@
+// Which two bucks a fair offers. Like the book's arithmetic, this file can't ask about genes.
+import ./book { Rabbit, RabbitId, Reading }
+import ./estimate
+
+// One seller's rabbits, numbered as if they had a book to themselves. Each has one reading, in the
+// same order.
+pub data Family { rabbits: List<Rabbit>, readings: List<Reading> }
+
+// A young buck, with what the seller's tape said and the book's best guess.
+pub data Contender { family: Size, id: RabbitId, tape_mm: Int, book_mm: Int }
+
+// The buck with the longest reading, and then the book's favorite from the other families.
+pub fn bucks_for_sale(families: [Family]) -> List<Contender> {
+  (star, pick) = choose(young_bucks(families))
+  [star, pick]
+}
+
+// The families are unrelated, so the book would say just the same if it held them all.
+fn young_bucks(families: [Family]) -> List<Contender> {
+  var bucks = List<Contender>()
+  for place, family in families {
+    estimates = estimate.from_readings(family.rabbits, family.readings)
+    for id, rabbit in family.rabbits {
+      if rabbit.sex == :doe or rabbit.birth is none { continue }
+      bucks.push(Contender {
+        family: place,
+        id,
+        tape_mm: family.readings[id].mm,
+        book_mm: estimates[id].best,
+      })
+    }
+  }
+
+  bucks
+}
+
+fn choose(bucks: [Contender]) -> (Contender, Contender) {
+  // Nobody has a longer reading than the first, and nobody drawn before him has one as long.
+  claim any at, star in bucks {
+    star == result.0 and every i, other in bucks {
+      other.tape_mm < star.tape_mm or (other.tape_mm == star.tape_mm and i >= at)
+    }
+  }
+
+  // The same goes for the second and the book's guess, among the other families.
+  claim result.1.family != result.0.family
+  claim any at, pick in bucks {
+    pick == result.1 and every i, other in bucks {
+      other.family == result.0.family
+        or other.book_mm < pick.book_mm
+        or (other.book_mm == pick.book_mm and i >= at)
+    }
+  }
+
+  star = bucks.max_by(buck => buck.tape_mm) else panic("a fair had no bucks")
+  others = bucks.filter(buck => buck.family != star.family)
+  pick = others.max_by(buck => buck.book_mm) else panic("a fair had only one family")
+  (star, pick)
+}
