@@ -108,7 +108,7 @@ test "the page fits a phone, and each week starts at the top" {
   expect tab.is_focused(css("#masthead")) and tab.bounding_box(css("#masthead")).y >= 0.0
   expect not tab.overflows_horizontally(css("html"))
 
-  finished = open_season(Rival.bookworm.play(30))
+  finished = open_season(Rival.bookworm.play(30, has_fairs: false))
   finished.resize(360, 740)
   expect not finished.overflows_horizontally(css("html"))
 }

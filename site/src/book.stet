@@ -70,6 +70,8 @@ pub spec fn is_continuation(earlier: Book, later: Book) -> Bool {
     and later.rabbits[..earlier.rabbits.size] == earlier.rabbits
 }
 
+pub fn fair_in(week: Int) -> Fair? { Fair.all.first_where(fair => fair.week == week) }
+
 pub fn Pair.has(self, id: RabbitId) -> Bool { @doe == id or @buck == id }
 
 pub fn Rabbit.is_kit_of(self, parent: RabbitId) -> Bool {

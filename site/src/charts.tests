@@ -19,7 +19,7 @@ test "during the season, the tree draws the book's guesses and joins kits to the
 }
 
 test "at the show, the tree draws the truth" {
-  tab = open_season(Rival.showman.play(30))
+  tab = open_season(Rival.showman.play(30, has_fairs: false))
   expect tab.count(css(".member")) == 138
 
   // The axis runs from 120 to 200.
@@ -28,7 +28,7 @@ test "at the show, the tree draws the truth" {
 
 // The Major's averages were worked out from his saved season by a separate program.
 test "each breeder's trail follows their own herd" {
-  tab = open_season(Rival.dreamer.play(30))
+  tab = open_season(Rival.dreamer.play(30, has_fairs: false))
   for i, mm in [151, 148, 156, 161, 162, 165, 165, 166, 168, 170, 175] {
     dot = css(`.trail[data-breeder="showman"] circle` + ":nth-of-type({i + 1})")
     expect tab.attribute(dot, "data-tip") == "Major Tapsell: {mm} mm"

@@ -7,7 +7,7 @@ with test_tabs
 
 // The figures here were worked out from the saved season by a separate program.
 test "a week's choices are shown with the book of that week, and the truth" {
-  tab = open_season(Rival.showman.play(30))
+  tab = open_season(Rival.showman.play(30, has_fairs: false))
   tab.click(role(:tab, "Week 3"))
   rows = tab.texts(css(".diary td")).chunks(7).map(cells => cells.join("|"))
   expect rows.size == 18
@@ -27,14 +27,14 @@ test "a week's choices are shown with the book of that week, and the truth" {
 }
 
 test "the diary admits it when the tape was right" {
-  tab = open_season(Rival.showman.play(30))
+  tab = open_season(Rival.showman.play(30, has_fairs: false))
   expect tab.texts(css(".ruling")) == [
     "The tape was right. Rosemary averaged 161 mm on the tape, and had 162 to pass on. The book preferred Brie, who had 158.",
   ]
 }
 
 test "every reading of the season can still be found at the end" {
-  season = Rival.bookworm.play(30)
+  season = Rival.bookworm.play(30, has_fairs: false)
   tab = open_season(season)
   for week in 1..=10 {
     tab.click(role(:tab, "Week {week}"))

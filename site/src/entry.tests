@@ -128,7 +128,8 @@ test "at the show, and not in any week before, a rabbit's page gives the truth" 
     hurry_through(tab, week)
   }
 
-  expect tab.texts(css(".log td")).filter(text => text != "")
+  // The newer lines are the sellers' 36.
+  expect tab.texts(css(".log td")).filter(text => text != "")[4 * 36..]
     == ["1", "Ribbon", "124?", "heard the gate"]
   for opener in [css(".diary button", text: "Ribbon ♀"), css(".log button", text: "Ribbon")] {
     tab.click(opener)
@@ -161,7 +162,7 @@ test "generation ten were born on show day, and each one's page has the truth th
 
 // The figures are those in diary.tests.
 test "a partner's name in the diary opens a page, and so does a name in a ruling" {
-  tab = open_season(Rival.showman.play(30))
+  tab = open_season(Rival.showman.play(30, has_fairs: false))
   tab.click(role(:tab, "Week 3"))
   (place, name, mm, nursery) = each(
     (".diary .kept button", "Crumble", 142, "warm, +14"),

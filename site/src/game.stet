@@ -2,7 +2,8 @@
 import json { Json }
 import random { Rng }
 import ./births { Arrival }
-import ./book { Book, Rabbit, RabbitId, Reading }
+import ./book { Book, Fair, Rabbit, RabbitId, Reading }
+import ./fairs { Family }
 import ./nature { Body }
 import ./plan { Plan }
 
@@ -11,12 +12,21 @@ pub type Refusal = not_in_shed | no_time_left | unfit_plan
 
 pub data Truth { inherited_mm: Int, nursery_mm: Int }
 
-pub type Game { pub readonly seed: Seed, pub readonly herd: Book, bodies: List<Body> }
+// What a fair adds to the book: two families, and their sellers' readings.
+data Stall { arrivals: List<Arrival> = [], readings: List<Reading> = [] }
+
+pub type Game {
+  pub readonly seed: Seed,
+  // A season that was saved before there were fairs has none.
+  pub readonly has_fairs: Bool = false,
+  pub readonly herd: Book,
+  bodies: List<Body>,
+}
   claim @bodies.size == @herd.rabbits.size
   // Nothing that the breeder does changes an entry in the book, or a rabbit that's been born.
   claim every method { is_continuation(old self, self) }
-  // A reading gets into the book only by being taken.
-  claim every method except [measure] { @herd.readings == old @herd.readings }
+  // A reading gets into the book only by being taken, or from a seller as the week opens.
+  claim every method except [measure, breed] { @herd.readings == old @herd.readings }
   // Only breeding adds a rabbit, or lets time pass.
   claim every pub method except [breed] { @bodies == old @bodies and @herd.week == old @herd.week }
 
@@ -24,24 +34,30 @@ pub Game is Json
 
 pub spec fn is_continuation(earlier: Game, later: Game) -> Bool {
   later.seed == earlier.seed
+    and later.has_fairs == earlier.has_fairs
     and book.is_continuation(earlier.herd, later.herd)
     and later.bodies[..earlier.bodies.size] == earlier.bodies
 }
 
-pub fn Game.new(seed: Seed) -> Game {
+pub fn Game.new(seed: Seed, has_fairs: Bool = true) -> Game {
+  claim result.has_fairs == has_fairs
   claim result.seed == seed and result.herd.week == 1 and result.herd.readings.is_empty()
   claim result.ends_with(0, births.at_start(seed))
 
-  var game = Game { seed, herd: Book(), bodies: [] }
+  var game = Game { seed, has_fairs, herd: Book(), bodies: [] }
   game.welcome(births.at_start(seed))
   game
 }
 
 pub fn Game.measure(edit self, id: RabbitId) -> Reading {
-  claim succeeds == (old @herd.is_resident(id, old @herd.week) and old @herd.readings_left() > 0)
+  spec is_at_hand =
+    old @herd.is_resident(id, old @herd.week) or old @herd.is_for_sale(id, old @herd.week)
+  claim succeeds == (is_at_hand and old @herd.readings_left() > 0)
   claim identical(@bodies, old @bodies) and identical(@herd.rabbits, old @herd.rabbits)
   claim if succeeds { @herd.readings == old @herd.readings + [result] }
-  claim if succeeds { result.rabbit == id and result.week == @herd.week }
+  claim if succeeds {
+    result.rabbit == id and result.week == @herd.week and not result.is_sellers
+  }
 
   // What goes in the book is what the tape said, however unlikely.
   claim if succeeds {
@@ -50,7 +66,7 @@ pub fn Game.measure(edit self, id: RabbitId) -> Reading {
 
   claim if fails { identical(self, old self) }
 
-  if not @herd.is_resident(id, @herd.week) { fail Refusal.not_in_shed }
+  if not @herd.is_candidate(id, @herd.week) { fail Refusal.not_in_shed }
   if @herd.readings_left() <= 0 { fail Refusal.no_time_left }
   (mm, wriggle) = @bodies[id].measure(@luck_of_tape())
   reading = Reading { rabbit: id, week: @herd.week, mm, wriggle }
@@ -62,26 +78,68 @@ pub fn Game.breed(edit self, chosen: Plan) {
   claim succeeds == old @allows(chosen)
   claim if succeeds { @herd.week == old @herd.week + 1 } else { identical(self, old self) }
   claim if succeeds {
-    @ends_with(
-      old @bodies.size,
-      births.in_week(@seed, @herd.week, old @herd.rabbits, chosen.pairs()),
-    )
+    kits = births.in_week(@seed, @herd.week, old @herd.rabbits, chosen.pairs())
+    stall = stall_in(@seed, @has_fairs, @herd.week, old @bodies.size + 12)
+    @ends_with(old @bodies.size, kits + stall.arrivals)
+      and @herd.readings == old @herd.readings + stall.readings
   }
 
   // The first doe and the first buck have the first four kits, and so on.
   claim if succeeds {
     first = old @herd.rabbits.size
-    @herd.rabbits.size == first + 12 and every i in 0..12 {
-      @herd.rabbits[first + i].birth is some(birth)
+    @herd.rabbits.size >= first + 12 and every i in 0..12 {
+      @herd.rabbits[first + i].home_birth() is some(birth)
         and birth.week == @herd.week
         and birth.parents.doe == chosen.does.hutches[i / 4]
         and birth.parents.buck == chosen.bucks.hutches[i / 4]
     }
   }
 
+  // Anyone else who's entered is a seller's, and so is any reading.
+  claim every rabbit in @herd.rabbits[min(old @bodies.size + 12, @bodies.size)..] {
+    rabbit.fair is not none
+  }
+
+  claim @herd.own_readings() == old @herd.own_readings()
+
   if not @allows(chosen) { fail Refusal.unfit_plan }
   @herd.turn_page()
-  @welcome(births.in_week(@seed, @herd.week, @herd.rabbits, chosen.pairs()))
+  kits = births.in_week(@seed, @herd.week, @herd.rabbits, chosen.pairs())
+  stall = stall_in(@seed, @has_fairs, @herd.week, @bodies.size + kits.size)
+  @welcome(kits + stall.arrivals)
+  for reading in stall.readings { @herd.record(reading) }
+}
+
+// This isn't given the herd, so nothing that the breeder has done can change it. Its rabbits are
+// numbered from `first`.
+fn stall_in(seed: Seed, has_fairs: Bool, week: Int, first: RabbitId) -> Stall {
+  var stall = Stall {}
+  fair = book.fair_in(week) else return stall
+  if not has_fairs { return stall }
+
+  drawn = births.at_fair(seed, fair)
+  families = List.filled_by(drawn.size, place => as_measured(seed, fair, place, drawn[place]))
+  for pen, buck in fairs.bucks_for_sale(families) {
+    start = first + stall.arrivals.size
+    stall.arrivals.append(births.at_stall(seed, fair, pen, drawn[buck.family], buck.id, start))
+    for reading in families[buck.family].readings {
+      stall.readings.push(Reading { ..reading, rabbit: start + reading.rabbit })
+    }
+  }
+
+  stall
+}
+
+// What a seller can say of the family in this place at the fair.
+fn as_measured(seed: Seed, fair: Fair, place: Int, family: [Arrival]) -> Family {
+  var bodies = List<Body>(), readings = List<Reading>()
+  for id, arrival in family {
+    bodies.push(grow(arrival, bodies))
+    (mm, wriggle) = bodies[id].measure(luck_of_seller(seed, fair, place * family.size + id))
+    readings.push(Reading { rabbit: id, week: fair.week, mm, wriggle, is_sellers: true })
+  }
+
+  Family { rabbits: family.map(arrival => arrival.entry), readings }
 }
 
 // What each rabbit really was, by id.
@@ -108,7 +166,12 @@ fn Game.allows(self, chosen: Plan) -> Bool {
 }
 
 // Births draw on the even streams.
-fn Game.luck_of_tape(self) -> Rng { random.stream(@seed, 2 * @herd.readings.size + 1) }
+fn Game.luck_of_tape(self) -> Rng { random.stream(@seed, 2 * @herd.own_readings().size + 1) }
+
+// These are odd streams too, far beyond the breeder's sixty.
+fn luck_of_seller(seed: Seed, fair: Fair, turn: Int) -> Rng {
+  random.stream(seed, 2 * (10_000 * fair.week + turn) + 1)
+}
 
 fn Game.welcome(edit self, arrivals: [Arrival]) {
   claim @ends_with(old @bodies.size, arrivals) and @herd.week == old @herd.week
@@ -157,7 +220,7 @@ pub fn Game.after_breeding(self, chosen: Plan) -> Game? {
 // Give the same book to a herd with any other genes, and breeding writes just the same in it. The
 // tape has the same luck too.
 pub proof fn genes_leave_no_mark(one: Game, other: Game, chosen: Plan) {
-  require one.seed == other.seed and one.herd == other.herd
+  require one.seed == other.seed and one.has_fairs == other.has_fairs and one.herd == other.herd
   claim identical(one.luck_of_tape(), other.luck_of_tape())
   claim if one.after_breeding(chosen) returns first
       and other.after_breeding(chosen) returns second {
@@ -167,7 +230,9 @@ pub proof fn genes_leave_no_mark(one: Game, other: Game, chosen: Plan) {
 
 // The same pairs have the same kits, whatever has been measured.
 pub proof fn readings_change_no_kit(one: Game, other: Game, chosen: Plan) {
-  require one.seed == other.seed and one.herd.week == other.herd.week
+  require one.seed == other.seed
+    and one.has_fairs == other.has_fairs
+    and one.herd.week == other.herd.week
   require one.herd.rabbits == other.herd.rabbits and one.bodies == other.bodies
   claim if one.after_breeding(chosen) returns first
       and other.after_breeding(chosen) returns second {

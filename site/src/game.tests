@@ -1,3 +1,5 @@
+import ./estimate
+
 // Keeps the first three kits of each sex.
 fn first_kits(herd: Book) -> Plan {
   var chosen = Plan()
@@ -53,16 +55,17 @@ test "an absurd reading goes in the book as it was taken" {
 }
 
 test "the truth comes out after ten generations, all with names of their own" {
-  var game = Game(each(Seed(0), 32, Seed.max_value()))
+  (has_fairs, rabbits) = each((false, 138), (true, 138 + 36))
+  var game = Game(each(Seed(0), 32, Seed.max_value()), has_fairs)
   for _ in 1..=10 {
     expect game.truths() is none
     game.breed(first_kits(game.herd))
   }
 
-  expect game.truths()?.size == 138
-  expect Set.of(game.herd.rabbits.map(rabbit => rabbit.name)).size == 138
+  expect game.truths()?.size == rabbits
+  expect Set.of(game.herd.rabbits.map(rabbit => rabbit.name)).size == rabbits
   expect game.breed(first_kits(game.herd)) fails Refusal.unfit_plan
-  expect game.measure(137) fails Refusal.no_time_left
+  expect game.measure(rabbits - 1) fails Refusal.no_time_left
   expect json.try_decode<Game>(json.encode(game)) == game
 }
 
@@ -77,4 +80,94 @@ test "measuring changes no rabbit, born or unborn" (seed: Seed, picks: List<u8>)
 
   expect measured.bodies == left_alone.bodies
   expect measured.herd.rabbits == left_alone.herd.rabbits
+}
+
+fn played_until(week: Int, take game: Game) -> Game {
+  while game.herd.week < week {
+    game.breed(first_kits(game.herd)) catch _ { panic("the kits couldn't breed") }
+  }
+
+  game
+}
+
+test "each fair enters two families of six, related to nobody else, as its week opens" {
+  (fair, week, families) = each((Fair.village, 4, 10), (:county, 6, 40), (:national, 8, 160))
+  expect births.at_fair(77, fair).size == families
+  expect played_until(week - 1, Game(77)).herd.rabbits.all(rabbit => rabbit.fair != fair)
+
+  herd = played_until(week, Game(77)).herd
+  strangers = herd.ids().filter(id => herd.rabbits[id].fair == fair)
+  expect strangers.size == 12 and herd.for_sale(week).size == 2
+  for pen, family in strangers.chunks(6) {
+    birth = book.Birth { week, parents: book.Pair { doe: family[0], buck: family[1] } }
+    expect family.map(id => herd.rabbits[id].sex) == [:doe, :buck, :doe, :doe, :buck, :buck]
+    expect family.map(id => herd.rabbits[id].birth) == [none, none] + List.filled(4, some(birth))
+    expect family[4..].has(herd.for_sale(week)[pen])
+  }
+
+  taken = herd.readings.filter(reading => reading.week == week)
+  expect taken.map(reading => reading.rabbit) == strangers
+  expect taken.all(reading => reading.is_sellers) and herd.readings_left() == 6
+}
+
+test "a seller's reading is what the tape said of the very rabbit that's entered" {
+  fair = each(Fair.village, :county)
+  game = played_until(fair.week, Game(77))
+  for family in game.herd.readings.filter(taken => taken.week == fair.week).chunks(6) {
+    expect any place in 0..fair.families {
+      every i, taken in family {
+        game.bodies[taken.rabbit].measure(luck_of_seller(77, fair, 6 * place + i))
+          == (taken.mm, taken.wriggle)
+      }
+    }
+  }
+}
+
+test "of a fair's twelve, only the two for sale can be measured, and only that week" {
+  var game = played_until(4, Game(77))
+  bucks = game.herd.for_sale(4)
+  for id in 54..66 {
+    if bucks.has(id) {
+      expect not game.measure(id).is_sellers
+    } else {
+      expect game.measure(id) fails Refusal.not_in_shed
+    }
+  }
+
+  expect game.herd.readings_left() == 4
+  game = played_until(5, game)
+  for id in 54..66 { expect game.measure(id) fails Refusal.not_in_shed }
+}
+
+// The shed's rabbits by name, in the book's order, with all that's known or hidden about them.
+fn own_stock(game: Game) -> List<Text> {
+  herd = game.herd
+  estimate.ranking(herd, herd.week)
+    .filter(standing => herd.is_resident(standing.id, herd.week))
+    .map(standing => {
+      (id, found) = (standing.id, standing.estimate)
+      tape = herd.readings
+        .filter(taken => taken.rabbit == id)
+        .map(taken => "{taken.mm} {taken.wriggle.name}")
+      "{herd.rabbits[id].name} {herd.rabbits[id].coat.name} {json.encode(game.bodies[id])} {tape.join(" ")} {found.low} {found.best} {found.high}"
+    })
+}
+
+test "a breeder who ignores the fairs has the season that there'd be without them" {
+  set_time_limit(2m)
+  seed = Seed(each(0..10))
+  var games = [Game(seed), Game(seed, has_fairs: false)]
+  for week in 1..=10 {
+    for edit game in games {
+      for turn in 0..(week + seed) % 7 {
+        _ = game.measure(game.herd.residents(week)[(week + 5 * turn) % 18])
+      }
+
+      var chosen = Plan()
+      chosen.fill(game.herd, estimate.ranking(game.herd, week).map(standing => standing.id))
+      game.breed(chosen)
+    }
+
+    expect own_stock(games[0]) == own_stock(games[1])
+  }
 }

@@ -82,8 +82,9 @@ pub fn Hindsight.ear_mm(self, id: RabbitId) -> Int {
   @truths[id].inherited_mm + @truths[id].nursery_mm
 }
 
+// A seller's blunder is no embarrassment to the breeder.
 pub fn Hindsight.worst_reading(self) -> Reading? {
-  @herd.readings.max_by(reading => (reading.mm - @ear_mm(reading.rabbit)).abs())
+  @herd.own_readings().max_by(reading => (reading.mm - @ear_mm(reading.rabbit)).abs())
 }
 
 pub fn Hindsight.biggest_regret(self) -> Regret? {

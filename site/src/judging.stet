@@ -14,7 +14,7 @@ pub fn Exhibit.breeder(self) -> Text { @rival?.title else "You" }
 // The best comes first. There are none until the season is over.
 pub fn exhibits(season: Game) -> List<Exhibit> {
   own = exhibit(none, season) else return []
-  others = Rival.all.filter_map(rival => exhibit(rival, rival.play(season.seed)))
+  others = Rival.all.filter_map(rival => exhibit(rival, rival.play(season.seed, season.has_fairs)))
   ([own] + others).sorted_by(entered => -entered.final_mm())
 }
 

@@ -12,7 +12,7 @@ fn tips_after(tab: BrowserTab, key: Str) -> List<Text> {
 }
 
 test "the keys can find what the last kit of the season was really like" {
-  season = Rival.showman.play(30)
+  season = Rival.showman.play(30, has_fairs: false)
   truths = season.truths() else panic("the season isn't over")
   tab = open_season(season)
   tab.focus(css(`.tree [tabindex="0"]`))
@@ -22,7 +22,7 @@ test "the keys can find what the last kit of the season was really like" {
 
 // The Major's averages are those in charts.tests.
 test "the arrows follow a breeder's trail, and Tab goes on to the next breeder's" {
-  tab = open_season(Rival.showman.play(30))
+  tab = open_season(Rival.showman.play(30, has_fairs: false))
   tab.focus(css(`.trail[data-breeder="showman"] [tabindex="0"]`))
   for mm in [148, 156, 161] {
     expect tips_after(tab, "right") == ["Major Tapsell: {mm} mm"]
@@ -44,7 +44,9 @@ const said_elsewhere = ".shed .likely, .ledger .range-bar, :is(.shed, .log, .ent
 
 test "on every screen, a tooltip can take the focus, unless the page says the same in words" {
   screen = each("show", "ranking", "log", "rabbit", "help")
-  tab = open_season(if screen == "show" { Rival.showman.play(30) } else { busy_season() })
+  tab = open_season(
+    if screen == "show" { Rival.showman.play(30, has_fairs: false) } else { busy_season() }
+  )
   if screen != "show" { tab.click("Fill from the book") }
   if screen == "log" { tab.click(role(:tab, "Every reading")) }
   if screen == "rabbit" { tab.click("Look up Albert") }

@@ -38,3 +38,14 @@ pub const litters: List<List<Text>> = [
   ["Sonnet", "Haiku", "Ballad", "Limerick"],
   ["Olive", "Caper", "Gherkin", "Chutney"],
 ]
+
+// A seller's family has a mother, a father, two does and two bucks. A season uses each of these
+// once too.
+pub const sellers: List<List<Text>> = [
+  ["Hera", "Zeus", "Athena", "Iris", "Apollo", "Hermes"],
+  ["Severn", "Thames", "Avon", "Tamar", "Humber", "Trent"],
+  ["Morgana", "Arthur", "Enid", "Elaine", "Gawain", "Merlin"],
+  ["Frida", "Monet", "Berthe", "Georgia", "Turner", "Vermeer"],
+  ["Vienna", "Lisbon", "Verona", "Geneva", "Oslo", "Dublin"],
+  ["Clara", "Handel", "Ethel", "Imogen", "Mozart", "Chopin"],
+]

@@ -134,11 +134,14 @@ pub spec fn moves_nobody(earlier: Plan, later: Plan, leaving: RabbitId?) -> Bool
   }
 }
 
-// Gives each empty hutch, from the left, to the first of these rabbits that can have it.
+// Gives each empty hutch, from the left, to the first of these rabbits that can have it. It never
+// buys.
 pub fn Plan.fill(edit self, herd: Book, favorites: [RabbitId]) {
   claim moves_nobody(old self, self, none)
 
-  for id in favorites { _ = @row(herd.rabbits[id].sex).add(id) }
+  for id in favorites {
+    if not herd.is_for_sale(id, herd.week) { _ = @row(herd.rabbits[id].sex).add(id) }
+  }
 }
 
 pub fn Plan.pair(self, column: Column) -> Pair? {

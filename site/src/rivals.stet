@@ -12,8 +12,8 @@ pub table Rival | title: Str      | method: Str {
   dreamer       | "Little Dot"    | "keeps whoever looks cuddliest"
 }
 
-pub fn Rival.play(self, seed: Seed) -> Game {
-  var season = Game(seed)
+pub fn Rival.play(self, seed: Seed, has_fairs: Bool) -> Game {
+  var season = Game(seed, has_fairs)
   var rng = random.new(seed)
   while not season.herd.is_closed() {
     @play_week(edit season, edit rng) catch _ { panic("a rival broke the rules") }

@@ -6,7 +6,8 @@ fn final_ears(season: Game) -> Int {
 }
 
 fn usual_result(rival: Rival) -> Int {
-  List.filled_by(seasons, seed => final_ears(rival.play(Seed(seed)))).sum() / seasons
+  List.filled_by(seasons, seed => final_ears(rival.play(Seed(seed), has_fairs: false))).sum()
+    / seasons
 }
 
 test "over many seasons the book beats the tape, and the tape beats chance" {
@@ -20,7 +21,7 @@ test "about four likely ranges in five hold the truth" {
   set_time_limit(120s)
   var hits = 0
   for seed in 0..seasons {
-    season = Rival.bookworm.play(Seed(seed))
+    season = Rival.bookworm.play(Seed(seed), has_fairs: false)
     truths = season.truths() else panic("the season isn't over")
     for week in 1..=10 {
       standings = estimate.ranking(season.herd, week)

@@ -22,7 +22,10 @@ pub type Saved { season: Game, pub readonly chosen: Plan } where chosen.suits(se
 
 pub Saved is Json { is_saved = true }
 
-pub fn Saved.new(seed: Seed) -> Saved { Saved { season: Game(seed), chosen: Plan() } }
+// The page can't show a fair yet.
+pub fn Saved.new(seed: Seed) -> Saved {
+  Saved { season: Game(seed, has_fairs: false), chosen: Plan() }
+}
 
 pub fn Saved.herd(self) -> read Book { @season.herd }
 

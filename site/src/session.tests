@@ -4,7 +4,8 @@ import ./game { Game, Seed }
 import ./plan { Plan }
 import ./samples { reading }
 import ./visits {
-  breed_youngest, first_readings, keep_all, measure_all, open_season, save_of, season_with,
+  breed_youngest, first_readings, keep_all, measure_all, open_season, plain_week, save_of,
+  season_with,
 }
 
 with test_tabs
@@ -57,7 +58,7 @@ test "all season long, the save is the game that the same measuring and breeding
     expect saved_season(tab) == model
   }
 
-  expect tab.is_visible("Show day") and model.herd.readings.size == 60
+  expect tab.is_visible("Show day") and model.herd.readings.size == 60 + 36
 }
 
 test "swapping partners changes only the plan" {
@@ -170,4 +171,21 @@ test "a season that an older build saved carries on, and doesn't come back once 
   for button in ["New season", "Start over"] { tab.click(button) }
   tab.reload()
   expect tab.count(css(".shed .tape-tag")) == 0
+}
+
+// The last build without fairs saved this, after three plain weeks with seed 77.
+const before_fairs: Str = embed "before_fairs.json"
+
+test "a season that was saved before there were fairs has none, for anyone" {
+  set_time_limit(3m)
+  tab = open_tab("/")
+  tab.store(:unsent, "season", before_fairs)
+  tab.reload()
+  for week in 4..=10 {
+    expect tab.is_visible("Week {week} of 10") and tab.count(css(".ranked")) == 18
+    plain_week(tab, week)
+  }
+
+  expect tab.texts(css(".breeder")) == ["Major Tapsell", "You", "Mrs. Ledger", "Little Dot"]
+  expect tab.texts(css(".score")) == ["180 mm", "177 mm", "171 mm", "131 mm"]
 }

@@ -1,4 +1,5 @@
 import test_tabs { css, open_tab }
+import ./game { Game }
 import ./rivals { Rival }
 import ./visits { breed_youngest, busy_season, hurry_through, open_season, tag_of }
 
@@ -6,12 +7,14 @@ with test_tabs
 
 // Generation ten is the last twelve rabbits in the book.
 fn final_mm(rival: Rival) -> Int {
-  truths = rival.play(30).truths() else panic("the season isn't over")
+  truths = rival.play(30, has_fairs: false).truths() else panic("the season isn't over")
   (truths[126..].sum(truth => truth.inherited_mm) + 6) / 12
 }
 
 test "the show comes after the tenth generation, even with nothing measured" {
-  tab = open_season()
+  set_time_limit(2m)
+  has_fairs = each(true, false)
+  tab = open_season(Game(30, has_fairs))
   for week in 1..=10 {
     expect tab.count(css(".show")) == 0
     hurry_through(tab, week)
@@ -20,13 +23,15 @@ test "the show comes after the tenth generation, even with nothing measured" {
   expect tab.is_visible("Show day")
     and tab.count(css(".show")) == 1
     and tab.count(css(".shed")) == 0
-  expect tab.is_visible("No rabbit was measured this season.")
+  expect tab.is_visible("No rabbit was measured this season.") == not has_fairs
   expect tab.is_visible("You never took the tape out of its drawer.")
-  expect tab.is_visible("The book never had to argue with a spectacular reading.")
+
+  // A seller's reading is enough to start an argument.
+  expect tab.is_visible("The book never had to argue with a spectacular reading.") == not has_fairs
 }
 
 test "a player who chose just as the Major did shares his place" {
-  tab = open_season(Rival.showman.play(30))
+  tab = open_season(Rival.showman.play(30, has_fairs: false))
   expect tab.texts(css(".breeder")) == ["Mrs. Ledger", "You", "Major Tapsell", "Little Dot"]
   expect tab.texts(css(".rosette")) == ["1st", "2nd", "2nd", "4th"]
   expect tab.texts(css(".score"))
@@ -35,7 +40,7 @@ test "a player who chose just as the Major did shares his place" {
 }
 
 test "a new season begins only once that's confirmed" {
-  tab = open_season(Rival.showman.play(30))
+  tab = open_season(Rival.showman.play(30, has_fairs: false))
   tab.click("New season")
   tab.press("escape")
   expect tab.is_visible("Show day")
@@ -47,7 +52,7 @@ test "a new season begins only once that's confirmed" {
 // These figures were worked out from the saved season by a separate program, which inverts the
 // whole covariance matrix.
 test "the show's figures are right" {
-  tab = open_season(Rival.showman.play(30))
+  tab = open_season(Rival.showman.play(30, has_fairs: false))
   expect tab.is_visible("151 mm to 175 mm")
   expect tab.attribute(css(".own g:first-of-type > .ear > .fur"), "d")?.contains(" 0 -53 C") == true
   expect tab.texts(css(".lesson .figure")) == ["Book 6, tape 5", "150 of 180", "105 mm", "Tweed"]
@@ -59,7 +64,7 @@ test "the show's figures are right" {
 }
 
 test "a yes that's left open in one tab doesn't throw away a season that another has begun" {
-  (first, second) = (open_season(Rival.showman.play(30)), open_tab("/"))
+  (first, second) = (open_season(Rival.showman.play(30, has_fairs: false)), open_tab("/"))
   first.click("New season")
   for button in ["New season", "Start over", "Measure Agnes"] { second.click(button) }
   first.click("Start over")

@@ -1,6 +1,6 @@
 // Ways for the page tests to open a season whose rabbits are known.
 import json
-import test_tabs { BrowserTab, open_blank_tab }
+import test_tabs { BrowserTab, css, open_blank_tab }
 import ./book { RabbitId, Reading, Wriggle }
 import ./estimate
 import ./game { Game }
@@ -38,6 +38,17 @@ pub fn measure_all(tab: BrowserTab, names: [Str]) {
   for name in names { tab.click("Measure {name}") }
 }
 
+// Measures the first doe kit and then the first buck kit of each litter, from the top shelf down.
+pub fn measure_plainly(tab: BrowserTab) {
+  titles = tab.texts(css(".nursery .name"))
+  for i in 0..12 by 2 { tab.click("Measure {titles[i].cut(' ').0}") }
+}
+
+pub fn plain_week(tab: BrowserTab, week: Int) {
+  measure_plainly(tab)
+  for button in ["Fill from the book", "Breed generation {week}"] { tab.click(button) }
+}
+
 pub fn keep_all(tab: BrowserTab, names: [Str]) {
   for name in names { tab.click("Keep {name}") }
 }
@@ -48,7 +59,7 @@ pub const first_readings = ["Rosemary", "Basil", "Brie", "Stilton", "Misty", "Ro
 // Week ten, with all sixty readings taken. No two are alike, and they run from 1 mm to 414, so a
 // page that drops or tidies any of them is caught.
 pub fn busy_season() -> Game {
-  var season = Game(30), readings = List<Reading>()
+  var season = Game(30, has_fairs: false), readings = List<Reading>()
   for week in 1..=10 {
     if week > 1 { breed_youngest(edit season) }
     for turn in 0..6 {
@@ -73,7 +84,7 @@ pub fn busy_season() -> Game {
 
 // The show, after Ribbon alone was measured and the book chose every pair.
 pub fn ribbons_show() -> Game {
-  var season = Game(77)
+  var season = Game(77, has_fairs: false)
   _ = season.measure(6) catch _ { panic("Ribbon should have been measured") }
   for week in 1..=10 {
     var chosen = Plan()
