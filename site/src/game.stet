@@ -84,6 +84,16 @@ pub fn Game.breed(edit self, chosen: Plan) {
       and @herd.readings == old @herd.readings + stall.readings
   }
 
+  // Every parent is from the shed, but for at most one buck, who was for sale that very week.
+  claim if succeeds {
+    herd = old @herd
+    pairs = chosen.pairs()
+    pairs.count(pair => not herd.is_resident(pair.buck, herd.week)) <= 1 and every pair in pairs {
+      herd.is_resident(pair.doe, herd.week)
+        and (herd.is_resident(pair.buck, herd.week) or herd.is_for_sale(pair.buck, herd.week))
+    }
+  }
+
   // The first doe and the first buck have the first four kits, and so on.
   claim if succeeds {
     first = old @herd.rabbits.size

@@ -101,8 +101,16 @@ pub fn Plan.has_room(self, sex: Sex) -> Bool { @row(sex).hutches.has(none) }
 
 pub fn Plan.is_full(self) -> Bool { not @has_room(:doe) and not @has_room(:buck) }
 
-// Whether everyone in the plan lives in the shed, and is in the right row.
+// The buck from this week's fair who has a hutch, if one has.
+pub fn Plan.bought(self, herd: Book) -> RabbitId? {
+  @bucks.hutches.filter_map(tenant => tenant).first_where(id => herd.is_for_sale(id, herd.week))
+}
+
+// Whether everyone in the plan is in the right row, and lives in the shed. Just one buck may be for
+// sale instead.
 pub fn Plan.suits(self, herd: Book) -> Bool {
+  spec for_sale =
+    @bucks.hutches.count(tenant => tenant is some(id) and herd.is_for_sale(id, herd.week))
   claim result
     == (every tenant in @does.hutches {
       if tenant is some(id) {
@@ -111,17 +119,20 @@ pub fn Plan.suits(self, herd: Book) -> Bool {
     }
       and every tenant in @bucks.hutches {
         if tenant is some(id) {
-          herd.is_resident(id, herd.week) and herd.rabbits[id].sex == :buck
+          herd.is_candidate(id, herd.week) and herd.rabbits[id].sex == :buck
         }
-      })
+      }
+      and for_sale <= 1)
 
   @does.hutches.all(tenant => is_suitable(herd, tenant, :doe))
     and @bucks.hutches.all(tenant => is_suitable(herd, tenant, :buck))
+    and @bucks.hutches.count(tenant => tenant is some(id) and herd.is_for_sale(id, herd.week)) <= 1
 }
 
 fn is_suitable(herd: Book, tenant: RabbitId?, sex: Sex) -> Bool {
   id = tenant else return true
-  herd.is_resident(id, herd.week) and herd.rabbits[id].sex == sex
+  is_at_hand = herd.is_resident(id, herd.week) or (sex == :buck and herd.is_for_sale(id, herd.week))
+  is_at_hand and herd.rabbits[id].sex == sex
 }
 
 // Whether every rabbit that had a hutch still has that very one, unless it's the one that's
@@ -138,10 +149,35 @@ pub spec fn moves_nobody(earlier: Plan, later: Plan, leaving: RabbitId?) -> Bool
 // buys.
 pub fn Plan.fill(edit self, herd: Book, favorites: [RabbitId]) {
   claim moves_nobody(old self, self, none)
+  claim every id: RabbitId {
+    if herd.is_for_sale(id, herd.week) { @has(id) == old @has(id) }
+  }
 
   for id in favorites {
     if not herd.is_for_sale(id, herd.week) { _ = @row(herd.rabbits[id].sex).add(id) }
   }
+}
+
+// Returns false if he isn't for sale, there's no room, or he or the other buck has a hutch already.
+pub fn Plan.buy(edit self, herd: Book, id: RabbitId) -> Bool {
+  spec has_bought = any tenant in old @bucks.hutches {
+    tenant is some(buck) and herd.is_for_sale(buck, herd.week)
+  }
+
+  claim result
+    == (herd.is_for_sale(id, herd.week) and old @bucks.hutches.has(none) and not has_bought)
+  claim if not result { identical(self, old self) }
+
+  // He takes the leftmost empty buck's hutch, and no other changes.
+  claim @does == old @does
+  claim if result {
+    every column, was in old @bucks.hutches {
+      is_leftmost_empty = was is none and not (old @bucks.hutches)[..column].has(none)
+      @bucks.hutches[column] == if is_leftmost_empty { some(id) } else { was }
+    }
+  }
+
+  herd.is_for_sale(id, herd.week) and @bought(herd) is none and @bucks.add(id)
 }
 
 pub fn Plan.pair(self, column: Column) -> Pair? {

@@ -1,3 +1,5 @@
+import ./samples { book_at_fair }
+
 fn plan_of(does: List<RabbitId?>, bucks: List<RabbitId?>) -> Plan {
   Plan { does: Row { hutches: does }, bucks: Row { hutches: bucks } }
 }
@@ -48,4 +50,36 @@ test "a saved row that loses or repeats a rabbit can't be read" {
   )
 
   expect json.try_decode<Row>(text) is none
+}
+
+// In these, 16 and 22 are for sale, and 17 is the first one's brother.
+test "a buck is bought into the leftmost empty hutch, unless there's none or the other has one" {
+  herd = book_at_fair()
+  var chosen = plan_of([0, none, none], [1, 3, 9])
+  expect not chosen.buy(herd, 16)
+  for id in [RabbitId(3), 9] { chosen.bucks.remove(id) }
+  expect not chosen.buy(herd, 17) and not chosen.buy(herd, 3)
+  expect chosen.buy(herd, 16) and not chosen.buy(herd, 22) and not chosen.buy(herd, 16)
+  expect chosen == plan_of([0, none, none], [1, 16, none]) and chosen.bought(herd) == 16
+  chosen.bucks.remove(16)
+  expect chosen.bought(herd) is none and chosen.buy(herd, 22)
+}
+
+test "a plan may have one buck for sale, that week, and none of his relatives" {
+  var herd = book_at_fair()
+  expect plan_of([0, 2, 8], [1, 22, 9]).suits(herd)
+  expect not plan_of([0, 2, 8], [16, 1, 22]).suits(herd)
+  expect not plan_of([0, 2, 8], [1, 17, 9]).suits(herd)
+  expect not plan_of([0, 2, 14], [1, 3, 9]).suits(herd)
+  expect not plan_of([0, 2, 22], [1, 3, 9]).suits(herd)
+  herd.turn_page()
+  expect not plan_of([none, none, none], [22, none, none]).suits(herd)
+}
+
+test "filling passes over a buck for sale, and leaves one that's been bought" {
+  herd = book_at_fair()
+  var chosen = plan_of([0, 2, 8], [none, each(none, some(RabbitId(16))), none])
+  was = chosen.bought(herd)
+  chosen.fill(herd, [22, 16, 1, 3, 9])
+  expect chosen.is_full() and chosen.bought(herd) == was and not chosen.has(22)
 }

@@ -28,13 +28,16 @@ fn Rival.play_week(self, edit season: Game, edit rng: Rng) {
   for id in hopefuls[..book.readings_a_week] { _ = season.measure(id) }
 
   var chosen = Plan()
-  chosen.fill(season.herd, @favorites(season.herd, edit rng))
+  for id in @favorites(season.herd, edit rng) {
+    if not chosen.buy(season.herd, id) { chosen.fill(season.herd, [id]) }
+  }
+
   season.breed(chosen)
 }
 
-// Everyone in the shed, with this rival's first choice first.
+// Everyone in the shed or for sale, with this rival's first choice first.
 fn Rival.favorites(self, herd: Book, edit rng: Rng) -> List<RabbitId> {
-  var shuffled = herd.residents(herd.week)
+  var shuffled = herd.candidates(herd.week)
   rng.shuffle(edit shuffled)
   match self {
     :bookworm => estimate.ranking(herd, herd.week).map(standing => standing.id)
@@ -43,8 +46,10 @@ fn Rival.favorites(self, herd: Book, edit rng: Rng) -> List<RabbitId> {
   }
 }
 
-// A rabbit that hasn't been measured is taken to be like the rest of the shed.
+// A rabbit that hasn't been measured is taken to be like the rest of the shed, and not like the
+// bucks for sale.
 fn longest_first(herd: Book, ids: [RabbitId]) -> List<RabbitId> {
-  usual = tape.mean(ids.filter_map(id => tape.average(herd.readings, id))) else return ids
+  shed = herd.residents(herd.week)
+  usual = tape.mean(shed.filter_map(id => tape.average(herd.readings, id))) else return ids
   ids.sorted_by(id => -(tape.average(herd.readings, id) else usual))
 }

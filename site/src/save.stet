@@ -11,6 +11,7 @@ import ./plan { Column, Plan, Row }
 pub type Move =
   | measure(RabbitId)
   | keep(RabbitId)
+  | buy(RabbitId)
   | let_go(RabbitId)
   | put(RabbitId, Column)
   | fill_from_book
@@ -50,12 +51,20 @@ pub fn Saved.play(edit self, move: Move, among: List<Rabbit>) {
     @chosen == old @chosen and @season == (old @season).after_measuring(id)
   }
 
-  // Keeping, letting go and filling never move another rabbit's hutch.
-  claim if move is :keep(_) or move is :fill_from_book {
+  // Keeping, buying, letting go and filling never move another rabbit's hutch.
+  claim if move is :keep(_) or move is :buy(_) or move is :fill_from_book {
     plan.moves_nobody(old @chosen, @chosen, none)
   }
 
   claim if move is :let_go(id) { plan.moves_nobody(old @chosen, @chosen, id) }
+
+  // A buck for sale gets a hutch only by "Buy".
+  claim every id: RabbitId {
+    herd = old @season.herd
+    if herd.is_for_sale(id, herd.week) and @chosen.has(id) {
+      old @chosen.has(id) or move == :buy(id)
+    }
+  }
 
   claim if move is :breed(agreed) {
     if agreed == old @chosen and among == old @season.herd.rabbits {
@@ -73,7 +82,10 @@ pub fn Saved.play(edit self, move: Move, among: List<Rabbit>) {
   if @season.herd.rabbits != among { return }
   match move {
     :measure(id) => _ = @season.measure(id) catch game.Refusal(_) { return }
-    :keep(id) => @change_row(id, (edit row) => _ = row.add(id))
+    :keep(id) => if not @season.herd.is_for_sale(id, @season.herd.week) {
+      @change_row(id, (edit row) => _ = row.add(id))
+    }
+    :buy(id) => _ = @chosen.buy(@season.herd, id)
     :let_go(id) => @change_row(id, (edit row) => row.remove(id))
     :put(id, column) => @change_row(id, (edit row) => row.move(id, column))
     :fill_from_book => {
@@ -85,7 +97,7 @@ pub fn Saved.play(edit self, move: Move, among: List<Rabbit>) {
 }
 
 fn Saved.change_row(edit self, id: RabbitId, change: pure fn(edit Row)) {
-  if @season.herd.is_resident(id, @season.herd.week) {
+  if @season.herd.is_candidate(id, @season.herd.week) {
     change(edit @chosen.row(@season.herd.rabbits[id].sex))
   }
 }
