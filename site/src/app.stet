@@ -10,6 +10,7 @@ import ./planner { Planner }
 import ./session
 import ./shed { Shed }
 import ./show { Show }
+import ./stall { Stall }
 
 // A herd book is thrown away only once the player has said so.
 claim before session.start_over(_) { dialog.confirm("Start a new season?") returned true }
@@ -40,6 +41,7 @@ view Page() {
 view Workbench() {
   <div class="workbench">
     <div class="yard">
+      <Stall/>
       <Shed/>
       <MarginNote is_above_pairs={true}/>
       <Planner/>

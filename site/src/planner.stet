@@ -34,6 +34,29 @@ pub view KeepButton(id: RabbitId) {
   </button>
 }
 
+pub view BuyButton(id: RabbitId) {
+  live name = session.herd.rabbits[id].name
+  live is_bought = session.chosen.has(id)
+
+  fn toggle() {
+    if @is_bought {
+      session.play(:let_go(id))
+    } else if session.chosen.bought(session.herd) is some(other) {
+      toasts.show(
+        "You may have only one buck from a fair. Let {session.herd.rabbits[other].name} go to buy {@name}."
+      )
+    } else if session.chosen.has_room(:buck) {
+      session.play(:buy(id))
+    } else {
+      toasts.show("There's no room for {@name}. Let one of your three bucks go first.")
+    }
+  }
+
+  <button class.primary={@is_bought} aria-label="Buy {@name}" aria-pressed={@is_bought} on.click={toggle()}>
+    if @is_bought { "Bought" } else { "Buy" }
+  </button>
+}
+
 action breed() {
   skip if running
 

@@ -2,7 +2,7 @@
 import ./book { Litter, RabbitId }
 import ./entry
 import ./marks { TapeTag }
-import ./planner { KeepButton }
+import ./planner { BuyButton, KeepButton }
 import ./portrait { Portrait }
 import ./session
 import ./tape
@@ -28,7 +28,7 @@ view Roof() {
       <strong>"{@left.with_noun("measurement", "measurements")} left"</strong>
     </p>
     <p class="news" role="status">
-      if session.herd.readings.last() is some(reading) and reading.week == session.herd.week {
+      if session.herd.own_readings().last() is some(reading) and reading.week == session.herd.week {
         "{session.herd.rabbits[reading.rabbit].name} {words.remark(reading)}: {reading.mm} mm."
       } else {
         "Twelve new kits. Whose ears will you measure?"
@@ -48,7 +48,8 @@ view Shelf(litter: Litter) {
   </div>
 }
 
-view Resident(id: RabbitId) {
+// A buck at the stall is drawn by this too.
+pub view Resident(id: RabbitId) {
   live rabbit = session.herd.rabbits[id]
   live found = session.estimates[id]
   live readings = tape.readings_of(session.herd.readings, id)
@@ -88,7 +89,11 @@ view Resident(id: RabbitId) {
         >
           "Measure"
         </button>
-        <KeepButton id={id}/>
+        if session.herd.is_for_sale(id, session.herd.week) {
+          <BuyButton id={id}/>
+        } else {
+          <KeepButton id={id}/>
+        }
       </div>
     </div>
   </article>

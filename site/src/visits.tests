@@ -86,13 +86,25 @@ pub fn busy_season() -> Game {
 pub fn ribbons_show() -> Game {
   var season = Game(77, has_fairs: false)
   _ = season.measure(6) catch _ { panic("Ribbon should have been measured") }
-  for week in 1..=10 {
-    var chosen = Plan()
-    chosen.fill(season.herd, estimate.ranking(season.herd, week).map(standing => standing.id))
-    season.breed(chosen) catch _ { panic("that plan should have been allowed") }
+  for _ in 1..=10 { breed_by_book(edit season, Plan()) }
+  season
+}
+
+// Plays plain weeks, as `plain_week` does on the page, until this one opens.
+pub fn plainly_until(week: Int, take season: Game = Game(77)) -> Game {
+  while season.herd.week < week {
+    kits = season.herd.kits(season.herd.week)
+    for i in 0..12 by 2 { _ = season.measure(kits[i]) catch _ { panic("there should be time") } }
+    breed_by_book(edit season, Plan())
   }
 
   season
+}
+
+pub fn breed_by_book(edit season: Game, take chosen: Plan) {
+  standings = estimate.ranking(season.herd, season.herd.week)
+  chosen.fill(season.herd, standings.map(standing => standing.id))
+  season.breed(chosen) catch _ { panic("that plan should have been allowed") }
 }
 
 // Keeps Agnes and Albert, and fills the other hutches with the youngest.
