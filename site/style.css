@@ -2,7 +2,7 @@
 
 @palette { color: #2f6b4f; gray: warm }
 
-/* Each source of knowledge has one color throughout: the tape's yellow, the book's blue and the truth's red. */
+/* Each source of knowledge has one color throughout: the tape's yellow, the book's blue, the fair's purple and the truth's red. */
 :root {
   --font-heading: "Iowan Old Style", "Palatino Linotype", Palatino, Georgia, serif;
   --radius: 8px;
@@ -12,6 +12,7 @@
   --tape: #f7cf45;
   --tape-edge: #8a6a00;
   --book: light-dark(#2c5a92, #8fb8ec);
+  --fair: light-dark(#7b4a8c, #d3a6e6);
   --truth: light-dark(#bb3528, #ff8f80);
   --kept: light-dark(#2f6b4f, #7fc8a0);
 }

@@ -177,6 +177,11 @@ pub fn Book.for_sale(self, week: Int) -> List<RabbitId> {
   @ids().filter(id => @is_for_sale(id, week))
 }
 
+// Whether this is a buck from a fair who went on to be bred.
+pub fn Book.was_bought(self, id: RabbitId) -> Bool {
+  @rabbits[id].fair is some(fair) and @is_resident(id, fair.week + 1)
+}
+
 // Those that can be measured, ranked and bred in a week.
 pub fn Book.candidates(self, week: Int) -> List<RabbitId> {
   claim every id: RabbitId {

@@ -1,8 +1,9 @@
 // One rabbit's page in the herd book, which opens over the shed or the show.
 import widgets/dialog
-import ./book { Rabbit, RabbitId }
+import ./book { Book, Fair, Rabbit, RabbitId }
 import ./evidence { Testimony }
 import ./marks { LabeledRange, LabeledRuler, TapeTag }
+import ./plan { Plan }
 import ./portrait { Portrait }
 import ./scale { Scale }
 import ./session
@@ -36,6 +37,9 @@ view Entry(id: RabbitId) {
       <div>
         <h2 tabindex="-1" autofocus>{words.title(@rabbit)}</h2>
         <p class="muted">{origin(@rabbit, session.herd.rabbits)}</p>
+        if @rabbit.fair is some(fair) {
+          <p class="muted">{at_fair(id, fair, session.herd, session.chosen)}</p>
+        }
         if session.herd.week_left(id) is some(week) {
           <p class="muted">"Left in week {week}, for a pet home"</p>
         }
@@ -63,8 +67,19 @@ view Entry(id: RabbitId) {
 }
 
 fn origin(rabbit: Rabbit, rabbits: [Rabbit]) -> Text {
-  birth = rabbit.birth else return "One of your six founders"
+  birth = rabbit.birth else {
+    return if rabbit.fair is none {
+      "One of your six founders"
+    } else {
+      "A seller's breeding {rabbit.sex.name}"
+    }
+  }
+
   (mother, father) = (rabbits[birth.parents.doe], rabbits[birth.parents.buck])
+  if rabbit.fair is not none {
+    return "Born to {mother.name} and {father.name}, in a seller's shed"
+  }
+
   day = if birth.week > book.weeks_in_season { "on show day" } else { "in week {birth.week}" }
   generation = if birth.week == 1 {
     "the starting generation"
@@ -73,6 +88,13 @@ fn origin(rabbit: Rabbit, rabbits: [Rabbit]) -> Text {
   }
 
   "Born to {mother.name} and {father.name} {day}, in {generation}"
+}
+
+fn at_fair(id: RabbitId, fair: Fair, herd: Book, chosen: Plan) -> Text {
+  place = "the {fair.title} in week {fair.week}"
+  if not herd.rabbits[id].is_offered { return "Shown at {place}" }
+  if herd.was_bought(id) or chosen.has(id) { return "Bought at {place}" }
+  if herd.is_for_sale(id, herd.week) { "For sale at {place}" } else { "Unsold at {place}" }
 }
 
 view Step(testimony: Testimony, axis: Scale) {
@@ -85,7 +107,10 @@ view Step(testimony: Testimony, axis: Scale) {
         "{testimony.readings.size.with_noun("reading", "readings")}"
       } else {
         for i, reading in testimony.readings key i {
-          <span>"{session.herd.rabbits[reading.rabbit].name} " <TapeTag reading={reading}/></span>
+          <span>
+            "{session.herd.rabbits[reading.rabbit].name} " <TapeTag reading={reading}/>
+            if reading.is_sellers { " (seller's)" }
+          </span>
         }
       }
     </small>

@@ -2,7 +2,10 @@ import test_tabs { BrowserTab, css, open_tab, role }
 import ./game { Game }
 import ./samples { reading }
 import ./rivals { Rival }
-import ./visits { ribbons_show, busy_season, hurry_through, open_season, season_with, tag_of }
+import ./visits {
+  after_buying, ribbons_show, busy_season, hurry_through, open_season, plainly_until, season_with,
+  tag_of,
+}
 
 with test_tabs
 
@@ -180,4 +183,82 @@ test "on a phone, a long page opens at its top" {
   tab.resize(360, 667)
   tab.click("Look up Albert")
   expect tab.bounding_box(css(".entry h2")).y > tab.bounding_box(role(:dialog)).y
+}
+
+test "all twelve from a fair have pages that name it, and none is said to have left" {
+  set_time_limit(2m)
+  season = after_buying()
+  tab = open_season(season)
+  tab.click(role(:tab, "Every reading"))
+
+  // The two newest readings are mine, of Mozart.
+  for row in 3..=14 {
+    tab.click(css(".log tbody tr:nth-child({row}) button"))
+    [title, _, fair, _] = heading(tab) else panic("the page says too much or too little")
+    fate = if title == "Apollo ♂" {
+      "Bought"
+    } else if title == "Mozart ♂" {
+      "Unsold"
+    } else {
+      "Shown"
+    }
+
+    expect fair == "{fate} at the village fair in week 4"
+    tab.click("Close")
+  }
+}
+
+test "an unsold buck's page has his seller's reading and both of mine, and no truth" {
+  tab = open_season(after_buying())
+  tab.click(role(:tab, "Every reading"))
+  tab.click(css(".log tbody tr:first-child button"))
+  expect heading(tab)[..2] == ["Mozart ♂", "Born to Clara and Handel, in a seller's shed"]
+  own = tab.texts(css(".story li:nth-child(4) .heard > span"))
+  expect own.size == 3
+    and own.filter(text => text.contains("seller")) == ["Mozart 187?! (seller's)"]
+  expect not tab.has_text(role(:dialog), "Truly") and not tab.has_text(role(:dialog), "pet home")
+}
+
+test "a buck's page follows him from the stall to the shed, and then to a pet home" {
+  tab = open_season(plainly_until(4))
+  for (buttons, fate) in [(List<Text>(), "For sale"), (["Buy Apollo"], "Bought")] {
+    for button in buttons + ["Look up Apollo"] { tab.click(button) }
+    expect heading(tab)[2..]
+      == ["{fate} at the village fair in week 4", "Likely to pass on 149–171 mm"]
+    tab.click("Close")
+  }
+
+  hurry_through(tab, 4)
+  for button in [
+    "Fill from the book",
+    "Let Apollo go",
+    css(".shelf:last-child .nursery > :last-child [aria-pressed]"),
+  ] {
+    tab.click(button)
+  }
+
+  for button in [
+    "Breed generation 5",
+    "Breed anyway",
+    role(:tab, "Every reading"),
+    css(".log button", text: "Apollo"),
+  ] {
+    tab.click(button)
+  }
+
+  expect heading(tab)[2..4]
+    == ["Bought at the village fair in week 4", "Left in week 5, for a pet home"]
+}
+
+test "at the show, the page of an unsold buck's mother has her truth" {
+  season = plainly_until(11, after_buying())
+  truth = (season.truths() else panic("the season isn't over"))[54]
+  tab = open_season(season)
+  tab.click(css(".log button", text: "Clara"))
+  expect heading(tab)[..3]
+    == ["Clara ♀", "A seller's breeding doe", "Shown at the village fair in week 4"]
+  expect heading(tab)[4..] == [
+    "Truly had {truth.inherited_mm} mm to pass on",
+    "Nursery: {words.nursery(truth.nursery_mm)}",
+  ]
 }

@@ -11,6 +11,8 @@
 .ranked:hover { text-decoration: underline }
 .kept { color: var(--kept); font-weight: 700 }
 .kept::after { content: " ✓" }
+.ranked:has(+ .for-sale) { min-width: 0 }
+.for-sale { margin-inline-start: 0.3rem; padding-inline: 0.3rem; border-radius: 4px; background: var(--fair); color: var(--paper); font-size: 0.7rem; font-weight: 700 }
 .log { max-height: 32rem }
 .ledger .stretch { white-space: normal }
 
@@ -38,5 +40,6 @@
 /* On a phone, the names give up their spare room to the scale. */
 @media (width < 30rem) {
   .ranked { min-width: 0 }
+  .for-sale { display: block; width: fit-content; margin: 0 0 2px }
   .ledger :global(.entries :is(th, td)) { padding-inline: 0.2rem }
 }

@@ -98,13 +98,17 @@ view Ranking() {
     }
     view cell(row, field) {
       match field {
-        "name" => <button
-          class="ranked plain"
-          class.kept={session.chosen.has(row.id)}
-          on.click={entry.open(row.id)}
-        >
-          {row.name}
-        </button>
+        "name" => {
+          is_kept = session.chosen.has(row.id)
+          <button class="ranked plain" class.kept={is_kept} on.click={entry.open(row.id)}>
+            {row.name}
+          </button>
+          if session.herd.is_for_sale(row.id, session.herd.week) {
+            <small class="for-sale">
+              if is_kept { "bought" } else { "for sale" }
+            </small>
+          }
+        }
         "best" => <strong class="in-book">{row.best}</strong>
         "range" => {
           found = session.estimates[row.id]
@@ -137,12 +141,21 @@ pub view ReadingLog(empty: Str) {
     cards={false}
     class="entries log"
   >
-    view cell(row, field) {
-      reading = session.herd.readings[row.position]
-      match field {
-        "name" => <entry.Link id={reading.rabbit}>{row.name}</entry.Link>
-        "mm" => <TapeTag reading={reading}/>
-        else => "{@table.cell_text(row, field)}"
+    // The table would draw only the lines in view, and then a search of the page would miss some.
+    view body() {
+      if @table.positions.is_empty() { <data_table.NoRows table={@table} empty={empty}/> }
+      for index, position in @table.positions key position {
+        line = @table.row_at(position) else continue
+        <data_table.TableRow table={@table} index={index} row={line}>
+          view cell(row, field) {
+            reading = session.herd.readings[row.position]
+            match field {
+              "name" => <entry.Link id={reading.rabbit}>{row.name}</entry.Link>
+              "mm" => <TapeTag reading={reading}/>
+              else => "{@table.cell_text(row, field)}"
+            }
+          }
+        </data_table.TableRow>
       }
     }
   </data_table.Table>

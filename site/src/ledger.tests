@@ -1,6 +1,8 @@
 import test_tabs { css, in_row, role, wait }
 import ./samples { reading }
-import ./visits { busy_season, first_readings, measure_all, open_season, season_with, tag_of }
+import ./visits {
+  busy_season, first_readings, measure_all, open_season, plainly_until, season_with, tag_of,
+}
 
 with test_tabs
 
@@ -84,4 +86,31 @@ test "a dispute shows once: above the pairs on a phone, and in the book beside t
     note = tab.bounding_box(css(".above-pairs"))
     expect note.height > 0.0 and note.y + note.height <= tab.bounding_box(css(".pairs")).y
   }
+}
+
+test "the bucks for sale are marked in the ranking, and count for the margin's dispute" {
+  tab = open_season(plainly_until(4))
+  expect tab.count(css(".for-sale")) == 2
+  expect tab.texts(in_row("Mozart ♂", css(".for-sale, .on-tape, .in-book")))
+    == ["for sale", "187", "155"]
+  expect tab.has_text(css(".margin-note"), "155 from Damson, and 160 from Apollo.")
+  tab.click("Buy Apollo")
+  expect tab.texts(css(".for-sale")) == ["bought", "for sale"]
+  for width in [360, 1280] {
+    tab.resize(width, 800)
+    expect not tab.overflows_horizontally(css(".ledger .entries"))
+  }
+}
+
+test "the sellers' readings stay in the book as they were taken, though nothing was bought" {
+  tab = open_season(plainly_until(4))
+  at_stall = tab.texts(css(".pedigree .tape-tag"))
+  later = open_season(plainly_until(10))
+  later.click(role(:tab, "Every reading"))
+  lines = later.texts(css(".log td"))
+    .chunks(4)
+    .filter(cells => cells[0] == "4" and cells[3].starts_with("seller's"))
+  expect lines.map(cells => cells[2]).sorted() == at_stall.sorted() and lines.size == 12
+  expect lines[11] == ["4", "Clara", "158?", "seller's: fidgeted"]
+  expect later.count(css(".log .tape-tag.sellers")) == 36
 }

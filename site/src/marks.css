@@ -11,6 +11,7 @@
   white-space: nowrap;
 }
 
+.tape-tag.sellers { --tape: #e6d0f0; border: 1px dashed #7b4a8c }
 .tape-tag[data-wriggle="fidgety"] { rotate: -3deg }
 .tape-tag[data-wriggle="wild"] { rotate: 8deg }
 

@@ -4,10 +4,11 @@ import ./estimate { Estimate }
 import ./scale { Scale }
 import ./words
 
-// A reading, on a scrap of yellow tape.
+// A reading, on a scrap of yellow tape. A seller's tape is lilac.
 pub view TapeTag(reading: Reading, ...span) {
   <span
     class="tape-tag"
+    class.sellers={reading.is_sellers}
     data-wriggle={reading.wriggle.name}
     data-tip="Week {reading.week}: {words.remark(reading)}"
     ...

@@ -1,4 +1,4 @@
-.stall { --stripe: #7b4a8c; --canvas: #fffaf0; container-type: inline-size; background: none; color: #33261a }
+.stall { --stripe: var(--fair); --canvas: #fffaf0; container-type: inline-size; background: none; color: #33261a }
 
 .awning {
   --stripes: repeating-linear-gradient(90deg, var(--stripe) 0 32px, var(--canvas) 32px 64px);

@@ -37,6 +37,7 @@ test "the village fair opens in week 4, with two bucks and their families' readi
     expect tab.is_visible("Twelve new kits. Whose ears will you measure?")
     tab.click(role(:tab, "Every reading"))
     expect tab.count(css(".log .tape-tag")) == 30
+    expect tab.texts(css(".log td")).count(text => text.starts_with("seller's: ")) == 12
     tab.reload()
   }
 }

@@ -101,6 +101,16 @@ pub fn plainly_until(week: Int, take season: Game = Game(77)) -> Game {
   season
 }
 
+// Week 5, after three plain weeks and a fair at which Mozart was measured twice and Apollo bought.
+pub fn after_buying() -> Game {
+  var season = plainly_until(4), chosen = Plan()
+  bucks = season.herd.for_sale(4)
+  for _ in 0..2 { _ = season.measure(bucks[0]) catch _ { panic("he should be for sale") } }
+  _ = chosen.buy(season.herd, bucks[1])
+  breed_by_book(edit season, chosen)
+  season
+}
+
 pub fn breed_by_book(edit season: Game, take chosen: Plan) {
   standings = estimate.ranking(season.herd, season.herd.week)
   chosen.fill(season.herd, standings.map(standing => standing.id))

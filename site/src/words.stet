@@ -24,7 +24,14 @@ const wild_remarks: List<Text> = [
   "upset the water bowl, and you",
 ]
 
+table sellers_remark(wriggle: Wriggle) -> Str {
+  :still => "seller's: sat still"
+  :fidgety => "seller's: fidgeted"
+  :wild => "seller's: had a tantrum"
+}
+
 pub fn remark(reading: Reading) -> Text {
+  if reading.is_sellers { return sellers_remark(reading.wriggle) }
   remarks = match reading.wriggle {
     :still => still_remarks
     :fidgety => fidgety_remarks
