@@ -51,6 +51,7 @@ view Workbench() {
       class="below"
       herd={session.herd}
       lengths={session.estimates.map(found => found.best)}
+      just_bought={session.chosen.bought(session.herd)}
       caption="Each rabbit is drawn at the book's latest guess, in mm, so a kit's reading can move its grandmother."
     />
   </div>

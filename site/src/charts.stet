@@ -12,7 +12,17 @@ const tree_columns: List<Text> = ["Founders"] + generations
 // The fraction of a column's width that one generation's rabbits are spread across.
 const generation_width = 0.75
 
-data Spot { x: Text, y: Text, tip: Text, has_bred: Bool = false, rabbit: RabbitId? = none }
+// A bought buck stands just to their right, so that he moves and covers none of them.
+const bought_offset = 0.45
+
+data Spot {
+  x: Text,
+  y: Text,
+  tip: Text,
+  has_bred: Bool = false,
+  is_bought: Bool = false,
+  rabbit: RabbitId? = none,
+}
 
 fn across(column: F64, columns: [Text]) -> Text {
   "{(100.0 * (column + 0.5) / F64(columns.size)).round_to(1)}%"
@@ -50,6 +60,7 @@ view Dots(id: HtmlName, spots: List<Spot>, class: HtmlName? = none) {
       id="{id}-{i}"
       class={class}
       class.bred={spot.has_bred}
+      class.bought={spot.is_bought}
       cx={spot.x}
       cy={spot.y}
       r="4"
@@ -113,24 +124,37 @@ view Trail(entered: Exhibit, axis: Scale) {
 
 // Each rabbit's place among the tree's columns, by id.
 fn tree_places(herd: Book) -> List<F64> {
-  births = herd.rabbits.map(rabbit => rabbit.birth?.week else 0)
   herd.ids().map(id => {
-    elders = births[..id].count(week => week == births[id])
-    fraction = (F64(elders) + 0.5) / F64(births.count(week => week == births[id]))
-    F64(births[id]) + generation_width * (fraction - 0.5)
+    if herd.rabbits[id].fair is some(fair) { return F64(fair.week) + bought_offset }
+    week = herd.rabbits[id].birth?.week else 0
+    peers = herd.rabbits.map(rabbit => rabbit.fair is none and (rabbit.birth?.week else 0) == week)
+    fraction =
+      (F64(peers[..id].count(is_peer => is_peer)) + 0.5) / F64(peers.count(is_peer => is_peer))
+    F64(week) + generation_width * (fraction - 0.5)
   })
 }
 
 // `lengths` says how high to draw each rabbit, and `caption` says what those lengths are.
-pub view FamilyTree(herd: Book, lengths: List<Int>, caption: Str, ...section) {
-  live axis = scale.covering(lengths)
+// `just_bought` is a buck who has a hutch, but hasn't been bred yet.
+pub view FamilyTree(
+  herd: Book,
+  lengths: List<Int>,
+  caption: Str,
+  just_bought: RabbitId? = none,
+  ...section,
+) {
+  live members = herd.ids()
+    .filter(id => herd.rabbits[id].fair is none or herd.was_bought(id) or just_bought == id)
+  live axis = scale.covering(@members.map(id => lengths[id]))
   live places = tree_places(herd)
   live columns: List<Text> = tree_columns[..herd.week + 1]
   live spots = herd.ids().map(id => Spot {
     x: across(@places[id], @columns),
     y: height(lengths[id], @axis),
-    tip: "{herd.rabbits[id].name}: {lengths[id]} mm",
+    tip: "{herd.rabbits[id].name}: {lengths[id]} mm"
+      + (herd.rabbits[id].fair.map(fair => ", bought at the {fair.title}") else ""),
     has_bred: herd.rabbits.any(rabbit => rabbit.is_kit_of(id)),
+    is_bought: herd.rabbits[id].fair is not none,
     rabbit: id,
   })
 
@@ -144,7 +168,7 @@ pub view FamilyTree(herd: Book, lengths: List<Int>, caption: Str, ...section) {
           <line class="rule" x1={x} x2={x} y2="100%"/>
         }
         for id, spot in @spots key id {
-          parents = herd.rabbits[id].birth?.parents else continue
+          parents = herd.rabbits[id].home_birth()?.parents else continue
           for parent in [parents.doe, parents.buck] {
             <line
               class="tie"
@@ -156,10 +180,14 @@ pub view FamilyTree(herd: Book, lengths: List<Int>, caption: Str, ...section) {
             />
           }
         }
-        <Dots id="tree" class="member" spots={@spots}/>
+        <Dots id="tree" class="member" spots={@members.map(id => @spots[id])}/>
       </Plot>
     </div>
     <p class="axis-title">"Each column is a generation"</p>
-    <p class="footnote">"{caption} The solid ones became parents. Click any to open its page."</p>
+    <p class="footnote">
+      "{caption} The solid ones became parents. "
+      if @members.any(id => @spots[id].is_bought) { "A purple rosette is a buck that you bought. " }
+      "Click any to open its page."
+    </p>
   </section>
 }

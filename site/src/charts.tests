@@ -2,7 +2,9 @@ import test_tabs { BrowserTab, css, role, wait }
 import ./game { Game }
 import ./rivals { Rival }
 import ./samples { reading }
-import ./visits { breed_youngest, hurry_through, open_season, season_with }
+import ./visits {
+  after_buying, breed_youngest, hurry_through, open_season, plainly_until, season_with,
+}
 
 with test_tabs
 
@@ -62,7 +64,7 @@ test "on a phone, each dot in a crowded generation can be pressed" {
   for _ in 1..10 { breed_youngest(edit season) }
   tab = open_season(season)
   tab.resize(390, 800)
-  for id in 114..118 {
+  for id in season.herd.kits(10)[..4] {
     name = season.herd.rabbits[id].name
     tab.click("{name}: 150 mm")
     expect tab.is_visible(role(:dialog, "{name}'s page"))
@@ -93,4 +95,37 @@ test "on a phone, the tree opens at the newest generation each week, with its sc
     expect is_in_view(tab, scale) and is_in_view(tab, founder)
     if week < 11 { hurry_through(tab, week) }
   }
+}
+
+// Week 5 has six columns, and generation 3's is the fifth.
+test "a bought buck has a dot of his own kind among that week's kits, joined only to his young" {
+  tab = open_season(after_buying())
+  expect tab.count(css(".member")) == 6 + 5 * 12 + 1
+    and tab.count(css(`[data-tip^="Mozart:"]`)) == 0
+  expect tab.name_of(css(".member.bought")) == "Apollo: 160 mm, bought at the village fair"
+  expect tab.attribute(css(".tree text", text: "3"), "x") == "75%"
+  expect tab.attribute(css(".member.bought"), "cx") == "82.5%"
+  expect tab.count(css(`.tie[x1="82.5%"]`)) == 4 and tab.count(css(".tie")) == 2 * 5 * 12
+  tab.click(css(".member.bought"))
+  expect tab.is_visible(role(:dialog, "Apollo's page"))
+}
+
+test "at the fair, a buck has a dot just while he has a hutch" {
+  tab = open_season(plainly_until(4))
+  for (button, dots) in [("Measure Apollo", 54), ("Buy Apollo", 55), ("Let Apollo go", 54)] {
+    tab.click(button)
+    expect tab.count(css(".member")) == dots and tab.count(css(".member.bought")) == dots - 54
+  }
+}
+
+test "fairs at which nothing is bought leave the tree as it would be without them" {
+  places = [true, false].map(has_fairs => {
+    tab = open_season(plainly_until(9, Game(77, has_fairs)))
+    List.filled_by(
+      6 + 9 * 12,
+      i => ["cx", "cy", "data-tip"].map(name => tab.attribute(css("#tree-{i}"), name)),
+    )
+  })
+
+  expect places[0] == places[1]
 }
