@@ -13,6 +13,8 @@ import ./words
 pub view Diary(past: Hindsight) {
   var week = 1
   live choices = past.choices(@week)
+  live kept = @choices.filter(choice => choice.partner is not none)
+  live left = @choices.filter(choice => choice.has_left())
 
   <section class="diary paper" aria-label="Your choices">
     <h2>"Every choice, beside the truth"</h2>
@@ -27,8 +29,8 @@ pub view Diary(past: Hindsight) {
     </tabs.Tabs>
     <tabs.Panel id="diary">
       <p class="balance">
-        "The six that you kept truly averaged {average_mm(@choices, is_kept: true)} mm, "
-        "and the twelve that left averaged {average_mm(@choices, is_kept: false)}."
+        "The six that you kept truly averaged {average_mm(@kept)} mm, "
+        "and the {if @left.size == 12 { "twelve" } else { "thirteen" }} that left averaged {average_mm(@left)}."
       </p>
       for found in dispute.in_week(past.herd, @week) key found.sex {
         <Ruling past={past} found={found}/>
@@ -38,12 +40,14 @@ pub view Diary(past: Hindsight) {
     <p class="footnote">
       "The bar is the book's range at the time, and the red stroke is what the rabbit really had to pass on. "
       "A warm or drafty nursery changed its own ears, but not its kits'."
+      if @choices.any(choice => choice.readings.any(reading => reading.is_sellers)) {
+        " A lilac tag is a seller's reading."
+      }
     </p>
   </section>
 }
 
-fn average_mm(choices: [Choice], is_kept: Bool) -> Int {
-  group = choices.filter(choice => (choice.partner is not none) == is_kept)
+fn average_mm(group: [Choice]) -> Int {
   tape.mean(group.map(choice => choice.truth.inherited_mm)) else panic("a week had no choice")
 }
 
@@ -70,12 +74,20 @@ data ChoiceRow { rank: Int, name: Text, fate: Text, truth: Int, best: Int, nurse
 
 pub ChoiceRow is fields.Fields
 
+// A partner's name follows this.
+table fate(is_for_sale: Bool, is_bred: Bool) -> Str {
+  false | false => "Pet home"
+  false | true  => "Bred with "
+  true  | false => "Not bought"
+  true  | true  => "Bought, bred with "
+}
+
 fn row_for(past: Hindsight, choice: Choice, rank: Int) -> ChoiceRow {
   rabbits = past.herd.rabbits
   ChoiceRow {
     rank,
     name: words.title(rabbits[choice.id]),
-    fate: choice.partner.map(partner => "Bred with {rabbits[partner].name}") else "Pet home",
+    fate: "{fate(choice.is_for_sale, choice.partner is not none)}{choice.partner.map(partner => rabbits[partner].name) else ""}",
     truth: choice.truth.inherited_mm,
     best: choice.believed.best,
     nursery: choice.truth.nursery_mm,
@@ -120,7 +132,9 @@ view ChoiceTable(past: Hindsight, choices: List<Choice>) {
       match field {
         "fate" => match choice.partner {
           some(partner) => <span class="kept">
-            "Bred with " <entry.Link id={partner}>{past.herd.rabbits[partner].name}</entry.Link>
+            {fate(choice.is_for_sale, true)} <entry.Link id={partner}>
+              {past.herd.rabbits[partner].name}
+            </entry.Link>
           </span>
           none => <span class="muted">{row.fate}</span>
         }

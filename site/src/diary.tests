@@ -1,7 +1,9 @@
 import test_tabs { BrowserTab, css, in_row, role }
 import ./game { Game, Seed }
 import ./rivals { Rival }
-import ./visits { breed_youngest, busy_season, open_season, ribbons_show, tag_of }
+import ./visits {
+  after_buying, breed_youngest, busy_season, open_season, plainly_until, ribbons_show, tag_of,
+}
 
 with test_tabs
 
@@ -126,4 +128,33 @@ test "a row with thirteen readings fits a phone, whichever way it's held" {
     tab.resize(width, 800)
     expect fits_window(tab, width)
   }
+}
+
+test "a fair's week lists both bucks, and averages only those that were kept or left my shed" {
+  set_time_limit(2m)
+  is_buying = each(true, false)
+  season = plainly_until(11, if is_buying { after_buying() } else { Game(77) })
+  truths = season.truths() else panic("the season isn't over")
+  tab = open_season(season)
+  tab.click(role(:tab, "Week 4"))
+  rows = tab.texts(css(".diary td")).chunks(7).list()
+  expect rows.size == 20
+  expect tab.texts(in_row("Mozart ♂", css("td")))[1..3]
+    == ["Not bought", "{truths[58].inherited_mm}"]
+  expect tab.texts(in_row("Apollo ♂", css("td")))[1..3] == [
+    if is_buying { "Bought, bred with Comma" } else { "Not bought" },
+    "{truths[64].inherited_mm}",
+  ]
+
+  kept = rows.filter(cells => cells[1].contains("red with")).filter_map(cells => cells[2].to_int())
+  left = rows.filter(cells => cells[1] == "Pet home").filter_map(cells => cells[2].to_int())
+  (count, word) = if is_buying { (13, "thirteen") } else { (12, "twelve") }
+  expect kept.size == 6 and left.size == count
+  (kept_mm, left_mm) = ((kept.sum() + 3) / 6, (2 * left.sum() + count) / (2 * count))
+  expect tab.is_visible(
+    "The six that you kept truly averaged {kept_mm} mm, and the {word} that left averaged {left_mm}."
+  )
+
+  tab.resize(360, 800)
+  expect fits_window(tab, 360)
 }

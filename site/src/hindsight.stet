@@ -1,5 +1,5 @@
 // A finished season, with the truth set beside what the breeder knew and chose at the time.
-import ./book { Book, RabbitId, Reading }
+import ./book { Book, Fair, RabbitId, Reading }
 import ./dispute { Dispute }
 import ./estimate { Estimate }
 import ./game { Game, Truth }
@@ -7,10 +7,11 @@ import ./tape
 
 pub type Hindsight { pub readonly herd: Book, pub readonly truths: List<Truth> }
 
-// One rabbit in one week. It has a partner if it was kept.
+// One rabbit in one week. It has a partner if it was kept or bought.
 pub data Choice {
   week: Int,
   id: RabbitId,
+  is_for_sale: Bool,
   partner: RabbitId?,
   readings: List<Reading>,
   believed: Estimate,
@@ -28,6 +29,9 @@ pub fn of(season: Game) -> Hindsight? {
 
   Hindsight { herd: season.herd, truths: try season.truths() }
 }
+
+// An unsold buck doesn't leave the shed, since he was never in it.
+pub fn Choice.has_left(self) -> Bool { @partner is none and not @is_for_sale }
 
 pub fn weeks() -> List<Int> { List.filled_by(book.weeks_in_season, i => i + 1) }
 
@@ -58,6 +62,7 @@ pub fn Hindsight.choices(self, week: Int) -> List<Choice> {
     Choice {
       week,
       id,
+      is_for_sale: @herd.is_for_sale(id, week),
       partner: pair.map(parents => if parents.doe == id { parents.buck } else { parents.doe }),
       readings: tape.readings_of(readings, id),
       believed: standing.estimate,
@@ -67,6 +72,14 @@ pub fn Hindsight.choices(self, week: Int) -> List<Choice> {
 }
 
 pub fn Hindsight.all_choices(self) -> List<Choice> { weeks().flat_map(week => @choices(week)) }
+
+// The bucks for sale, in the order that they were offered.
+pub fn Hindsight.offers(self) -> List<Choice> {
+  Fair.all
+    .flat_map(fair => @choices(fair.week))
+    .filter(choice => choice.is_for_sale)
+    .sorted_by(choice => choice.id)
+}
 
 pub fn Hindsight.disputes(self) -> List<Dispute> {
   weeks().flat_map(week => dispute.in_week(@herd, week))
@@ -91,7 +104,7 @@ pub fn Hindsight.biggest_regret(self) -> Regret? {
   var regrets = List<Regret>()
   for week in weeks() {
     choices = @choices(week)
-    for lost in choices.filter(choice => choice.partner is none) {
+    for lost in choices.filter(choice => choice.has_left()) {
       sex = @herd.rabbits[lost.id].sex
       favored =
         choices.filter(choice => choice.partner is not none and @herd.rabbits[choice.id].sex == sex)

@@ -1,4 +1,4 @@
-import ./samples { book_of, kit, reading, two_families }
+import ./samples { book_at_fair, book_of, kit, reading, two_families }
 
 // Amy measures a wild 220 and is kept, with Bob. Bess, whom the book preferred, is let go.
 fn short_season() -> Hindsight {
@@ -40,4 +40,24 @@ test "the biggest regret compares rabbits of one sex, and a perfect choice has n
     == some((6, 4))
   looking_back.truths[4].inherited_mm = 172
   expect looking_back.biggest_regret() is none
+}
+
+// Ava is bred with the flashy buck, though the steady one and her own brother are both better.
+fn after_a_fair() -> Hindsight {
+  var herd = book_at_fair()
+  herd.record(Reading { ..reading(22, 190), week: 4 })
+  herd.turn_page()
+  herd.enter(kit("Cora", :doe, 8, 16, week: 5))
+  var truths = List.filled(25, Truth { inherited_mm: 150, nursery_mm: 0 })
+  for (id, mm) in [(9, 160), (16, 140), (22, 180)] { truths[id].inherited_mm = mm }
+  Hindsight { herd, truths }
+}
+
+test "the worst reading is one of mine, even if it's of a buck for sale" {
+  expect after_a_fair().worst_reading()?.mm == 190
+}
+
+test "the one that got away was mine, even if it gave way to a buck that I bought" {
+  expect after_a_fair().biggest_regret().map(regret => (regret.lost.id, regret.kept.id))
+    == some((9, 16))
 }

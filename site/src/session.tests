@@ -188,4 +188,5 @@ test "a season that was saved before there were fairs has none, for anyone" {
 
   expect tab.texts(css(".breeder")) == ["Major Tapsell", "You", "Mrs. Ledger", "Little Dot"]
   expect tab.texts(css(".score")) == ["180 mm", "177 mm", "171 mm", "131 mm"]
+  expect not tab.is_visible("At the fairs")
 }

@@ -3,6 +3,7 @@ import ./charts { FamilyTree, Race }
 import ./diary { Diary }
 import ./hindsight { Hindsight }
 import ./ledger { ReadingLog }
+import ./offers { AtTheFairs }
 import ./podium { Podium }
 import ./session
 import ./words
@@ -17,6 +18,7 @@ pub view Show(past: Hindsight) {
       <BiggestRegret past={past}/>
     </div>
     <Diary past={past}/>
+    <AtTheFairs past={past}/>
     <Race exhibits={session.exhibits}/>
     <FamilyTree
       class="revealed"

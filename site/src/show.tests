@@ -1,7 +1,7 @@
 import test_tabs { css, open_tab }
 import ./game { Game }
 import ./rivals { Rival }
-import ./visits { breed_youngest, busy_season, hurry_through, open_season, tag_of }
+import ./visits { breed_youngest, busy_season, hurry_through, measure_plainly, open_season, tag_of }
 
 with test_tabs
 
@@ -102,4 +102,33 @@ test "the show lists all sixty readings as they were taken" {
   expect tab.texts(css(".log td")).chunks(4).map(cells => cells[..3].join(" "))
     == season.herd.readings.reversed()
       .map(taken => "{taken.week} {season.herd.rabbits[taken.rabbit].name} {tag_of(taken)}")
+}
+
+// Apart from the counts, these are the figures from before there were fairs.
+test "ten plain weeks go as they always did, and the show counts the fairs" {
+  set_time_limit(5m)
+  tab = open_season(Game(77))
+  for week in 1..=10 {
+    measure_plainly(tab)
+    tab.click("Fill from the book")
+    news = tab.texts(css(".news"))[0]
+    if week == 4 {
+      expect news.starts_with("Turnip ") and news.ends_with(": 138 mm.")
+      expect tab.texts(css(".tenant"))
+        == ["Jasmine", "Comma", "Matcha", "Trilby", "Damson", "Oolong"]
+    }
+
+    if week == 10 {
+      expect news.starts_with("Orzo ") and news.ends_with(": 175 mm.")
+    }
+
+    tab.click("Breed generation {week}")
+  }
+
+  expect tab.is_visible("144 mm to 177 mm")
+  figures = tab.texts(css(".lesson .figure"))
+  expect figures[1].ends_with(" of 186") and figures[2] == "209 mm"
+  expect tab.texts(css(".lesson p"))[2].contains(" Damson ")
+  expect tab.count(css(".log .tape-tag")) == 96 and tab.count(css(".member")) == 138
+  expect tab.texts(css(".offers td:last-child")) == List.filled(6, "No")
 }

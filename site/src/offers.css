@@ -1,0 +1,7 @@
+h2 { margin-bottom: 0.5rem }
+.offers :global(.fair) { text-transform: capitalize }
+.bought { color: var(--kept); font-weight: 700 }
+
+@media (width < 30rem) {
+  .offers :global(.entries :is(th, td)) { padding-inline: 0.15rem }
+}
