@@ -3,7 +3,9 @@ import test_tabs { BrowserTab, css, open_tab, role }
 import ./game { Game }
 import ./rivals { Rival }
 import ./samples { reading }
-import ./visits { busy_season, hurry_through, open_season, season_with }
+import ./visits {
+  after_buying, busy_season, hurry_through, open_season, plainly_until, season_with,
+}
 
 with test_tabs
 
@@ -91,6 +93,35 @@ test "in the first week and the last, no screen tells the longest ears from the 
   season = each(season_with([reading(6, 230, :wild), reading(10, 180)]), busy_season())
   expect tour(with_extreme_genes(season, id => id % 2 == 0))
     == tour(with_extreme_genes(season, id => id % 2 == 1))
+}
+
+// The words at the stall and on the pages of its twelve rabbits, and how the two bucks are drawn.
+fn tour_of_fair(season: Game) -> List<Text> {
+  tab = open_season(season)
+  tab.click(css(".pen:last-child [aria-pressed]"))
+  var seen: List<Text> = [tab.screen()]
+  for (part, name) in [
+    (".pen:first-of-type g:first-of-type > .ear > .fur", "d"),
+    (".pen:last-of-type g:first-of-type > .ear > .fur", "d"),
+    (".pen:last-of-type g:first-of-type > .hope", "d"),
+    (".member.bought:not(.bred)", "cy"),
+  ] {
+    seen.push(tab.attribute(css(part), name) else panic("{part} has no {name}"))
+  }
+
+  for name in tab.texts(css(".stall li button")) {
+    tab.click(css(".stall li button", text: name))
+    seen.append(read_page(tab))
+  }
+
+  seen
+}
+
+test "at a fair, nothing tells the longest ears from the shortest" {
+  set_time_limit(5m)
+  season = plainly_until(6, after_buying())
+  expect tour_of_fair(with_extreme_genes(season, id => id % 2 == 0))
+    == tour_of_fair(with_extreme_genes(season, id => id % 2 == 1))
 }
 
 test "readings stay on the page when the browser can't save them" {

@@ -1,4 +1,5 @@
 import widgets/dialog
+import ./session
 
 pub view HelpButton() {
   var is_open = false
@@ -25,6 +26,21 @@ view Instructions() {
     </li>
     <li><strong>"Breed"</strong> " them. Each pair has four kits."</li>
   </ol>
+  <h3>"The fairs"</h3>
+  <p>
+    "The village fair is in week 4, with 10 families, the county fair in week 6, with 40, and the "
+    "national in week 8, with 160. Each offers two young bucks, unrelated to yours: the one with the "
+    "longest reading, and the book's pick of the other families. Their sellers' readings go in your "
+    "book, on lilac tape."
+  </p>
+  <p>
+    "You may measure either buck, out of your six, and " <strong>"buy"</strong>
+    " one for an empty buck's hutch. Until you breed, you can let him go and buy the other. "
+    "“Fill from the book” never buys. Your neighbors are offered the same two."
+  </p>
+  if session.is_before_fairs {
+    <p><strong>"This season began before there were fairs, so it has none."</strong></p>
+  }
   <h3>"Why the tape fibs"</h3>
   <p>
     "A reading is part genes, part warm nursery and part wriggle, and only the genes are passed on. "
@@ -32,7 +48,7 @@ view Instructions() {
   </p>
   <h3>"What the book knows"</h3>
   <p>
-    "Only your readings, and who is related to whom. From those it gives a likely range for what each "
+    "Only your readings and the sellers', and who is related to whom. From those it gives a likely range for what each "
     "rabbit will pass on. Kits land around halfway between their parents."
   </p>
   <p>

@@ -1,5 +1,8 @@
 import test_tabs { open_tab, role }
+import ./book { Fair }
 import ./breed
+import ./game { Game }
+import ./visits { open_season }
 
 test "the instructions quote the tape's real errors" with test_tabs {
   tab = open_tab("/")
@@ -9,4 +12,16 @@ test "the instructions quote the tape's real errors" with test_tabs {
   expect tab.has_text(role(:dialog), "(?!) by {breed.tape_spread(:wild).to_fixed(0)}.")
   tab.click("Got it")
   expect tab.count(role(:dialog)) == 0
+}
+
+test "the instructions give each fair's week and size, and say if this season has none"
+    with test_tabs {
+  has_fairs = each(true, false)
+  tab = open_season(Game(77, has_fairs))
+  tab.click("How to play")
+  for fair in Fair.all {
+    expect tab.has_text(role(:dialog), "in week {fair.week}, with {fair.families}")
+  }
+
+  expect tab.has_text(role(:dialog), "so it has none") == not has_fairs
 }

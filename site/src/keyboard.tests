@@ -1,7 +1,7 @@
 // Whatever a mouse can find out by resting on something, the keyboard can find out too.
 import test_tabs { BrowserTab, css, role, wait }
 import ./rivals { Rival }
-import ./visits { busy_season, open_season }
+import ./visits { after_buying, busy_season, open_season, plainly_until }
 
 with test_tabs
 
@@ -40,14 +40,18 @@ test "Tab still stops at the tree when the rabbit that it last stopped at has go
 }
 
 // A rabbit's page explains its range, the shed prints the ranking's, and the log has each reading.
-const said_elsewhere = ".shed .likely, .ledger .range-bar, :is(.shed, .log, .entry) .tape-tag"
+const said_elsewhere = ".likely, .ledger .range-bar, :is(.shed, .stall, .log, .entry) .tape-tag"
 
 test "on every screen, a tooltip can take the focus, unless the page says the same in words" {
-  screen = each("show", "ranking", "log", "rabbit", "help")
-  tab = open_season(
-    if screen == "show" { Rival.showman.play(30, has_fairs: false) } else { busy_season() }
-  )
-  if screen != "show" { tab.click("Fill from the book") }
+  screen = each("show", "show with fairs", "stall", "ranking", "log", "rabbit", "help")
+  tab = open_season(match screen {
+    "show" => Rival.showman.play(30, has_fairs: false)
+    "show with fairs" => plainly_until(11, after_buying())
+    "stall" => plainly_until(4)
+    else => busy_season()
+  })
+
+  if not screen.starts_with("show") { tab.click("Fill from the book") }
   if screen == "log" { tab.click(role(:tab, "Every reading")) }
   if screen == "rabbit" { tab.click("Look up Albert") }
   if screen == "help" { tab.click("How to play") }

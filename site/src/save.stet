@@ -23,12 +23,11 @@ pub type Saved { season: Game, pub readonly chosen: Plan } where chosen.suits(se
 
 pub Saved is Json { is_saved = true }
 
-// The page can't show a fair yet.
-pub fn Saved.new(seed: Seed) -> Saved {
-  Saved { season: Game(seed, has_fairs: false), chosen: Plan() }
-}
+pub fn Saved.new(seed: Seed) -> Saved { Saved { season: Game(seed), chosen: Plan() } }
 
 pub fn Saved.herd(self) -> read Book { @season.herd }
+
+pub fn Saved.has_fairs(self) -> Bool { @season.has_fairs }
 
 pub fn Saved.past(self) -> Hindsight? {
   claim (result is none) == (@season.herd.week <= 10)

@@ -24,6 +24,7 @@ live store = storage.slot(
 )
 
 pub live is_save_unreadable = @store.value is :unreadable(_)
+pub live is_before_fairs = @store.value.saved()?.has_fairs() == false
 pub live stake = @store.value.stake()
 
 // These are empty while the save can't be read.

@@ -4,8 +4,8 @@ import ./game { Game, Seed }
 import ./plan { Plan }
 import ./samples { reading }
 import ./visits {
-  breed_youngest, first_readings, keep_all, measure_all, open_season, plain_week, save_of,
-  season_with,
+  breed_youngest, first_readings, hurry_through, keep_all, measure_all, open_season, plain_week,
+  save_of, season_with,
 }
 
 with test_tabs
@@ -183,10 +183,15 @@ test "a season that was saved before there were fairs has none, for anyone" {
   tab.reload()
   for week in 4..=10 {
     expect tab.is_visible("Week {week} of 10") and tab.count(css(".ranked")) == 18
+    expect tab.count(css(".stall")) == 0
     plain_week(tab, week)
   }
 
   expect tab.texts(css(".breeder")) == ["Major Tapsell", "You", "Mrs. Ledger", "Little Dot"]
   expect tab.texts(css(".score")) == ["180 mm", "177 mm", "171 mm", "131 mm"]
   expect not tab.is_visible("At the fairs")
+
+  for button in ["New season", "Start over"] { tab.click(button) }
+  for week in 1..=3 { hurry_through(tab, week) }
+  expect tab.is_visible("The village fair")
 }

@@ -49,6 +49,12 @@ test "the same two are for sale if nothing was measured and the founders were ke
   expect tab.texts(css(".stall li")) == village_fair
 }
 
+test "a first visit's season has fairs" {
+  tab = open_tab("/")
+  for week in 1..=3 { hurry_through(tab, week) }
+  expect tab.is_visible("The village fair")
+}
+
 test "each later fair has a stall of its own, and no other week has one" {
   week = each(5..=10)
   tab = open_season(plainly_until(week))
