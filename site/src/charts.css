@@ -30,5 +30,6 @@ line { pointer-events: none }
 .tie.bred { stroke-opacity: 0.35 }
 .member { fill: var(--paper); stroke: var(--ink); stroke-width: 1.2; cursor: pointer }
 .member.bred { fill: var(--ink) }
-.member.bought { r: 5px; fill: var(--fair); stroke: var(--fair); stroke-width: 3; stroke-dasharray: 1.7 1.44 }
+.member.bought { fill: var(--fair); stroke: var(--fair); stroke-width: 4; stroke-dasharray: 1.7 1.44 }
 .member:is(:hover, :focus-visible) { stroke-width: 4 }
+.member.bought:is(:hover, :focus-visible) { stroke-width: 7 }

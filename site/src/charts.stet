@@ -13,7 +13,7 @@ const tree_columns: List<Text> = ["Founders"] + generations
 const generation_width = 0.75
 
 // A bought buck stands just to their right, so that he moves and covers none of them.
-const bought_offset = 0.45
+const bought_offset = 0.42
 
 data Spot {
   x: Text,

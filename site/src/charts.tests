@@ -104,8 +104,8 @@ test "a bought buck has a dot of his own kind among that week's kits, joined onl
     and tab.count(css(`[data-tip^="Mozart:"]`)) == 0
   expect tab.name_of(css(".member.bought")) == "Apollo: 160 mm, bought at the village fair"
   expect tab.attribute(css(".tree text", text: "3"), "x") == "75%"
-  expect tab.attribute(css(".member.bought"), "cx") == "82.5%"
-  expect tab.count(css(`.tie[x1="82.5%"]`)) == 4 and tab.count(css(".tie")) == 2 * 5 * 12
+  expect tab.attribute(css(".member.bought"), "cx") == "82%"
+  expect tab.count(css(`.tie[x1="82%"]`)) == 4 and tab.count(css(".tie")) == 2 * 5 * 12
   tab.click(css(".member.bought"))
   expect tab.is_visible(role(:dialog, "Apollo's page"))
 }

@@ -82,7 +82,7 @@ small { font-size: 0.7rem }
   li { padding-block: 2px }
 }
 
-@container (width < 23rem) {
+@container (width < 21rem) {
   .pen { grid-template-columns: 6.5rem minmax(0, 1fr); gap: 0.3rem }
   .crate :global(.buttons) { flex-direction: column }
 }

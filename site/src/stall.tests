@@ -151,7 +151,7 @@ test "a tab that missed another's purchase can't buy the second buck" {
 
 test "on a phone, breeding brings the stall into view, and it fits" {
   tab = open_season(plainly_until(7))
-  tab.resize(each(320, 390), 740)
+  tab.resize(each(320, 360, 390), 740)
   hurry_through(tab, 7)
   (sign, buy) =
     (tab.bounding_box(css(".stall h2")), tab.bounding_boxes(css(".stall [aria-pressed]"))[0])
