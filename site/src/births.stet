@@ -59,6 +59,11 @@ pub fn at_stall(
   buck: RabbitId,
   first: RabbitId,
 ) -> List<Arrival> {
+  claim result.size == family.size
+  claim every id, arrival in result {
+    arrival.entry.fair == fair and arrival.entry.is_offered == (id == buck)
+  }
+
   theme = names.sellers[(Int(seed) + 2 * Int(fair) + pen) % names.sellers.size]
   parents = Pair { doe: first, buck: first + 1 }
   List.filled_by(family.size, id => {
@@ -77,6 +82,7 @@ fn luck_of_week(seed: u32, week: Int) -> Rng { random.stream(seed, 2 * week) }
 fn litters(seed: u32, week: Int, elders: [Rabbit], pairs: [Pair], edit rng: Rng) -> List<Arrival> {
   claim result.size == 4 * pairs.size
   claim every i, kit in result { kit.entry.birth == Birth { week, parents: pairs[i / 4] } }
+  claim every kit in result { kit.entry.fair is none }
 
   var kits = List<Arrival>()
   for shelf, parents in pairs {

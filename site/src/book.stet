@@ -120,6 +120,17 @@ pub fn Book.record(edit self, reading: Reading) {
   @readings.push(reading)
 }
 
+pub fn Book.copy_in(edit self, sellers: [Reading]) {
+  proved require every reading in sellers {
+    reading.is_sellers and reading.rabbit < @rabbits.size and reading.week == @week
+  }
+
+  claim @readings == old @readings + sellers and @own_readings() == old @own_readings()
+  claim @week == old @week and @rabbits == old @rabbits
+
+  @readings.extend(sellers)
+}
+
 pub fn Book.turn_page(edit self) {
   proved require not @is_closed()
 
@@ -169,6 +180,8 @@ pub fn Book.is_resident(self, id: RabbitId, week: Int) -> Bool {
 
 // A buck is for sale all through the week of his fair, even while he has a hutch.
 pub fn Book.is_for_sale(self, id: RabbitId, week: Int) -> Bool {
+  claim if result { week is 4 | 6 | 8 }
+
   rabbit = @rabbits.get(id) else return false
   rabbit.is_offered and rabbit.fair?.week == week
 }

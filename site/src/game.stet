@@ -81,6 +81,7 @@ pub fn Game.breed(edit self, chosen: Plan) {
     kits = births.in_week(@seed, @herd.week, old @herd.rabbits, chosen.pairs())
     stall = stall_in(@seed, @has_fairs, @herd.week, old @bodies.size + 12)
     @ends_with(old @bodies.size, kits + stall.arrivals)
+      and @herd.rabbits[old @bodies.size + 12..] == stall.arrivals.map(arrival => arrival.entry)
       and @herd.readings == old @herd.readings + stall.readings
   }
 
@@ -117,12 +118,21 @@ pub fn Game.breed(edit self, chosen: Plan) {
   kits = births.in_week(@seed, @herd.week, @herd.rabbits, chosen.pairs())
   stall = stall_in(@seed, @has_fairs, @herd.week, @bodies.size + kits.size)
   @welcome(kits + stall.arrivals)
-  for reading in stall.readings { @herd.record(reading) }
+  @herd.copy_in(stall.readings)
 }
 
 // This isn't given the herd, so nothing that the breeder has done can change it. Its rabbits are
 // numbered from `first`.
 fn stall_in(seed: Seed, has_fairs: Bool, week: Int, first: RabbitId) -> Stall {
+  claim if not has_fairs or week is not (4 | 6 | 8) { result.arrivals.is_empty() }
+  claim every arrival in result.arrivals { arrival.entry.fair?.week == week }
+
+  // The seller has measured each of them once.
+  claim result.readings.size == result.arrivals.size
+  claim every i, reading in result.readings {
+    reading.rabbit == first + i and reading.week == week and reading.is_sellers
+  }
+
   var stall = Stall {}
   fair = book.fair_in(week) else return stall
   if not has_fairs { return stall }
@@ -142,6 +152,11 @@ fn stall_in(seed: Seed, has_fairs: Bool, week: Int, first: RabbitId) -> Stall {
 
 // What a seller can say of the family in this place at the fair.
 fn as_measured(seed: Seed, fair: Fair, place: Int, family: [Arrival]) -> Family {
+  claim result.readings.size == family.size
+  claim every id, reading in result.readings {
+    reading.rabbit == id and reading.week == fair.week and reading.is_sellers
+  }
+
   var bodies = List<Body>(), readings = List<Reading>()
   for id, arrival in family {
     bodies.push(grow(arrival, bodies))
@@ -247,5 +262,39 @@ pub proof fn readings_change_no_kit(one: Game, other: Game, chosen: Plan) {
   claim if one.after_breeding(chosen) returns first
       and other.after_breeding(chosen) returns second {
     first?.herd.rabbits == second?.herd.rabbits and first?.bodies == second?.bodies
+  } by {
+    if one.after_breeding(chosen) returns some(next)
+        and other.after_breeding(chosen) returns some(other_next) {
+      kits = births.in_week(next.seed, next.herd.week, one.herd.rabbits, chosen.pairs())
+      stall = stall_in(next.seed, next.has_fairs, next.herd.week, one.bodies.size + 12)
+      grow_alike(next, other_next, one.bodies.size, kits + stall.arrivals, next.bodies.size)
+    }
+  }
+}
+
+// A seller's kits arrive along with their parents, so this goes through them one at a time.
+proof fn grow_alike(one: Game, other: Game, first: Int, arrivals: [Arrival], count: Int) {
+  require 0 <= first <= count <= one.bodies.size
+  require one.ends_with(first, arrivals) and other.ends_with(first, arrivals)
+  require one.bodies[..first] == other.bodies[..first]
+  claim one.bodies[..count] == other.bodies[..count]
+
+  if count > first {
+    grow_alike(one, other, first, arrivals, count - 1)
+    prove one.herd.rabbits[count - 1] == arrivals[count - 1 - first].entry
+    prove one.bodies[count - 1] == other.bodies[count - 1]
+  }
+}
+
+// Whatever has been measured or bred, a week opens with the same strangers and the same readings.
+pub proof fn nothing_changes_a_fair(one: Game, other: Game, chosen: Plan, other_chosen: Plan) {
+  require one.seed == other.seed and one.has_fairs == other.has_fairs
+  require one.herd.week == other.herd.week and one.bodies.size == other.bodies.size
+  claim if one.after_breeding(chosen) returns some(first)
+      and other.after_breeding(other_chosen) returns some(second) {
+    start = one.bodies.size + 12
+    first.herd.rabbits[start..] == second.herd.rabbits[start..]
+      and first.herd.readings[one.herd.readings.size..]
+        == second.herd.readings[other.herd.readings.size..]
   }
 }

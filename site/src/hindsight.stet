@@ -97,6 +97,8 @@ pub fn Hindsight.ear_mm(self, id: RabbitId) -> Int {
 
 // A seller's blunder is no embarrassment to the breeder.
 pub fn Hindsight.worst_reading(self) -> Reading? {
+  claim if result is some(worst) { @herd.readings.has(worst) and not worst.is_sellers }
+
   @herd.own_readings().max_by(reading => (reading.mm - @ear_mm(reading.rabbit)).abs())
 }
 

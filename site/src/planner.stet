@@ -52,7 +52,12 @@ pub view BuyButton(id: RabbitId) {
     }
   }
 
-  <button class.primary={@is_bought} aria-label="Buy {@name}" aria-pressed={@is_bought} on.click={toggle()}>
+  <button
+    class.primary={@is_bought}
+    aria-label="Buy {@name}"
+    aria-pressed={@is_bought}
+    on.click={toggle()}
+  >
     if @is_bought { "Bought" } else { "Buy" }
   </button>
 }

@@ -94,7 +94,10 @@ pub fn ribbons_show() -> Game {
 pub fn plainly_until(week: Int, take season: Game = Game(77)) -> Game {
   while season.herd.week < week {
     kits = season.herd.kits(season.herd.week)
-    for i in 0..12 by 2 { _ = season.measure(kits[i]) catch _ { panic("there should be time") } }
+    for i in 0..12 by 2 {
+      _ = season.measure(kits[i]) catch _ { panic("there should be time") }
+    }
+
     breed_by_book(edit season, Plan())
   }
 
@@ -105,7 +108,10 @@ pub fn plainly_until(week: Int, take season: Game = Game(77)) -> Game {
 pub fn after_buying() -> Game {
   var season = plainly_until(4), chosen = Plan()
   bucks = season.herd.for_sale(4)
-  for _ in 0..2 { _ = season.measure(bucks[0]) catch _ { panic("he should be for sale") } }
+  for _ in 0..2 {
+    _ = season.measure(bucks[0]) catch _ { panic("he should be for sale") }
+  }
+
   _ = chosen.buy(season.herd, bucks[1])
   breed_by_book(edit season, chosen)
   season

@@ -25,9 +25,9 @@ const wild_remarks: List<Text> = [
 ]
 
 table sellers_remark(wriggle: Wriggle) -> Str {
-  :still => "seller's: sat still"
+  :still   => "seller's: sat still"
   :fidgety => "seller's: fidgeted"
-  :wild => "seller's: had a tantrum"
+  :wild    => "seller's: had a tantrum"
 }
 
 pub fn remark(reading: Reading) -> Text {
