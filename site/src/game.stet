@@ -279,11 +279,7 @@ proof fn grow_alike(one: Game, other: Game, first: Int, arrivals: [Arrival], cou
   require one.bodies[..first] == other.bodies[..first]
   claim one.bodies[..count] == other.bodies[..count]
 
-  if count > first {
-    grow_alike(one, other, first, arrivals, count - 1)
-    prove one.herd.rabbits[count - 1] == arrivals[count - 1 - first].entry
-    prove one.bodies[count - 1] == other.bodies[count - 1]
-  }
+  if count > first { grow_alike(one, other, first, arrivals, count - 1) }
 }
 
 // Whatever has been measured or bred, a week opens with the same strangers and the same readings.
