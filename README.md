@@ -8,7 +8,8 @@ Each week, **measure** up to six times, **keep** three does and three bucks for 
 rabbit will pass on. Click a rabbit, its name or its dot in the family tree to see what its parents,
 siblings and young add, even after it has left. After ten generations, the truth is shown beside
 every choice and on every rabbit's page, and your herd is judged against three neighbors who began
-with the same rabbits: one trusts the book, one the tape, and one picks at random.
+with the same rabbits: one trusts the book, one the tape, and one picks at random. Three times a
+season, you can **buy** a buck at a fair, and judge a stranger by his family's record.
 
     stet run --watch    # serves it at http://127.0.0.1:8080, with Node 22.15 or later
     stet test           # some page tests need Chromium
@@ -47,20 +48,41 @@ It's written in Stet, whose pages are experimental. It has been tried only in Ch
 - The compiler checks that only game.stet can ask a rabbit about its genes, and that neither the
   book's arithmetic nor the views can call game.stet, or play out a season to learn its truths. The
   arithmetic also knows the breed's general figures, such as how far a tape strays.
-- Proved: the ranking has just the rabbits in the shed, in order of the book's best guess.
+- Proved: the ranking has just the rabbits in the shed and that week's bucks for sale, in order of
+  the book's best guess.
 - Only tested: the estimates are right, against sums by hand and a second, slow model. Names and
   coats make no difference to them. About four ranges in five hold the truth.
 
 **Nothing shows a rabbit's genes before the show.**
 - Proved: the true values and the show's results are withheld until the tenth generation is born.
 - Proved: breeding writes the same names, coats and order in the book, whatever the herd's genes.
-  Each rabbit gets the entry and the luck that births.stet drew for it, and the compiler checks that
-  births.stet can't ask about genes. How much a rabbit wriggles doesn't depend on them either.
+  Each of your rabbits gets the entry and the luck that births.stet drew for it, and the compiler
+  checks that births.stet can't ask about genes. How much a rabbit wriggles doesn't depend on them
+  either.
 - Only tested: entries and genes are drawn from one seed, and no proof rules out a link between the
   draws. Over 500 seasons, no name, coat, sex or place goes with better genes or warmer nurseries.
+  Over 300, no name or coat of a buck for sale says anything that the book doesn't.
 - Only tested: the page passes on no hint. In weeks one and ten, opposite genes give the same words
   on every screen, the same ears, coats and family tree, and the same "Fill from the book".
-  That includes the pages of all the rabbits in the shed, and of some that have left.
+  That includes the pages of all the rabbits in the shed, and of some that have left. The same goes
+  for a fair's stall and its twelve pages.
+
+**The bucks for sale are picked by readings and family ties alone, whatever you've done.**
+- The compiler checks that fairs.stet, which picks them, can't ask about genes.
+- Proved: of the young bucks that it's given, it picks the first with the longest reading, and the
+  first with the book's best guess among the other families.
+- Proved: with the same seed and as many rabbits in the book, a week opens with the same strangers
+  and the same sellers' readings, whatever has been measured or bred.
+- Only tested: how the families are drawn, measured and rated, and that the two that were picked are
+  the two at the stall. Over 300 seasons, about four in five of their ranges hold the truth.
+- Only tested: that a fair that's ignored changes nothing of yours, and how the neighbors choose.
+
+**You get one buck at most from a fair.**
+- Proved: in any week's pairs, every parent is from the shed, but for at most one buck who's for sale
+  that very week.
+- Proved: buying succeeds just when he's for sale, a buck's hutch is empty and neither of the two has
+  one. He takes the leftmost, and a refusal changes nothing. No other move gives him a hutch.
+- Only tested: that "Buy" makes that move, or says why it can't.
 
 **Measuring never changes a rabbit.**
 - Proved: a measurement leaves every rabbit's genes, nursery and entry as they were, and no other
@@ -69,10 +91,12 @@ It's written in Stet, whose pages are experimental. It has been tried only in Ch
 **Every reading stays in the book exactly as taken.**
 - Proved: a measurement adds just one reading, which is what the tape said of that rabbit. With the
   same luck, the tape is out by as much for any rabbit, except that it never says less than 1 mm.
-- Proved: no move in a saved season changes, removes or reorders a reading, or makes one up.
+- Proved: no move in a saved season changes, removes or reorders a reading, yours or a seller's.
+  Apart from your measurements, all that's ever added is one reading for each rabbit from a fair,
+  marked as the seller's. That it's what the seller's tape said is only tested.
 - Proved: the lines for "Every reading" have each reading's week, rabbit and length, newest first.
 - Only tested: that the page does nothing with a move but make it and save it. The save is compared
-  with a plain game all through a season of sixty readings, with reloads, and a tab that has missed
+  with a plain game all through a season of 96 readings, with reloads, and a tab that has missed
   another's reading doesn't save over it.
 - Only tested: that the page shows readings. Lengths from 1 mm to over 400 are read back from the log,
   the shed, a rabbit's page and the show. How far the tape strays is only tested too.
@@ -87,28 +111,30 @@ It's written in Stet, whose pages are experimental. It has been tried only in Ch
   the text byte for byte, even if it's spoiled while the page is open.
 
 **After ten generations, the truth is beside every choice.**
-- Proved: each week's list has every rabbit that was in the shed, with its own true value and
-  nursery, and its readings up to then.
+- Proved: each week's list has every rabbit that was in the shed or for sale, with its own true
+  value and nursery, and its readings up to then.
+- Proved: the most embarrassing reading is never a seller's.
 - Only tested: how genes add up to a true value, who was bred with whom, what the book said at the
-  time, and the table itself.
+  time, the table itself and its averages, and "At the fairs".
 
 **Every rabbit has a page, even one that has left.**
-- Proved: a rabbit is said to have left just when it's no longer in the shed, and in the last week
-  that it was there.
+- Proved: a rabbit is said to have left just when it was in the shed and no longer is, and in the
+  last week that it was there.
 - Only tested: that a name in "Every reading" or the diary, or a dot in the tree, opens the right
   page, and gets the focus back. The page has the book's latest figures and, at the show, the
   rabbit's true value and nursery.
 
 **Time and room are short.**
-- Proved: a measurement succeeds just when the rabbit is one of the week's kits or their parents,
-  the season is on, and the week has had fewer than six.
+- Proved: a measurement succeeds just when the rabbit is one of the week's kits, their parents or a
+  buck for sale, the season is on, and you've taken fewer than six that week.
 - Proved: breeding succeeds just when the season is on, and the plan has three different does and
-  three different bucks from the shed. Those pairs, in order, have four kits each.
-- Checked at run time, on each move and on loading: the saved plan has only rabbits from the shed.
+  three different bucks from the shed, one of whom may be for sale instead. Those pairs, in order,
+  have four kits each.
+- Checked at run time, on each move and on loading: the saved plan has no other rabbits.
 
 **Each hutch stays in its place, and the pairs that are bred are the pairs that were shown.**
-- Proved: keeping a rabbit, letting one go and filling from the book leave every other rabbit in the
-  hutch that it had.
+- Proved: keeping or buying a rabbit, letting one go and filling from the book leave every other
+  rabbit in the hutch that it had.
 - Proved: the litters, in order, are those of the plan's three columns.
 - Only tested: that keeping, letting go, dragging and filling make the plan that you asked for, that
   the page draws it, and that empty hutches outlast a reload. Seasons that were saved before hutches
@@ -125,7 +151,8 @@ season" relies on Stet's experimental model of a page. A save that's edited by h
 its shape as it's loaded, but not for honesty or sense. If it breaks the page, "New season" mends it.
 
 All that's drawn is only tested, and so are the show's figures and the rivals. Over 30 test seasons,
-the book's breeder averages 180 mm, the tape's 169 and chance's 150.
+the book's breeder averages 185 mm, the tape's 167 and chance's 153. Without fairs, it's 180, 169
+and 150.
 
 ## Where the brief was silent
 
@@ -141,6 +168,12 @@ the book's breeder averages 180 mm, the tape's 169 and chance's 150.
   1. Generation ten are born on show day, and neither they nor their parents have left.
 - In a chart, point at a dot to read it, or Tab to the chart and use Left, Right, Home and End. In
   the tree, Enter or Space opens the rabbit's page.
+- A tree that's too wide for the window opens at the newest generation, and again each week.
+- At a fair, "rates highest" goes by the whole millimeters that the book shows. A buck counts as
+  bought, and has his dot, as soon as he has a hutch, and pressing "Bought" lets him go. If the other
+  buck has a hutch and the row is full too, you're told that you may have only one.
+- Major Tapsell takes a kit that he hasn't measured to be like the rest of his shed, and leaves the
+  bucks for sale out of that average.
 - An empty hutch moves aside for a rabbit, but can't be picked up itself.
 - "Tape or family?" is above the pairs in any window so narrow that the book lies below them.
 - One season is saved in the browser. On a first visit, nothing is saved until you make a move.
@@ -148,6 +181,8 @@ the book's breeder averages 180 mm, the tape's 169 and chance's 150.
 ## Limits
 
 - If two tabs save within a few milliseconds, the browser may lose one of the moves.
+- A build from before the fairs can't read a season that has reached one, and leaves it as it is.
+  In weeks 1 to 3 it can, and a move there saves it as a season with no fairs.
 - A player can peek. The genes are in the browser's save, where they can be read or edited.
 
 ## The code
@@ -156,12 +191,12 @@ It's all in site/src.
 
 | Part | Files |
 |-|-|
-| What the breeder knows | book, breed, kinship, estimate, evidence, tape, dispute, log |
+| What the breeder knows | book, breed, kinship, estimate, evidence, tape, dispute, log, fairs |
 | What's hidden | nature |
 | The season | game, births, plan, names, rivals, hindsight, judging |
 | The saved state | save, session |
-| Views during the season | app, shed, planner, ledger, entry, help |
-| Views at the show | show, podium, diary |
+| Views during the season | app, shed, stall, planner, ledger, entry, help |
+| Views at the show | show, podium, diary, offers |
 | Shared by the views | portrait, marks, charts, scale, words |
 
 It uses Stet's look, data table, sortable list, tabs, dialogs, toasts and tooltips. It leaves out
