@@ -42,6 +42,24 @@ It's written in Stet, whose pages are experimental. It has been tried only in Ch
 - If you neither buy nor measure at a fair, it changes none of your rabbits, readings or ranges.
 - A season that was saved before there were fairs has none, for you or your neighbors.
 
+## Undoing a breeding
+
+- "Undo breeding" goes back to the week that you've just left, as it was when you bred: the same
+  shed, readings, measurements left and stall, with the six in the hutches that they had. The new
+  kits are gone, and so is any plan for them.
+- It leaves no trace, and wins you no measurement, hutch or buck.
+- It goes back one week only. Once it's used, it can't be used again until you've bred.
+- It outlasts a reload. A season that was saved before there was a button has it too, even for the
+  breeding that it was saved after.
+- When it can't be used, it's grayed out, and pressing it says why.
+
+Two older rules outrank it, so there are three more times when it can't be used. The owner hasn't
+been asked about these.
+- **Once you've measured in the new week,** since every reading stays in the book.
+- **When the new week has a fair,** since its sellers' readings are in the book for good too. So the
+  breedings of weeks 3, 5 and 7 are final, in a season that has fairs. A fair week's own isn't.
+- **On show day,** since you'd be choosing pairs again with everyone's genes known.
+
 ## The rules, and how they're kept
 
 **The book ranks rabbits only by readings and family ties.**
