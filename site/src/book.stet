@@ -4,6 +4,7 @@ import json { Json }
 
 pub const weeks_in_season = 10
 pub const readings_a_week = 6
+pub const kits_a_week = 12
 
 // A rabbit's position in the book.
 pub type RabbitId = Size
@@ -56,18 +57,27 @@ pub type Book {
   claim every week in 1..=weeks_in_season {
     @readings.count(reading => reading.week == week and not reading.is_sellers) <= readings_a_week
   }
-  // The book is written in ink.
-  claim every method { is_continuation(old self, self) }
+  // The book is written in ink. Undoing a breeding takes out its kits, but never a reading.
+  claim every method except [turn_back] { is_continuation(old self, self) }
+  claim every method { keeps_readings(old self, self) }
 
 pub Reading is Json
 pub Book is Json
 
 // Whether every entry of the earlier book is in the later one, unchanged and in the same place.
 pub spec fn is_continuation(earlier: Book, later: Book) -> Bool {
-  earlier.readings.size <= later.readings.size
-    and later.readings[..earlier.readings.size] == earlier.readings
+  keeps_readings(earlier, later)
     and earlier.rabbits.size <= later.rabbits.size
     and later.rabbits[..earlier.rabbits.size] == earlier.rabbits
+}
+
+// The same for the readings, and for the entry of each rabbit that has one.
+pub spec fn keeps_readings(earlier: Book, later: Book) -> Bool {
+  earlier.readings.size <= later.readings.size
+    and later.readings[..earlier.readings.size] == earlier.readings
+    and every reading in earlier.readings {
+      later.rabbits.get(reading.rabbit) == earlier.rabbits.get(reading.rabbit)
+    }
 }
 
 pub fn fair_in(week: Int) -> Fair? { Fair.all.first_where(fair => fair.week == week) }
@@ -135,6 +145,16 @@ pub fn Book.turn_page(edit self) {
   proved require not @is_closed()
 
   @week += 1
+}
+
+// Goes back to last week, and takes out this week's kits, who have to be the last entries.
+pub fn Book.turn_back(edit self) {
+  proved require @week > 1
+  require @readings.all(reading => reading.rabbit < @rabbits.size - kits_a_week)
+  require @rabbits.size >= kits_a_week
+
+  @rabbits.truncate(@rabbits.size - kits_a_week)
+  @week -= 1
 }
 
 pub fn Book.readings_until(self, week: Int) -> List<Reading> {

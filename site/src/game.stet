@@ -6,9 +6,10 @@ import ./book { Book, Fair, Rabbit, RabbitId, Reading }
 import ./fairs { Family }
 import ./nature { Body }
 import ./plan { Plan }
+import ./undo
 
 pub type Seed = u32
-pub type Refusal = not_in_shed | no_time_left | unfit_plan
+pub type Refusal = not_in_shed | no_time_left | unfit_plan | cannot_undo
 
 pub data Truth { inherited_mm: Int, nursery_mm: Int }
 
@@ -24,11 +25,14 @@ pub type Game {
 }
   claim @bodies.size == @herd.rabbits.size
   // Nothing that the breeder does changes an entry in the book, or a rabbit that's been born.
-  claim every method { is_continuation(old self, self) }
+  // Undoing a breeding takes its kits away, and leaves the rest as they were.
+  claim every method except [undo_breeding] { is_continuation(old self, self) }
   // A reading gets into the book only by being taken, or from a seller as the week opens.
   claim every method except [measure, breed] { @herd.readings == old @herd.readings }
-  // Only breeding adds a rabbit, or lets time pass.
-  claim every pub method except [breed] { @bodies == old @bodies and @herd.week == old @herd.week }
+  // Only breeding and undoing it change which rabbits there are, or what week it is.
+  claim every pub method except [breed, undo_breeding] {
+    @bodies == old @bodies and @herd.week == old @herd.week
+  }
 
 pub Game is Json
 
@@ -37,6 +41,14 @@ pub spec fn is_continuation(earlier: Game, later: Game) -> Bool {
     and later.has_fairs == earlier.has_fairs
     and book.is_continuation(earlier.herd, later.herd)
     and later.bodies[..earlier.bodies.size] == earlier.bodies
+}
+
+// Whether this is the later game a week back, with just its last twelve rabbits missing.
+pub spec fn is_week_before(earlier: Game, later: Game) -> Bool {
+  is_continuation(earlier, later)
+    and earlier.herd.week == later.herd.week - 1
+    and earlier.herd.readings == later.herd.readings
+    and earlier.herd.rabbits.size == later.herd.rabbits.size - 12
 }
 
 pub fn Game.new(seed: Seed, has_fairs: Bool = true) -> Game {
@@ -119,6 +131,19 @@ pub fn Game.breed(edit self, chosen: Plan) {
   stall = stall_in(@seed, @has_fairs, @herd.week, @bodies.size + kits.size)
   @welcome(kits + stall.arrivals)
   @herd.copy_in(stall.readings)
+}
+
+// Returns the plan that was bred. All luck is drawn from the seed, the week and the count of
+// readings, so there's none to put back.
+pub fn Game.undo_breeding(edit self) -> Plan {
+  claim succeeds == (undo.obstacle(old @herd) is none)
+  claim if succeeds { is_week_before(self, old self) } else { identical(self, old self) }
+
+  if undo.obstacle(@herd) is not none { fail Refusal.cannot_undo }
+  bred = plan.last_bred(@herd)
+  @herd.turn_back()
+  @bodies.truncate(@herd.rabbits.size)
+  bred
 }
 
 // This isn't given the herd, so nothing that the breeder has done can change it. Its rabbits are

@@ -171,3 +171,35 @@ test "a breeder who ignores the fairs has the season that there'd be without the
     expect own_stock(games[0]) == own_stock(games[1])
   }
 }
+
+test "undoing gives back the very game and plan that were bred, in every week that allows it" {
+  has_fairs = each(true, false)
+  var game = Game(77, has_fairs)
+  expect game.undo_breeding() fails Refusal.cannot_undo
+  for week in 1..=10 {
+    for id in game.herd.candidates(week).reversed()[..week % 7] { _ = game.measure(id) }
+    var chosen = Plan()
+    for id in game.herd.for_sale(week) { _ = chosen.buy(game.herd, id) }
+    chosen.fill(game.herd, estimate.ranking(game.herd, week).map(standing => standing.id))
+    chosen.bucks.move(chosen.bucks.hutches[0] else panic("the row is full"), week % 3)
+    before = copy game
+    game.breed(chosen)
+
+    var undone = copy game
+    if week == 10 or (has_fairs and week is 3 | 5 | 7) {
+      expect undone.undo_breeding() fails Refusal.cannot_undo
+      expect undone == game
+    } else {
+      expect undone.undo_breeding() == chosen
+      expect undone == before
+    }
+  }
+}
+
+test "a breeding can't be undone once a kit or a parent has been measured" {
+  var game = played_until(2, Game(77))
+  _ = game.measure(game.herd.residents(2)[each(0, 17)])
+  measured = copy game
+  expect game.undo_breeding() fails Refusal.cannot_undo
+  expect game == measured
+}

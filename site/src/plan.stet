@@ -88,6 +88,19 @@ pub fn Row.move(edit self, id: RabbitId, to: Column) {
 
 pub fn Plan.new() -> Plan { Plan { does: Row(), bucks: Row() } }
 
+// The plan that this week's kits were bred from. They have to be the book's last entries.
+pub fn last_bred(herd: Book) -> Plan {
+  kits = herd.rabbits[herd.rabbits.size - book.kits_a_week..]
+  var bred = Plan()
+  for column in columns() {
+    birth = kits[4 * column].birth else panic("a kit has no parents")
+    _ = bred.does.add(birth.parents.doe)
+    _ = bred.bucks.add(birth.parents.buck)
+  }
+
+  bred
+}
+
 pub fn Plan.row(self, sex: Sex) -> edit Row {
   match sex {
     :doe => @does
