@@ -7,6 +7,7 @@ import ./game { Game, Seed }
 import ./hindsight { Hindsight }
 import ./judging { Exhibit }
 import ./plan { Column, Plan, Row }
+import ./undo { Obstacle }
 
 pub type Move =
   | measure(RabbitId)
@@ -16,18 +17,35 @@ pub type Move =
   | put(RabbitId, Column)
   | fill_from_book
   | breed(agreed: Plan)
+  | undo_breeding
 
-pub type Saved { season: Game, pub readonly chosen: Plan } where chosen.suits(season.herd)
+pub type Saved {
+  season: Game,
+  pub readonly chosen: Plan,
+  // Whether a breeding has been undone, with none since.
+  has_undone: Bool = false,
+} where chosen.suits(season.herd)
   // No move loses a reading, or changes an entry or a rabbit.
-  claim every method { game.is_continuation(old @season, @season) }
+  claim every method { book.keeps_readings(old @season.herd, @season.herd) }
+  claim every method { follows(old self, self) }
 
 pub Saved is Json { is_saved = true }
+
+// The only rabbits that ever go are the kits of a breeding that's undone, and never twice running.
+spec fn follows(was: Saved, now: Saved) -> Bool {
+  game.is_continuation(was.season, now.season)
+    or (game.is_week_before(now.season, was.season) and now.has_undone and not was.has_undone)
+}
 
 pub fn Saved.new(seed: Seed) -> Saved { Saved { season: Game(seed), chosen: Plan() } }
 
 pub fn Saved.herd(self) -> read Book { @season.herd }
 
 pub fn Saved.has_fairs(self) -> Bool { @season.has_fairs }
+
+pub fn Saved.undo_obstacle(self) -> Obstacle? {
+  if @has_undone { :just_undone } else { undo.obstacle(@season.herd) }
+}
 
 pub fn Saved.past(self) -> Hindsight? {
   claim (result is none) == (@season.herd.week <= 10)
@@ -45,7 +63,8 @@ pub fn Saved.exhibits(self) -> List<Exhibit> {
 // so one is refused only if another tab got there first. It then does nothing.
 pub fn Saved.play(edit self, move: Move, among: List<Rabbit>) {
   claim if among != old @season.herd.rabbits { self == old self }
-  claim if move is not :measure(_) and move is not :breed(_) { @season == old @season }
+  claim if move is not (:measure(_) | :breed(_) | :undo_breeding) { @season == old @season }
+  claim if move is not :undo_breeding { game.is_continuation(old @season, @season) }
   claim if move is :measure(id) and among == old @season.herd.rabbits {
     @chosen == old @chosen and @season == (old @season).after_measuring(id)
   }
@@ -57,10 +76,10 @@ pub fn Saved.play(edit self, move: Move, among: List<Rabbit>) {
 
   claim if move is :let_go(id) { plan.moves_nobody(old @chosen, @chosen, id) }
 
-  // A buck for sale gets a hutch only by "Buy".
+  // While his fair is on, a buck for sale gets a hutch only by "Buy".
   claim every id: RabbitId {
     herd = old @season.herd
-    if herd.is_for_sale(id, herd.week) and @chosen.has(id) {
+    if herd.is_for_sale(id, herd.week) and @season.herd.week >= herd.week and @chosen.has(id) {
       old @chosen.has(id) or move == :buy(id)
     }
   }
@@ -91,7 +110,14 @@ pub fn Saved.play(edit self, move: Move, among: List<Rabbit>) {
       standings = estimate.ranking(@season.herd, @season.herd.week)
       @chosen.fill(@season.herd, standings.map(standing => standing.id))
     }
-    :breed(agreed) => if @chosen == agreed { @season.breed(replace(edit @chosen, Plan())) }
+    :breed(agreed) => if @chosen == agreed {
+      @season.breed(replace(edit @chosen, Plan()))
+      @has_undone = false
+    }
+    :undo_breeding => if @undo_obstacle() is none {
+      @chosen = @season.undo_breeding()
+      @has_undone = true
+    }
   }
 }
 
@@ -153,7 +179,7 @@ pub fn Contents.start_over(edit self, agreed: Stake, seed: Seed) -> Bool {
 // No move replaces a season, whether or not it can be read.
 pub fn Contents.play(edit self, move: Move, among: List<Rabbit>) {
   claim match old self {
-    :readable(was) => self is :readable(now) and game.is_continuation(was.season, now.season)
+    :readable(was) => self is :readable(now) and follows(was, now)
     :unreadable(text) => self == :unreadable(text)
   }
 

@@ -1,7 +1,7 @@
 // When a breeding can be undone.
 import ./book { Book }
 
-pub type Obstacle = nothing_bred | show_day | fair_open | measured
+pub type Obstacle = just_undone | nothing_bred | show_day | fair_open | measured
 
 // What stands in the way of going back a week, if anything does. Nobody chooses pairs again after
 // seeing the genes, and no reading is ever taken out of the book, not even a seller's.
