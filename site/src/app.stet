@@ -11,11 +11,12 @@ import ./session
 import ./shed { Shed }
 import ./show { Show }
 import ./stall { Stall }
+import ./undo { Obstacle }
 
 // A herd book is thrown away only once the player has said so.
 claim before session.start_over(_) { dialog.confirm("Start a new season?") returned true }
 
-// The only other way to write to the save is a move, and `Contents.play` is proved to lose nothing.
+// The only other way to write to the save is a move, which is proved to lose no reading.
 claim never uses Storage.set except [session.start_over, session.play_among]
 
 view Page() {
@@ -63,7 +64,10 @@ view Masthead() {
       <h1>"The Longest Ears in Town"</h1>
       <p>"Measure a few rabbits, keep three pairs, and breed. The tape fibs, so ask the family."</p>
     </hgroup>
-    if not session.is_save_unreadable { <Calendar/> }
+    if not session.is_save_unreadable {
+      <Calendar/>
+      <UndoButton/>
+    }
     <HelpButton/>
     <button class="ghost" on.click={ask_to_start_over()}>"New season"</button>
   </header>
@@ -84,6 +88,39 @@ view Calendar() {
       }
     </div>
   </div>
+}
+
+// It's never `disabled`, so that a tap or a key can still ask why it's grayed out.
+view UndoButton() {
+  live refusal = session.undo_obstacle.map(obstacle => why_not(obstacle))
+
+  <div class="undo">
+    <button
+      aria-disabled={@refusal is not none}
+      data-tip={@refusal}
+      on.click={if @refusal is some(reason) { toasts.show(reason) } else { undo_breeding() }}
+    >
+      "Undo breeding"
+    </button>
+  </div>
+}
+
+table why_not(obstacle: Obstacle) -> Text {
+  :just_undone  => "You've just undone a breeding, and can go back only one week."
+  :nothing_bred => "You haven't bred yet, so there's nothing to undo."
+  :show_day     => "The show has revealed every rabbit's genes, so it's too late to undo."
+  :fair_open    => "It's too late to undo. This fair's readings are in the book for good."
+  :measured     => "It's too late to undo. You've measured this week, and readings stay for good."
+}
+
+fn undo_breeding() {
+  last_week = session.herd.week - 1
+  session.play(:undo_breeding)
+  if session.herd.week == last_week and session.undo_obstacle == :just_undone {
+    toasts.show("You're back in week {last_week}.")
+  } else {
+    toasts.show("The herd book has changed in another tab, so nothing was undone.")
+  }
 }
 
 action ask_to_start_over() {

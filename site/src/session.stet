@@ -31,6 +31,7 @@ pub live stake = @store.value.stake()
 pub live herd = @store.value.saved()?.herd() else Book()
 pub live chosen = @store.value.saved()?.chosen else Plan()
 pub live estimates = estimate.as_of(@herd, @herd.week)
+pub live undo_obstacle = @store.value.saved()?.undo_obstacle()
 
 // These have nothing in them until the season is over.
 pub live past = @store.value.saved()?.past()

@@ -1,0 +1,228 @@
+import json
+import test_tabs { BrowserTab, css, open_tab, role }
+import ./game { Game }
+import ./visits {
+  hurry_through, keep_all, measure_all, measure_plainly, open_season, plain_week, plainly_until,
+}
+
+with test_tabs
+
+const button = "Undo breeding"
+const just_undone = "You've just undone a breeding, and can go back only one week."
+
+fn pairs(tab: BrowserTab) -> List<Text> {
+  tenants = tab.texts(css(".tenant"))
+  List.filled_by(3, column => "{tenants[column]} and {tenants[column + 3]}")
+}
+
+fn top_shelf(tab: BrowserTab) -> List<Text> {
+  tab.texts(css(".shelf:first-of-type .name")).map(title => title.cut(' ').0)
+}
+
+fn dots(tab: BrowserTab) -> Int { tab.count(css(".tree .member")) }
+
+fn lines_in_log(tab: BrowserTab) -> Int {
+  if not tab.is_visible("Show day") { tab.click(role(:tab, "Every reading")) }
+  tab.count(css(".log .tape-tag"))
+}
+
+// Opens a rabbit's page by clicking the target, and closes it again.
+fn page_of(tab: BrowserTab, target: Str) -> Text {
+  tab.click(target)
+  page = tab.texts(role(:dialog))[0]
+  tab.press("escape")
+  page
+}
+
+fn undo_to(tab: BrowserTab, week: Int) {
+  expect not tab.is_disabled(button)
+  tab.click(button)
+  expect tab.is_visible("Week {week} of 10") and tab.is_visible("You're back in week {week}.")
+}
+
+// The button is grayed out, and pressing it says why and saves nothing.
+fn expect_refusal(tab: BrowserTab, reason: Str) {
+  saved = tab.stored(:unsent, "season")
+  expect tab.is_disabled(button) and tab.attribute(button, "data-tip") == reason
+  tab.press_in(button, "enter")
+  expect tab.is_visible(reason) and tab.stored(:unsent, "season") == saved
+}
+
+test "the first week's breeding is undone, again and again, and leaves no trace" {
+  set_time_limit(5m)
+  tab = open_season(Game(77))
+  expect_refusal(tab, "You haven't bred yet, so there's nothing to undo.")
+  plain_week(tab, 1)
+  kits = tab.texts(css(".nursery .name"))
+  expect page_of(tab, css("#tree-6")).contains("Left in week 1")
+
+  undo_to(tab, 1)
+  expect tab.is_visible("0 measurements left") and lines_in_log(tab) == 6 and dots(tab) == 18
+  expect pairs(tab) == ["Dinghy and Damson", "Winnie and Clipper", "Gondola and Walter"]
+  expect not page_of(tab, "Look up Ribbon").contains("Left in")
+  expect_refusal(tab, just_undone)
+
+  for again in 0..4 {
+    if again > 0 { undo_to(tab, 1) }
+    tab.click("Breed generation 1")
+    expect top_shelf(tab) == ["Dinghy", "Damson", "Scarlet", "Amber", "Indigo", "Cobalt"]
+    expect tab.texts(css(".nursery .name")) == kits
+  }
+
+  for week in 2..=10 { plain_week(tab, week) }
+  expect tab.has_text(css(".summary"), "144 mm to 177 mm")
+  saved = tab.stored(:unsent, "season") else panic("nothing was saved")
+  expect saved.contains(json.encode(plainly_until(11)))
+}
+
+test "after a reload, with new rabbits in hutches, undoing gives back the unused measurements" {
+  tab = open_season(Game(77))
+  tab.click("Measure Ribbon")
+  keep_all(tab, ["Agnes", "Walter", "Mabel", "Albert", "Winnie", "Monty"])
+  for press in ["Breed generation 1", "Breed anyway"] { tab.click(press) }
+  keep_all(tab, ["Agnes", "Monty"])
+  tab.reload()
+
+  undo_to(tab, 1)
+  expect pairs(tab) == ["Agnes and Walter", "Mabel and Albert", "Winnie and Monty"]
+  expect tab.is_visible("5 measurements left")
+  expect tab.texts(css(`[aria-label="Ribbon, a doe"] :is(.tape-tag, .likely)`))
+    == ["124?", "129–154 mm"]
+  measure_all(tab, ["Bobbin", "Cherry", "Damson"])
+  expect tab.texts(css(`[aria-label="Damson, a buck"] .tape-tag`)) == ["209?!"]
+}
+
+test "the buck that was missed at the village fair can still be bought, and wins the show" {
+  set_time_limit(5m)
+  tab = open_season(plainly_until(4))
+  plain_week(tab, 4)
+  undo_to(tab, 4)
+  expect tab.is_visible("0 measurements left")
+  expect tab.texts(css(".stall .name")) == ["Mozart ♂", "Apollo ♂"]
+  expect pairs(tab) == ["Jasmine and Trilby", "Comma and Damson", "Matcha and Oolong"]
+
+  for press in ["Let Trilby go", "Buy Apollo", "Breed generation 4"] { tab.click(press) }
+  for week in 5..=10 { plain_week(tab, week) }
+  expect tab.texts(css(".own :is(.rosette, .score)")) == ["1st", "198 mm"]
+  expect tab.texts(css(".bench li", showing: "Mrs. Ledger"))[0].contains("184 mm")
+  expect lines_in_log(tab) == 96 and dots(tab) == 139
+  offers = tab.texts(css(".offers td")).chunks(6)
+  expect offers.filter(row => row[5] == "Yes").map(row => row[1]) == ["Apollo"]
+}
+
+test "a buck that was bought still has his hutch, and can be changed for the other" {
+  set_time_limit(2m)
+  tab = open_season(plainly_until(4))
+  tab.click("Buy Mozart")
+  hurry_through(tab, 4)
+  undo_to(tab, 4)
+  expect tab.is_visible("6 measurements left") and dots(tab) == 55
+  expect tab.texts("Buy Mozart") == ["Bought"] and pairs(tab)[0] == "Comma and Mozart"
+  tab.click("Buy Apollo")
+  expect tab.is_visible("You may have only one buck from a fair. Let Mozart go to buy Apollo.")
+
+  for press in ["Let Mozart go", "Buy Apollo", "Breed generation 4", "Breed anyway"] {
+    tab.click(press)
+  }
+
+  expect tab.is_visible("Week 5 of 10") and top_shelf(tab)[..2] == ["Comma", "Apollo"]
+  expect dots(tab) == 67 and tab.count(css(`.member[data-tip^="Mozart:"]`)) == 0
+  expect tab.count(css(`.member[data-tip^="Apollo:"]`)) == 1
+  tab.click(role(:tab, "Every reading"))
+  expect page_of(tab, css(".log button", text: "Mozart")).contains("Unsold at the village fair")
+}
+
+// The last build without the button saved this, after one plain week with seed 77.
+const before_undo: Str = embed "before_undo.json"
+const before_fairs: Str = embed "before_fairs.json"
+
+fn open_save(text: Str) -> BrowserTab {
+  tab = open_tab("/")
+  tab.store(:unsent, "season", text)
+  tab.reload()
+  tab
+}
+
+test "a season that was saved before there was a button carries on, and has it" {
+  tab = open_save(before_undo)
+  expect tab.is_visible("Week 2 of 10")
+  plain_week(tab, 2)
+  undo_to(tab, 2)
+  for _ in 0..2 {
+    expect tab.is_visible("Week 2 of 10") and tab.is_visible("0 measurements left")
+    expect pairs(tab) == ["Scarlet and Damson", "Amber and Cobalt", "Dinghy and Clipper"]
+    expect_refusal(tab, just_undone)
+    tab.reload()
+  }
+}
+
+// Week 4 opens no fair in the second of these.
+test "an older build's own last breeding can be undone, and gives the same kits again" {
+  (text, week) = each((before_undo, 1), (before_fairs, 3))
+  tab = open_save(text)
+  shed = tab.texts(css(".shed"))
+  undo_to(tab, week)
+  tab.click("Breed generation {week}")
+  expect tab.texts(css(".shed")) == shed
+}
+
+test "it can't be used twice running, even in a week with no readings" {
+  tab = open_season(Game(77))
+  for week in 1..=2 { hurry_through(tab, week) }
+  tab.double_click(button)
+  tab.reload()
+  expect tab.is_visible("Week 2 of 10")
+  expect_refusal(tab, just_undone)
+}
+
+test "it never takes a reading out of the book, yours or a seller's" {
+  week = each(2, 4, 6, 8)
+  tab = open_season(plainly_until(week))
+  if week == 2 {
+    expect not tab.is_disabled(button)
+    tab.click("Measure {each("Scarlet", "Damson")}")
+    expect_refusal(
+      tab,
+      "It's too late to undo. You've measured this week, and readings stay for good.",
+    )
+  } else {
+    expect_refusal(tab, "It's too late to undo. This fair's readings are in the book for good.")
+  }
+}
+
+test "it never goes back from the show" {
+  tab = open_season(plainly_until(10))
+  expect not tab.is_disabled(button)
+  hurry_through(tab, 10)
+  expect_refusal(tab, "The show has revealed every rabbit's genes, so it's too late to undo.")
+}
+
+test "a tab that missed another's move undoes nothing, and says so" {
+  (first, second) = (open_season(plainly_until(2)), open_tab("/"))
+  seen = first.stored(:unsent, "season")
+  presses: List<Text> = each(
+    ["Measure Scarlet"],
+    ["Fill from the book", "Breed generation 2", "Breed anyway"],
+    [button, "Let Dinghy go", "Keep Ribbon", "Breed generation 1"],
+    ["New season", "Start over"],
+  )
+
+  for press in presses { first.click(press) }
+  elsewhere = first.stored(:unsent, "season")
+  first.close()
+  second.store(:unsent, "season", seen)
+  second.store(:unsent, "season", elsewhere, is_heard: false)
+  second.click(button)
+  expect second.stored(:unsent, "season") == elsewhere
+  expect second.is_visible("The herd book has changed in another tab, so nothing was undone.")
+}
+
+test "a kit that's in hand goes with the rest" {
+  tab = open_season(plainly_until(2))
+  keep_all(tab, ["Scarlet", "Amber"])
+  tab.focus("Move Scarlet")
+  for key in ["space", "right"] { tab.press(key) }
+  undo_to(tab, 1)
+  expect pairs(tab) == ["Dinghy and Damson", "Winnie and Clipper", "Gondola and Walter"]
+  expect not tab.is_disabled("Breed generation 1")
+}
