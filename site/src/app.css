@@ -17,9 +17,18 @@ main { max-width: 86rem; margin-inline: auto; padding: 0.75rem clamp(0.5rem, 1.5
 
 @media (width < 73rem) {
   .workbench { grid-template-columns: minmax(0, 1fr) }
+
+  /* Breeding scrolls to the top from anywhere, so only a different column keeps a second click on "Breed" off this.
+     In a wider window, it's above the book. */
+  .undo { order: 1; flex-basis: 100% }
+}
+
+/* Here the pairs are stuck to the corner that a message would cover. */
+@media (48rem <= width < 73rem) and (height >= 36rem) {
+  main :global(.toasts) { --toasts-inset: auto 1rem 8rem auto }
 }
 
 @media (width < 30rem) {
   .calendar { margin-inline-end: auto }
-  .masthead > :global(button) { padding-inline: 0.5rem }
+  .masthead :global(button) { padding-inline: 0.5rem }
 }

@@ -26,6 +26,11 @@ view Instructions() {
     </li>
     <li><strong>"Breed"</strong> " them. Each pair has four kits."</li>
   </ol>
+  <p>
+    "Bred too soon? " <strong>"Undo breeding"</strong>
+    ", at the top of the page, goes back one week, as long as the new week has no readings. "
+    "So it's too late once you've measured or a fair has opened, and on show day."
+  </p>
   <h3>"The fairs"</h3>
   <p>
     "The village fair is in week 4, with 10 families, the county fair in week 6, with 40, and the "

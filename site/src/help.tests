@@ -25,3 +25,10 @@ test "the instructions give each fair's week and size, and say if this season ha
 
   expect tab.has_text(role(:dialog), "so it has none") == not has_fairs
 }
+
+test "the instructions say how to undo a breeding, and when it's too late" with test_tabs {
+  tab = open_tab("/")
+  tab.click("How to play")
+  expect tab.has_text(role(:dialog), "Undo breeding, at the top of the page, goes back one week")
+  expect tab.has_text(role(:dialog), "once you've measured or a fair has opened, and on show day")
+}

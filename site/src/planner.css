@@ -38,6 +38,13 @@
 .let-go { flex: none; width: 1.5rem; min-width: 0; height: 100%; min-height: 0; margin: 0; padding: 0 }
 .tenant { flex: 1; font-family: var(--font-heading); font-size: clamp(0.78rem, 2vw, 0.95rem); text-align: center }
 
+/* "Breed" keeps to the right, clear of where "Undo breeding" comes into view. */
+@media (width < 42rem) {
+  .actions { flex-basis: 100%; grid-template-columns: repeat(2, minmax(0, 1fr)) }
+  .actions button { padding-inline: 0 }
+  .actions small { grid-column: 1 / -1 }
+}
+
 @media (width >= 48rem) and (height >= 36rem) {
   .planner { position: sticky; bottom: 0.25rem }
 }

@@ -1,5 +1,5 @@
 import json
-import test_tabs { BrowserTab, css, open_tab, role }
+import test_tabs { BrowserTab, css, open_blank_tab, open_tab, role, wait }
 import ./game { Game }
 import ./visits {
   hurry_through, keep_all, measure_all, measure_plainly, open_season, plain_week, plainly_until,
@@ -45,7 +45,7 @@ fn expect_refusal(tab: BrowserTab, reason: Str) {
   saved = tab.stored(:unsent, "season")
   expect tab.is_disabled(button) and tab.attribute(button, "data-tip") == reason
   tab.press_in(button, "enter")
-  expect tab.is_visible(reason) and tab.stored(:unsent, "season") == saved
+  expect tab.has_text(css(".toasts"), reason) and tab.stored(:unsent, "season") == saved
 }
 
 test "the first week's breeding is undone, again and again, and leaves no trace" {
@@ -225,4 +225,39 @@ test "a kit that's in hand goes with the rest" {
   undo_to(tab, 1)
   expect pairs(tab) == ["Dinghy and Damson", "Winnie and Clipper", "Gondola and Walter"]
   expect not tab.is_disabled("Breed generation 1")
+}
+
+// The page may have been scrolled anywhere when "Breed" was pressed, so they can't share a column.
+test "at any width, it's in view after breeding, and out of line with where Breed was" {
+  set_time_limit(5m)
+  tab = open_season(plainly_until(2))
+  measure_plainly(tab)
+  tab.click("Fill from the book")
+  for width in [320, 390, 480, 640, 671, 672, 768, 1024, 1167, 1168, 1280, 1920] {
+    tab.resize(width, 700)
+    breed = tab.bounding_box("Breed generation 2")
+    tab.click("Breed generation 2")
+    found = tab.bounding_box(button)
+    expect found.x + found.width < breed.x or found.x > breed.x + breed.width
+    expect 0.0 <= found.y < 200.0 and not tab.overflows_horizontally(css("html"))
+    undo_to(tab, 2)
+    tab.reload()
+  }
+}
+
+test "its message doesn't cover the pairs that are stuck to the bottom of the window" {
+  tab = open_season(plainly_until(2))
+  tab.resize(each(768, 1167, 1280), 700)
+  undo_to(tab, 1)
+  wait(1s)
+  expect not tab.bounding_box(css(".toasts")).overlaps(tab.bounding_box("Breed generation 1"))
+}
+
+test "on a phone, a tap says why it's grayed out" {
+  tab = open_blank_tab()
+  tab.add_touch_screen()
+  tab.resize(360, 740)
+  tab.visit("/")
+  tab.tap(button)
+  expect tab.has_text(css(".toasts"), "You haven't bred yet, so there's nothing to undo.")
 }
