@@ -33,6 +33,10 @@ pub type Game {
   claim every pub method except [breed, undo_breeding] {
     @bodies == old @bodies and @herd.week == old @herd.week
   }
+  // Once the genes have been shown, there's no way back to choosing pairs.
+  claim every method {
+    if old @herd.is_closed() { @herd.is_closed() }
+  }
 
 pub Game is Json
 
@@ -125,6 +129,15 @@ pub fn Game.breed(edit self, chosen: Plan) {
 
   claim @herd.own_readings() == old @herd.own_readings()
 
+  // The kits are all that's added, unless a fair opens with readings of its own.
+  claim if succeeds {
+    if @herd.readings == old @herd.readings {
+      @bodies.size == old @bodies.size + 12
+    } else {
+      @has_fairs and @herd.week is 4 | 6 | 8 and @herd.readings.last()?.week == @herd.week
+    }
+  }
+
   if not @allows(chosen) { fail Refusal.unfit_plan }
   @herd.turn_page()
   kits = births.in_week(@seed, @herd.week, @herd.rabbits, chosen.pairs())
@@ -138,6 +151,7 @@ pub fn Game.breed(edit self, chosen: Plan) {
 pub fn Game.undo_breeding(edit self) -> Plan {
   claim succeeds == (undo.obstacle(old @herd) is none)
   claim if succeeds { is_week_before(self, old self) } else { identical(self, old self) }
+  claim if succeeds { result == plan.last_bred(old @herd) }
 
   if undo.obstacle(@herd) is not none { fail Refusal.cannot_undo }
   bred = plan.last_bred(@herd)
@@ -318,4 +332,19 @@ pub proof fn nothing_changes_a_fair(one: Game, other: Game, chosen: Plan, other_
       and first.herd.readings[one.herd.readings.size..]
         == second.herd.readings[other.herd.readings.size..]
   }
+}
+
+// If a breeding can be undone, the week before is the very game that was bred, and its plan can be
+// read from the book.
+pub proof fn undoing_reverses_breeding(start: Game, chosen: Plan, back: Game) {
+  claim if start.after_breeding(chosen) returns some(bred) and undo.obstacle(bred.herd) is none {
+    plan.is_bred_from(bred.herd, chosen) and if is_week_before(back, bred) { back == start }
+  }
+}
+
+// The book has nothing against undoing a breeding, unless that opened a fair or the show.
+pub proof fn breeding_can_be_undone(start: Game, chosen: Plan) {
+  require every reading in start.herd.readings { reading.week <= start.herd.week }
+  require start.herd.week < 10 and not (start.has_fairs and start.herd.week is 3 | 5 | 7)
+  claim if start.after_breeding(chosen) returns some(bred) { undo.obstacle(bred.herd) is none }
 }

@@ -90,6 +90,10 @@ pub fn Plan.new() -> Plan { Plan { does: Row(), bucks: Row() } }
 
 // The plan that this week's kits were bred from. They have to be the book's last entries.
 pub fn last_bred(herd: Book) -> Plan {
+  claim every chosen: Plan {
+    if is_bred_from(herd, chosen) { result == chosen }
+  }
+
   kits = herd.rabbits[herd.rabbits.size - book.kits_a_week..]
   var bred = Plan()
   for column in columns() {
@@ -99,6 +103,15 @@ pub fn last_bred(herd: Book) -> Plan {
   }
 
   bred
+}
+
+// Whether the book ends with this plan's three litters, in order.
+pub spec fn is_bred_from(herd: Book, chosen: Plan) -> Bool {
+  herd.rabbits.size >= 12 and every column in 0..3 {
+    herd.rabbits[herd.rabbits.size - 12 + 4 * column].birth is some(birth)
+      and birth.parents.doe == chosen.does.hutches[column]
+      and birth.parents.buck == chosen.bucks.hutches[column]
+  }
 }
 
 pub fn Plan.row(self, sex: Sex) -> edit Row {

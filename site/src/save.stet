@@ -25,9 +25,11 @@ pub type Saved {
   // Whether a breeding has been undone, with none since.
   has_undone: Bool = false,
 } where chosen.suits(season.herd)
-  // No move loses a reading, or changes an entry or a rabbit.
+  // No move loses a reading, or changes an entry or a rabbit that stays.
   claim every method { book.keeps_readings(old @season.herd, @season.herd) }
   claim every method { follows(old self, self) }
+  // No run of moves gets more than a week behind the furthest that's been reached.
+  claim every method { furthest_week(self) >= furthest_week(old self) }
 
 pub Saved is Json { is_saved = true }
 
@@ -37,6 +39,10 @@ spec fn follows(was: Saved, now: Saved) -> Bool {
     or (game.is_week_before(now.season, was.season) and now.has_undone and not was.has_undone)
 }
 
+spec fn furthest_week(saved: Saved) -> Int {
+  saved.season.herd.week + if saved.has_undone { 1 } else { 0 }
+}
+
 pub fn Saved.new(seed: Seed) -> Saved { Saved { season: Game(seed), chosen: Plan() } }
 
 pub fn Saved.herd(self) -> read Book { @season.herd }
@@ -44,6 +50,8 @@ pub fn Saved.herd(self) -> read Book { @season.herd }
 pub fn Saved.has_fairs(self) -> Bool { @season.has_fairs }
 
 pub fn Saved.undo_obstacle(self) -> Obstacle? {
+  claim (result is none) == (not @has_undone and undo.obstacle(@season.herd) is none)
+
   if @has_undone { :just_undone } else { undo.obstacle(@season.herd) }
 }
 
@@ -91,6 +99,22 @@ pub fn Saved.play(edit self, move: Move, among: List<Rabbit>) {
       self == old self
     }
   }
+
+  claim if move is :undo_breeding {
+    if among == old @season.herd.rabbits and old @undo_obstacle() is none {
+      game.is_week_before(@season, old @season) and @chosen == plan.last_bred(old @season.herd)
+    } else {
+      self == old self
+    }
+  }
+
+  // Going back uses up the undo, breeding gives a new one, and no other move does either.
+  claim @has_undone
+    == if @season.herd.week == old @season.herd.week {
+      old @has_undone
+    } else {
+      @season.herd.week < old @season.herd.week
+    }
 
   // A move that fails isn't saved, so one may fail only if the game refuses to breed.
   claim if fails {
@@ -188,9 +212,27 @@ pub fn Contents.play(edit self, move: Move, among: List<Rabbit>) {
   if edit self is :readable(saved) { saved.play(move, among) }
 }
 
-// Only a claim calls this.
+// Only claims call this.
 fn Saved.after_playing(self, move: Move, among: List<Rabbit>) -> Saved {
   var next = copy self
   next.play(move, among) catch _ { return next }
   next
+}
+
+// Undoing gives back the very season and plan that were bred, whoever has been put in a hutch
+// since. So it has the same measurements left and the same stall, and any pairs have the kits that
+// they'd have had.
+pub proof fn undoing_leaves_no_trace(start: Saved, later: Saved) {
+  require later.undo_obstacle() is none
+  claim if start.season.after_breeding(start.chosen) returns some(bred)
+      and later.season == bred
+      and later.after_playing(:undo_breeding, bred.herd.rabbits) returns back {
+    back.season == start.season and back.chosen == start.chosen
+  } by {
+    if start.season.after_breeding(start.chosen) returns some(bred)
+        and later.season == bred
+        and later.after_playing(:undo_breeding, bred.herd.rabbits) returns back {
+      game.undoing_reverses_breeding(start.season, start.chosen, back.season)
+    }
+  }
 }
