@@ -334,14 +334,6 @@ pub proof fn nothing_changes_a_fair(one: Game, other: Game, chosen: Plan, other_
   }
 }
 
-// If a breeding can be undone, the week before is the very game that was bred, and its plan can be
-// read from the book.
-pub proof fn undoing_reverses_breeding(start: Game, chosen: Plan, back: Game) {
-  claim if start.after_breeding(chosen) returns some(bred) and undo.obstacle(bred.herd) is none {
-    plan.is_bred_from(bred.herd, chosen) and if is_week_before(back, bred) { back == start }
-  }
-}
-
 // The book has nothing against undoing a breeding, unless that opened a fair or the show.
 pub proof fn breeding_can_be_undone(start: Game, chosen: Plan) {
   require every reading in start.herd.readings { reading.week <= start.herd.week }

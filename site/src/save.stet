@@ -228,11 +228,5 @@ pub proof fn undoing_leaves_no_trace(start: Saved, later: Saved) {
       and later.season == bred
       and later.after_playing(:undo_breeding, bred.herd.rabbits) returns back {
     back.season == start.season and back.chosen == start.chosen
-  } by {
-    if start.season.after_breeding(start.chosen) returns some(bred)
-        and later.season == bred
-        and later.after_playing(:undo_breeding, bred.herd.rabbits) returns back {
-      game.undoing_reverses_breeding(start.season, start.chosen, back.season)
-    }
   }
 }
