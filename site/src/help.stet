@@ -29,7 +29,7 @@ view Instructions() {
   <p>
     "Bred too soon? " <strong>"Undo breeding"</strong>
     ", at the top of the page, goes back one week, as long as the new week has no readings. "
-    "So it's too late once you've measured or a fair has opened, and on show day."
+    "So it's too late once you've measured, or if the new week has a fair. It's too late on show day too."
   </p>
   <h3>"The fairs"</h3>
   <p>

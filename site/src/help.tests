@@ -30,5 +30,5 @@ test "the instructions say how to undo a breeding, and when it's too late" with 
   tab = open_tab("/")
   tab.click("How to play")
   expect tab.has_text(role(:dialog), "Undo breeding, at the top of the page, goes back one week")
-  expect tab.has_text(role(:dialog), "once you've measured or a fair has opened, and on show day")
+  expect tab.has_text(role(:dialog), "once you've measured, or if the new week has a fair.")
 }
