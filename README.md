@@ -9,7 +9,8 @@ rabbit will pass on. Click a rabbit, its name or its dot in the family tree to s
 siblings and young add, even after it has left. After ten generations, the truth is shown beside
 every choice and on every rabbit's page, and your herd is judged against three neighbors who began
 with the same rabbits: one trusts the book, one the tape, and one picks at random. Three times a
-season, you can **buy** a buck at a fair, and judge a stranger by his family's record.
+season, you can **buy** a buck at a fair, and judge a stranger by his family's record. If you breed
+too soon, you can **undo** it.
 
     stet run --watch    # serves it at http://127.0.0.1:8080, with Node 22.15 or later
     stet test           # some page tests need Chromium
@@ -73,6 +74,7 @@ been asked about these.
 
 **Nothing shows a rabbit's genes before the show.**
 - Proved: the true values and the show's results are withheld until the tenth generation is born.
+  No move leads back from the show.
 - Proved: breeding writes the same names, coats and order in the book, whatever the herd's genes.
   Each of your rabbits gets the entry and the luck that births.stet drew for it, and the compiler
   checks that births.stet can't ask about genes. How much a rabbit wriggles doesn't depend on them
@@ -99,12 +101,14 @@ been asked about these.
 - Proved: in any week's pairs, every parent is from the shed, but for at most one buck who's for sale
   that very week.
 - Proved: buying succeeds just when he's for sale, a buck's hutch is empty and neither of the two has
-  one. He takes the leftmost, and a refusal changes nothing. No other move gives him a hutch.
+  one. He takes the leftmost, and a refusal changes nothing. No other move gives him a hutch, except
+  that undoing a breeding gives back the one that he had.
 - Only tested: that "Buy" makes that move, or says why it can't.
 
 **Measuring never changes a rabbit.**
 - Proved: a measurement leaves every rabbit's genes, nursery and entry as they were, and no other
-  move changes a rabbit that's been born. The same pairs have the same kits, whatever you measured.
+  move changes a rabbit that's been born, though undoing a breeding takes its kits away. The same
+  pairs have the same kits, whatever you measured.
 
 **Every reading stays in the book exactly as taken.**
 - Proved: a measurement adds just one reading, which is what the tape said of that rabbit. With the
@@ -120,11 +124,24 @@ been asked about these.
   the shed, a rabbit's page and the show. How far the tape strays is only tested too.
 - Only tested, in a simulated crash: the season outlasts a browser that's killed.
 
+**An undone breeding leaves no trace, and wins you nothing.**
+- Proved: undoing gives back the very season and plan that were bred, whoever has had a hutch since.
+  So you have the same measurements left, hutches and bucks, and any pairs have the kits that they'd
+  have had.
+- Proved: it acts just when it's week 2 to 10, the week has no readings, and it hasn't been used
+  since the last breeding. Otherwise it changes nothing. No run of moves gets two weeks back.
+- Proved: a breeding that opens neither a fair nor the show can be undone, unless the save has been
+  edited to hold a reading from a later week.
+- Only tested: that undoing doesn't panic, that the button makes that move or gives the right reason,
+  what the page then shows, and that it all outlasts a reload and works in older saves.
+- Only tested: at twelve widths from 320 to 1920 pixels, the button is in view after breeding, and
+  is never above or below where "Breed" was.
+
 **No saved season is replaced without your yes, even one that can't be read.**
 - Proved: "New season", which begins a blank book, acts only after a yes to that very question. The
   compiler checks that the page writes to the save only there and when you make a move.
-- Proved: a move keeps every rabbit and reading of the season that's saved, and leaves text that
-  can't be read exactly as it is.
+- Proved: a move keeps every reading of the season that's saved, and every rabbit but the last
+  twelve when a breeding is undone. It leaves text that can't be read exactly as it is.
 - Only tested: that the page then says so and offers no moves, and that the browser's storage keeps
   the text byte for byte, even if it's spoiled while the page is open.
 
@@ -194,6 +211,9 @@ and 150.
   bucks for sale out of that average.
 - An empty hutch moves aside for a rabbit, but can't be picked up itself.
 - "Tape or family?" is above the pairs in any window so narrow that the book lies below them.
+- "Undo breeding" is at the top of the page, where each week opens. To keep the two out of line, it
+  has a row of its own unless the book is beside the shed, and on a phone "Breed" is to the right of
+  "Fill from the book".
 - One season is saved in the browser. On a first visit, nothing is saved until you make a move.
 
 ## Limits
@@ -201,6 +221,7 @@ and 150.
 - If two tabs save within a few milliseconds, the browser may lose one of the moves.
 - A build from before the fairs can't read a season that has reached one, and leaves it as it is.
   In weeks 1 to 3 it can, and a move there saves it as a season with no fairs.
+- A build from before "Undo breeding" forgets that it's been used, if you make a move there.
 - A player can peek. The genes are in the browser's save, where they can be read or edited.
 
 ## The code
@@ -211,7 +232,7 @@ It's all in site/src.
 |-|-|
 | What the breeder knows | book, breed, kinship, estimate, evidence, tape, dispute, log, fairs |
 | What's hidden | nature |
-| The season | game, births, plan, names, rivals, hindsight, judging |
+| The season | game, births, plan, undo, names, rivals, hindsight, judging |
 | The saved state | save, session |
 | Views during the season | app, shed, stall, planner, ledger, entry, help |
 | Views at the show | show, podium, diary, offers |
