@@ -63,6 +63,10 @@ been asked about these.
 
 ## The rules, and how they're kept
 
+The proofs are about the game's moves and figures. For every rule below, three things are only
+tested: that each button makes its move, that the page shows the result, and that the season is
+written to the browser and read back unchanged.
+
 **The book ranks rabbits only by readings and family ties.**
 - The compiler checks that only game.stet can ask a rabbit about its genes, and that neither the
   book's arithmetic nor the views can call game.stet, or play out a season to learn its truths. The
@@ -91,8 +95,10 @@ been asked about these.
 - The compiler checks that fairs.stet, which picks them, can't ask about genes.
 - Proved: of the young bucks that it's given, it picks the first with the longest reading, and the
   first with the book's best guess among the other families.
-- Proved: with the same seed and as many rabbits in the book, a week opens with the same strangers
-  and the same sellers' readings, whatever has been measured or bred.
+- Proved: a fair writes the same strangers and sellers' readings in the book, whatever you've
+  measured or bred, given the same seed and as many rabbits before them.
+- Only tested: that the strangers are unrelated to your rabbits, so that their genes are the same
+  whatever you've bred.
 - Only tested: how the families are drawn, measured and rated, and that the two that were picked are
   the two at the stall. Over 300 seasons, about four in five of their ranges hold the truth.
 - Only tested: that a fair that's ignored changes nothing of yours, and how the neighbors choose.
@@ -103,7 +109,6 @@ been asked about these.
 - Proved: buying succeeds just when he's for sale, a buck's hutch is empty and neither of the two has
   one. He takes the leftmost, and a refusal changes nothing. No other move gives him a hutch, except
   that undoing a breeding gives back the one that he had.
-- Only tested: that "Buy" makes that move, or says why it can't.
 
 **Measuring never changes a rabbit.**
 - Proved: a measurement leaves every rabbit's genes, nursery and entry as they were, and no other
@@ -113,27 +118,27 @@ been asked about these.
 **Every reading stays in the book exactly as taken.**
 - Proved: a measurement adds just one reading, which is what the tape said of that rabbit. With the
   same luck, the tape is out by as much for any rabbit, except that it never says less than 1 mm.
-- Proved: no move in a saved season changes, removes or reorders a reading, yours or a seller's.
-  Apart from your measurements, all that's ever added is one reading for each rabbit from a fair,
-  marked as the seller's. That it's what the seller's tape said is only tested.
+- Proved: no move changes, removes or reorders a reading, yours or a seller's. Apart from your
+  measurements, all that's ever added is one reading for each rabbit from a fair, marked as the
+  seller's. That it's what the seller's tape said is only tested.
 - Proved: the lines for "Every reading" have each reading's week, rabbit and length, newest first.
-- Only tested: that the page does nothing with a move but make it and save it. The save is compared
-  with a plain game all through a season of 96 readings, with reloads, and a tab that has missed
-  another's reading doesn't save over it.
-- Only tested: that the page shows readings. Lengths from 1 mm to over 400 are read back from the log,
-  the shed, a rabbit's page and the show. How far the tape strays is only tested too.
+- Only tested: the save matches a plain game all through a season of 96 readings, with reloads, and a
+  tab that has missed another's reading doesn't save over it.
+- Only tested: lengths from 1 mm to over 400 show as taken in the log, the shed, a rabbit's page and
+  the show. How far the tape strays is only tested too.
 - Only tested, in a simulated crash: the season outlasts a browser that's killed.
 
 **An undone breeding leaves no trace, and wins you nothing.**
 - Proved: undoing gives back the very season and plan that were bred, whoever has had a hutch since.
   So you have the same measurements left, hutches and bucks, and any pairs have the kits that they'd
   have had.
-- Proved: it acts just when it's week 2 to 10, the week has no readings, and it hasn't been used
-  since the last breeding. Otherwise it changes nothing. No run of moves gets two weeks back.
-- Proved: a breeding that opens neither a fair nor the show can be undone, unless the save has been
-  edited to hold a reading from a later week.
-- Only tested: that undoing doesn't panic, that the button makes that move or gives the right reason,
-  what the page then shows, and that it all outlasts a reload and works in older saves.
+- Proved: you can undo just when it's week 2 to 10, the week has no readings, yours or a seller's,
+  and you haven't undone since you last bred. Otherwise nothing changes. You can never get two weeks
+  back.
+- Proved: straight after breeding, you can undo unless a fair or the show has opened. That assumes a
+  save that hasn't been edited by hand.
+- Only tested: that undoing doesn't stop with an error, that a grayed-out button gives the right
+  reason, and that it works in older saves.
 - Only tested: at twelve widths from 320 to 1920 pixels, the button is in view after breeding, and
   is never above or below where "Breed" was.
 
@@ -171,23 +176,23 @@ been asked about these.
 - Proved: keeping or buying a rabbit, letting one go and filling from the book leave every other
   rabbit in the hutch that it had.
 - Proved: the litters, in order, are those of the plan's three columns.
-- Only tested: that keeping, letting go, dragging and filling make the plan that you asked for, that
-  the page draws it, and that empty hutches outlast a reload. Seasons that were saved before hutches
-  could be left empty have the same pairs.
+- Only tested: that keeping, buying, letting go, dragging and filling make the plan that you asked
+  for. Seasons that were saved before hutches could be left empty have the same pairs.
 - Only tested: you can't breed while a rabbit is in hand over another hutch.
 
 **A tab that's out of date can't spoil your season.**
-- Proved: a move that was meant for another week or season does nothing. Nor does "Breed anyway" if
-  the plan has changed, or "Start over" if the book or the unreadable text has.
+- Proved: a move does nothing if the book's rabbits aren't those that the tab was showing, as in
+  another week or season. Nor does "Breed anyway" if the plan has changed, or "Start over" if the
+  book or the unreadable text has.
 - Only tested: that the page remembers rightly which book and plan you were asked about.
 
-Most of the proofs are about calls that return. If a move panics, it's undone. The one about "New
-season" relies on Stet's experimental model of a page. A save that's edited by hand is checked for
-its shape as it's loaded, but not for honesty or sense. If it breaks the page, "New season" mends it.
+Most of the proofs don't rule out a move that stops with an error. Such a move changes nothing. The
+proof about "New season" relies on Stet's experimental model of a page. A save that's edited by hand
+is checked for its shape as it's loaded, but not for honesty or sense. If it breaks the page, "New
+season" mends it.
 
-All that's drawn is only tested, and so are the show's figures and the rivals. Over 30 test seasons,
-the book's breeder averages 185 mm, the tape's 167 and chance's 153. Without fairs, it's 180, 169
-and 150.
+The show's figures and the neighbors are only tested. Over 30 test seasons, the book's breeder
+averages 185 mm, the tape's 167 and chance's 153. Without fairs, it's 180, 169 and 150.
 
 ## Where the brief was silent
 
@@ -219,6 +224,7 @@ and 150.
 ## Limits
 
 - If two tabs save within a few milliseconds, the browser may lose one of the moves.
+- If the browser's storage is full, the page says so, and a reload loses the moves that weren't saved.
 - A build from before the fairs can't read a season that has reached one, and leaves it as it is.
   In weeks 1 to 3 it can, and a move there saves it as a season with no fairs.
 - A build from before "Undo breeding" forgets that it's been used, if you make a move there.
