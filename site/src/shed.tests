@@ -1,6 +1,6 @@
-import test_tabs { css, open_tab, role }
+import test_tabs { css, open_tab, role, wait }
 import ./samples { reading }
-import ./visits { first_readings, measure_all, open_season, season_with }
+import ./visits { first_readings, measure_all, open_season, plainly_until, season_with }
 
 with test_tabs
 
@@ -57,4 +57,25 @@ test "two tabs share one week's measurements" {
 
   expect first.count(css(".shed .tape-tag")) == 6 and first.is_disabled("Measure Dill")
   expect first.screen() == second.screen()
+}
+
+test "a double click takes one reading, but a later press or another rabbit's takes its own" {
+  tab = open_season(plainly_until(2))
+  (scarlet, amber) =
+    (css(`[aria-label="Scarlet, a doe"] .tape-tag`), css(`[aria-label="Amber, a doe"] .tape-tag`))
+  tab.double_click("Measure Scarlet")
+  expect tab.texts(scarlet) == ["149"] and tab.is_visible("5 measurements left")
+
+  wait(1s)
+  for button in ["Measure Scarlet", "Measure Amber"] { tab.click(button) }
+  expect tab.texts(scarlet) == ["149", "117?!"] and tab.texts(amber) == ["134"]
+  expect tab.is_visible("3 measurements left")
+}
+
+test "a double tap takes one reading" {
+  tab = open_season(plainly_until(2), has_touch_screen: true)
+  tab.tap("Measure Scarlet")
+  wait(150ms)
+  tab.tap("Measure Scarlet")
+  expect tab.is_visible("5 measurements left")
 }

@@ -11,8 +11,9 @@ pub fn save_of(season: Game) -> Text {
   `{"season":` + json.encode(season) + `,"chosen":` + json.encode(Plan()) + "}"
 }
 
-pub fn open_season(season: Game = Game(30)) -> BrowserTab {
+pub fn open_season(season: Game = Game(30), has_touch_screen: Bool = false) -> BrowserTab {
   tab = open_blank_tab()
+  if has_touch_screen { tab.add_touch_screen() }
   tab.visit("/")
   tab.store(:unsent, "season", save_of(season))
   tab.reload()
