@@ -1,11 +1,11 @@
 import json
-import test_tabs { BrowserTab, css, open_blank_tab, open_tab }
+import test_tabs { BrowserTab, css, open_blank_tab, open_tab, wait }
 import ./game { Game, Seed }
 import ./plan { Plan }
 import ./samples { reading }
 import ./visits {
   breed_youngest, first_readings, hurry_through, keep_all, measure_all, open_season, plain_week,
-  save_of, season_with,
+  plainly_until, save_of, season_with,
 }
 
 with test_tabs
@@ -59,6 +59,45 @@ test "all season long, the save is the game that the same measuring and breeding
   }
 
   expect tab.is_visible("Show day") and model.herd.readings.size == 60 + 36
+}
+
+type Means = mouse | finger | key
+type Pick = Int where 0 <= it < 3
+type Stutter = Int where 0 <= it <= 450
+
+// One wish to measure a rabbit, which comes out as a press and then another after each stutter.
+data Gesture { pick: Pick, means: Means, stutters_ms: List<Stutter> } where stutters_ms.size <= 2
+
+type Gestures = List<Gesture> where it.size <= 5
+
+fn press_by(tab: BrowserTab, means: Means, button: Str) {
+  match means {
+    :mouse => tab.click(button)
+    :finger => tab.tap(button)
+    :key => tab.press_in(button, "enter")
+  }
+}
+
+// The three are a parent, a kit and a buck at the stall. The player goes straight on to another
+// rabbit, and takes a second over measuring the same one again.
+test "each single, double or triple press saves just one reading" (gestures: Gestures) {
+  set_time_limit(5m)
+  var model = plainly_until(4)
+  ids = [model.herd.residents(4)[0], model.herd.kits(4)[0], model.herd.for_sale(4)[0]]
+  tab = open_season(model)
+  for i, gesture in gestures {
+    if i > 0 and gestures[i - 1].pick == gesture.pick { wait(1s) }
+    button = "Measure {model.herd.rabbits[ids[gesture.pick]].name}"
+    press_by(tab, gesture.means, button)
+    for ms in gesture.stutters_ms {
+      wait(Duration.from_ms(ms))
+      press_by(tab, gesture.means, button)
+    }
+
+    _ = model.measure(ids[gesture.pick])
+    expect saved_season(tab)?.herd.readings.size == model.herd.readings.size
+    expect saved_season(tab) == model
+  }
 }
 
 test "swapping partners changes only the plan" {
