@@ -27,6 +27,9 @@ It's written in Stet, whose pages are experimental. It has been tried only in Ch
   its row, and the others move aside, empty or not.
 - **"New season" needn't keep the last book.** Asking first is enough.
 - **Peeking at the save doesn't matter.** It's among the limits below.
+- **A double click or tap on "Measure" takes one reading.** A press is part of a double if it comes
+  less than half a second after the last one, on the same rabbit. That goes for a third press too,
+  and for the keys. A press on another rabbit always measures, however quick.
 
 ## The fairs
 

@@ -4,7 +4,7 @@ import ./game { Game }
 import ./rivals { Rival }
 import ./samples { reading }
 import ./visits {
-  after_buying, busy_season, hurry_through, open_season, plainly_until, season_with,
+  after_buying, busy_season, hurry_through, measure_all, open_season, plainly_until, season_with,
 }
 
 with test_tabs
@@ -127,7 +127,7 @@ test "at a fair, nothing tells the longest ears from the shortest" {
 test "readings stay on the page when the browser can't save them" {
   tab = open_season()
   tab.set_storage_full(true)
-  for _ in 0..5 { tab.click("Measure Agnes") }
+  measure_all(tab, List.filled(5, "Agnes"))
   expect tab.is_visible("1 measurement left")
   expect tab.count(css(".shed .tape-tag")) == 3 and tab.is_visible("+2")
 }

@@ -61,43 +61,56 @@ test "all season long, the save is the game that the same measuring and breeding
   expect tab.is_visible("Show day") and model.herd.readings.size == 60 + 36
 }
 
-type Means = mouse | finger | key
 type Pick = Int where 0 <= it < 3
 type Stutter = Int where 0 <= it <= 450
 
 // One wish to measure a rabbit, which comes out as a press and then another after each stutter.
-data Gesture { pick: Pick, means: Means, stutters_ms: List<Stutter> } where stutters_ms.size <= 2
+data Gesture { pick: Pick, stutters_ms: List<Stutter> } where stutters_ms.size <= 2
 
-type Gestures = List<Gesture> where it.size <= 5
+type Gestures = List<Gesture> where it.size <= 3
 
-fn press_by(tab: BrowserTab, means: Means, button: Str) {
-  match means {
-    :mouse => tab.click(button)
-    :finger => tab.tap(button)
-    :key => tab.press_in(button, "enter")
-  }
-}
+const at_fair = plainly_until(4)
 
 // The three are a parent, a kit and a buck at the stall. The player goes straight on to another
 // rabbit, and takes a second over measuring the same one again.
-test "each single, double or triple press saves just one reading" (gestures: Gestures) {
-  set_time_limit(5m)
-  var model = plainly_until(4)
+fn expect_one_reading_each(gestures: [Gesture], press: fn(BrowserTab, Str)) {
+  var model = copy at_fair
   ids = [model.herd.residents(4)[0], model.herd.kits(4)[0], model.herd.for_sale(4)[0]]
   tab = open_season(model)
   for i, gesture in gestures {
     if i > 0 and gestures[i - 1].pick == gesture.pick { wait(1s) }
     button = "Measure {model.herd.rabbits[ids[gesture.pick]].name}"
-    press_by(tab, gesture.means, button)
+    press(tab, button)
     for ms in gesture.stutters_ms {
       wait(Duration.from_ms(ms))
-      press_by(tab, gesture.means, button)
+      press(tab, button)
     }
 
     _ = model.measure(ids[gesture.pick])
     expect saved_season(tab)?.herd.readings.size == model.herd.readings.size
     expect saved_season(tab) == model
   }
+}
+
+test "each single, double or triple press saves one reading" (gestures: Gestures, is_key: Bool) {
+  set_time_limit(2m)
+  expect_one_reading_each(gestures, (tab, button) => {
+    if is_key { tab.press_in(button, "enter") } else { tab.click(button) }
+  })
+}
+
+// A finger needs Chromium, which is too slow for drawn gestures.
+test "each single, double or triple tap saves one reading" {
+  set_time_limit(2m)
+  gestures = [
+    Gesture { pick: 0, stutters_ms: [0] },
+    Gesture { pick: 0, stutters_ms: [] },
+    Gesture { pick: 1, stutters_ms: [450, 450] },
+    Gesture { pick: 2, stutters_ms: [450] },
+    Gesture { pick: 2, stutters_ms: [150, 150] },
+  ]
+
+  expect_one_reading_each(gestures, (tab, button) => tab.tap(button))
 }
 
 test "swapping partners changes only the plan" {

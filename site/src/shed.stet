@@ -9,6 +9,18 @@ import ./tape
 import ./words
 
 const tags_shown = 3
+const double_press_ms = 500.0
+
+// Whose "Measure" was pressed last, and when.
+var last_press: (RabbitId, F64)? = none
+
+// A reading can't be taken back, so the rest of a double press takes none. This goes by the time of
+// the press, since a slow phone may still be drawing the first reading when the second comes.
+fn measure(id: RabbitId, pressed_ms: F64) {
+  is_double = @last_press is some((last, ms)) and last == id and pressed_ms - ms < double_press_ms
+  @last_press = (id, pressed_ms)
+  if not is_double { session.play(:measure(id)) }
+}
 
 pub view Shed() {
   <section class="shed light" aria-label="The shed">
@@ -85,7 +97,7 @@ pub view Resident(id: RabbitId) {
           class="measure"
           aria-label="Measure {@rabbit.name}"
           disabled={session.herd.readings_left() == 0}
-          on.click={session.play(:measure(id))}
+          on.click={measure(id, event.time_stamp)}
         >
           "Measure"
         </button>

@@ -1,6 +1,6 @@
 // Ways for the page tests to open a season whose rabbits are known.
 import json
-import test_tabs { BrowserTab, css, open_blank_tab }
+import test_tabs { BrowserTab, css, open_blank_tab, wait }
 import ./book { RabbitId, Reading, Wriggle }
 import ./estimate
 import ./game { Game }
@@ -35,8 +35,12 @@ pub fn hurry_through(tab: BrowserTab, week: Int) {
   }
 }
 
+// It pauses before measuring a rabbit again, which would otherwise be a double click.
 pub fn measure_all(tab: BrowserTab, names: [Str]) {
-  for name in names { tab.click("Measure {name}") }
+  for i, name in names {
+    if i > 0 and names[i - 1] == name { wait(1s) }
+    tab.click("Measure {name}")
+  }
 }
 
 // Measures the first doe kit and then the first buck kit of each litter, from the top shelf down.
