@@ -1,4 +1,4 @@
-import test_tabs { css, in_row, role, wait }
+import test_tabs { BrowserTab, css, in_row, role, wait }
 import ./samples { reading }
 import ./visits {
   busy_season, first_readings, measure_all, open_season, plainly_until, season_with, tag_of,
@@ -86,6 +86,45 @@ test "a dispute shows once: above the pairs on a phone, and in the book beside t
     note = tab.bounding_box(css(".above-pairs"))
     expect note.height > 0.0 and note.y + note.height <= tab.bounding_box(css(".pairs")).y
   }
+}
+
+fn expect_note_just_above_pairs(tab: BrowserTab) {
+  (note, pairs) = (tab.bounding_box(css(".above-pairs")), tab.bounding_box(css(".planner")))
+  expect 0.0 <= pairs.y - (note.y + note.height) <= 16.0
+}
+
+test "on a tablet, the dispute is on the screen with the pairs, and the last kit can be measured" {
+  (week, width, height) =
+    each((4, 1024, 768), (4, 768, 950), (4, 820, 1100), (4, 1160, 700), (3, 1024, 768))
+  season = plainly_until(week)
+  tab = open_season(season)
+  tab.resize(width, height)
+
+  // A test's click may scroll the page first, which a player's doesn't.
+  tab.fire_event("Fill from the book", "click")
+  expect tab.count(css(".tenant")) == 6 and tab.bounding_box(css("#masthead")).y >= 0.0
+  expect tab.has_text(
+    css(".above-pairs"),
+    if week == 4 {
+      "155 from Damson, and 160 from Apollo."
+    } else {
+      "149 from Dinghy, and 152 from Comma."
+    },
+  )
+
+  expect_note_just_above_pairs(tab)
+  note = tab.bounding_box(css(".above-pairs"))
+  expect note.y >= 0.0 and note.y + note.height <= F64(height)
+
+  tab.click("Measure {season.herd.rabbits[season.herd.kits(week)[11]].name}")
+  expect tab.is_visible("5 measurements left")
+}
+
+test "at 1366 by 768, the fair's dispute is in the book and nowhere else" {
+  tab = open_season(plainly_until(4))
+  tab.resize(1366, 768)
+  expect tab.has_text(css(".ledger .margin-note"), "155 from Damson, and 160 from Apollo.")
+  expect tab.screen().split_text("Tape or family?").list().size == 2
 }
 
 test "the bucks for sale are marked in the ranking, and count for the margin's dispute" {
