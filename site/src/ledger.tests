@@ -120,6 +120,48 @@ test "on a tablet, the dispute is on the screen with the pairs, and the last kit
   expect tab.is_visible("5 measurements left")
 }
 
+// These lie on both sides of each width and height at which the layout changes.
+const windows = [
+  (320, 568), (767, 1024), (768, 575), (768, 576), (768, 1400), (1167, 576), (1167, 900),
+  (1168, 576),
+]
+
+test "wherever the book is below the pairs, the dispute is just above them, however far it's scrolled" {
+  set_time_limit(2m)
+  tab = open_season(plainly_until(each(3, 4)))
+  for (width, height) in windows {
+    tab.resize(width, height)
+    is_book_below = tab.bounding_box(css(".ledger")).x < tab.bounding_box(css(".actions")).x
+    expect tab.is_visible(css(".above-pairs")) == is_book_below
+    if not is_book_below { continue }
+
+    for distance in [-5000.0, 100.0, 200.0, 400.0, 800.0] {
+      tab.scroll_by(css("html"), 0.0, distance)
+      wait(1s)
+      expect_note_just_above_pairs(tab)
+      expect not tab.bounding_box(css(".above-pairs")).overlaps(tab.bounding_box(css(".roof")))
+    }
+  }
+}
+
+test "neither the dispute nor the pairs cover a rabbit's button that has the focus" {
+  set_time_limit(2m)
+  season = plainly_until(each(3, 4))
+  tab = open_season(season)
+  tab.click("Fill from the book")
+  for (width, height) in [(768, 576), (1024, 768)] {
+    tab.resize(width, height)
+    tab.focus("How to play")
+    for id in season.herd.candidates(season.herd.week) {
+      button = "Measure {season.herd.rabbits[id].name}"
+      tab.focus(button)
+      found = tab.bounding_box(button)
+      expect found.y >= 0.0 and found.y + found.height <= F64(height)
+      expect not tab.bounding_boxes(css(".above-pairs, .planner")).any(box => box.overlaps(found))
+    }
+  }
+}
+
 test "at 1366 by 768, the fair's dispute is in the book and nowhere else" {
   tab = open_season(plainly_until(4))
   tab.resize(1366, 768)
