@@ -30,6 +30,8 @@ It's written in Stet, whose pages are experimental. It has been tried only in Ch
 - **A double click or tap on "Measure" takes one reading.** A press is part of a double if it comes
   less than half a second after the last one, on the same rabbit. That goes for a third press too,
   and for the keys. A press on another rabbit always measures, however quick.
+- **"Tape or family?" is directly above the pairs** in any window so narrow that the book lies below
+  them. Where the pairs stay at the foot of the window as you scroll, it stays with them.
 
 ## The fairs
 
@@ -218,7 +220,6 @@ averages 185 mm, the tape's 167 and chance's 153. Without fairs, it's 180, 169 a
 - Major Tapsell takes a kit that he hasn't measured to be like the rest of his shed, and leaves the
   bucks for sale out of that average.
 - An empty hutch moves aside for a rabbit, but can't be picked up itself.
-- "Tape or family?" is above the pairs in any window so narrow that the book lies below them.
 - "Undo breeding" is at the top of the page, where each week opens. To keep the two out of line, it
   has a row of its own unless the book is beside the shed, and on a phone "Breed" is to the right of
   "Fill from the book".

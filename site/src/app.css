@@ -13,7 +13,12 @@ main { max-width: 86rem; margin-inline: auto; padding: 0.75rem clamp(0.5rem, 1.5
 
 .workbench { display: grid; grid-template-columns: minmax(0, 1fr) 27rem; align-items: start; gap: 1rem }
 .below { grid-column: 1 / -1 }
-.yard { display: grid; grid-template-columns: minmax(0, 1fr); gap: 0.6rem }
+.yard, .dock { display: grid; grid-template-columns: minmax(0, 1fr); gap: 0.6rem }
+
+/* The pairs and the dispute above them stay in view together. */
+@media (width >= 48rem) and (height >= 36rem) {
+  .dock { position: sticky; bottom: 0.25rem; gap: 2px }
+}
 
 @media (width < 73rem) {
   .workbench { grid-template-columns: minmax(0, 1fr) }

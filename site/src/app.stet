@@ -44,8 +44,10 @@ view Workbench() {
     <div class="yard">
       <Stall/>
       <Shed/>
-      <MarginNote is_above_pairs={true}/>
-      <Planner/>
+      <div class="dock">
+        <MarginNote is_above_pairs={true}/>
+        <Planner/>
+      </div>
     </div>
     <Ledger/>
     <FamilyTree

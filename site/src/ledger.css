@@ -34,7 +34,7 @@
 /* Here the book lies below the Breed button, so a dispute moves up to where it's seen in time. */
 @media (width < 73rem) {
   .disputed { display: none }
-  .disputed.above-pairs { display: block }
+  .disputed.above-pairs { display: block; min-height: 0; box-shadow: 0 0 0 1px var(--rule) }
 }
 
 /* On a phone, the names give up their spare room to the scale. */

@@ -139,7 +139,12 @@ test "wherever the book is below the pairs, the dispute is just above them, howe
       tab.scroll_by(css("html"), 0.0, distance)
       wait(1s)
       expect_note_just_above_pairs(tab)
-      expect not tab.bounding_box(css(".above-pairs")).overlaps(tab.bounding_box(css(".roof")))
+
+      // Pointing fails if something else is on top.
+      note = tab.bounding_box(css(".above-pairs"))
+      if 0.0 <= note.y and note.y + note.height <= F64(height) {
+        for y in [2.0, note.height - 2.0] { tab.point_at(css(".above-pairs"), note.width / 2.0, y) }
+      }
     }
   }
 }

@@ -44,7 +44,3 @@
   .actions button { padding-inline: 0 }
   .actions small { grid-column: 1 / -1 }
 }
-
-@media (width >= 48rem) and (height >= 36rem) {
-  .planner { position: sticky; bottom: 0.25rem }
-}
