@@ -197,6 +197,38 @@ test "it never goes back from the show" {
   expect_refusal(tab, "The show has revealed every rabbit's genes, so it's too late to undo.")
 }
 
+fn warnings(tab: BrowserTab) -> List<Text> {
+  tab.texts(css(".planner small")).filter(line => line.contains("undone"))
+}
+
+test "a line by Breed warns of the four breedings that are final, and Breed asks nothing" {
+  set_time_limit(5m)
+  tab = open_season(Game(77))
+  for week in 1..=10 {
+    expected: List<Text> = match week {
+      3 | 5 | 7 => ["This breeding can't be undone, since a fair comes next."]
+      10 => ["This breeding can't be undone, since the show comes next."]
+      else => []
+    }
+
+    expect warnings(tab) == expected
+    plain_week(tab, week)
+    expect tab.count(role(:dialog)) == 0
+  }
+
+  expect tab.has_text(css(".summary"), "144 mm to 177 mm")
+}
+
+test "in a season that was saved before there were fairs, only week 10 has the warning" {
+  set_time_limit(2m)
+  tab = open_save(before_fairs)
+  undo_to(tab, 3)
+  for week in 3..=10 {
+    expect warnings(tab).size == if week == 10 { 1 } else { 0 }
+    if week == 3 { tab.click("Breed generation 3") } else { hurry_through(tab, week) }
+  }
+}
+
 test "a tab that missed another's move undoes nothing, and says so" {
   (first, second) = (open_season(plainly_until(2)), open_tab("/"))
   seen = first.stored(:unsent, "season")
