@@ -55,6 +55,9 @@ pub fn Saved.undo_obstacle(self) -> Obstacle? {
   if @has_undone { :just_undone } else { undo.obstacle(@season.herd) }
 }
 
+// What the player is warned of before breeding.
+pub fn Saved.undo_obstacle_ahead(self) -> Obstacle? { none }
+
 pub fn Saved.past(self) -> Hindsight? {
   claim (result is none) == (@season.herd.week <= 10)
 
@@ -228,5 +231,15 @@ pub proof fn undoing_leaves_no_trace(start: Saved, later: Saved) {
       and later.season == bred
       and later.after_playing(:undo_breeding, bred.herd.rabbits) returns back {
     back.season == start.season and back.chosen == start.chosen
+  }
+}
+
+// The player is warned just when a breeding couldn't be undone straight afterwards, and is given
+// the reason that undoing would be.
+pub proof fn warning_comes_true(start: Saved) {
+  require every reading in start.season.herd.readings { reading.week <= start.season.herd.week }
+  claim if start.after_playing(:breed(start.chosen), start.season.herd.rabbits) returns bred
+      and bred.season.herd.week != start.season.herd.week {
+    start.undo_obstacle_ahead() == bred.undo_obstacle()
   }
 }
