@@ -59,12 +59,14 @@ It's written in Stet, whose pages are experimental. It has been tried only in Ch
   breeding that it was saved after.
 - When it can't be used, it's grayed out, and pressing it says why.
 
-Two older rules outrank it, so there are three more times when it can't be used. The owner hasn't
-been asked about these.
+The owner has decided that there are three more times when it can't be used.
 - **Once you've measured in the new week,** since every reading stays in the book.
 - **When the new week has a fair,** since its sellers' readings are in the book for good too. So the
   breedings of weeks 3, 5 and 7 are final, in a season that has fairs. A fair week's own isn't.
 - **On show day,** since you'd be choosing pairs again with everyone's genes known.
+
+All through a week whose breeding will be final, a line above "Breed" says so, and why. That's weeks
+3, 5, 7 and 10, or just week 10 in a season with no fairs. "Breed" asks no question about it.
 
 ## The rules, and how they're kept
 
@@ -140,10 +142,11 @@ written to the browser and read back unchanged.
 - Proved: you can undo just when it's week 2 to 10, the week has no readings, yours or a seller's,
   and you haven't undone since you last bred. Otherwise nothing changes. You can never get two weeks
   back.
-- Proved: straight after breeding, you can undo unless a fair or the show has opened. That assumes a
-  save that hasn't been edited by hand.
-- Only tested: that undoing doesn't stop with an error, that a grayed-out button gives the right
-  reason, and that it works in older saves.
+- Proved: straight after breeding, you can undo unless a fair or the show has opened. A warning is
+  due beforehand just when you couldn't, and has the same reason as the refusal. Both assume a save
+  that hasn't been edited by hand.
+- Only tested: that undoing doesn't stop with an error, that the warning and a grayed-out button
+  give the right reason in words, and that they work in older saves.
 - Only tested: at twelve widths from 320 to 1920 pixels, the button is in view after breeding, and
   is never above or below where "Breed" was.
 

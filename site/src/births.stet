@@ -35,6 +35,8 @@ pub fn in_week(seed: u32, week: Int, elders: [Rabbit], pairs: [Pair]) -> List<Ar
 // Every family at a fair, each numbered from 0: the mother, the father and then their litter. Only
 // the two that come to the stall get names of their own.
 pub fn at_fair(seed: u32, fair: Fair) -> List<List<Arrival>> {
+  claim every family in result { family.size == 6 }
+
   // No week's litters draw on this stream.
   var rng = luck_of_week(seed, 100 + fair.week)
   List.filled_by(fair.families, _ => {

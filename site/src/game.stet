@@ -132,7 +132,7 @@ pub fn Game.breed(edit self, chosen: Plan) {
   // The kits are all that's added, unless a fair opens with readings of its own.
   claim if succeeds {
     if @herd.readings == old @herd.readings {
-      @bodies.size == old @bodies.size + 12
+      @bodies.size == old @bodies.size + 12 and not (@has_fairs and @herd.week is 4 | 6 | 8)
     } else {
       @has_fairs and @herd.week is 4 | 6 | 8 and @herd.readings.last()?.week == @herd.week
     }
@@ -163,7 +163,7 @@ pub fn Game.undo_breeding(edit self) -> Plan {
 // This isn't given the herd, so nothing that the breeder has done can change it. Its rabbits are
 // numbered from `first`.
 fn stall_in(seed: Seed, has_fairs: Bool, week: Int, first: RabbitId) -> Stall {
-  claim if not has_fairs or week is not (4 | 6 | 8) { result.arrivals.is_empty() }
+  claim result.arrivals.is_empty() == (not has_fairs or week is not (4 | 6 | 8))
   claim every arrival in result.arrivals { arrival.entry.fair?.week == week }
 
   // The seller has measured each of them once.
@@ -179,6 +179,8 @@ fn stall_in(seed: Seed, has_fairs: Bool, week: Int, first: RabbitId) -> Stall {
   drawn = births.at_fair(seed, fair)
   families = List.filled_by(drawn.size, place => as_measured(seed, fair, place, drawn[place]))
   for pen, buck in fairs.bucks_for_sale(families) {
+    invariant pen == 0 or not stall.arrivals.is_empty()
+
     start = first + stall.arrivals.size
     stall.arrivals.append(births.at_stall(seed, fair, pen, drawn[buck.family], buck.id, start))
     for reading in families[buck.family].readings {

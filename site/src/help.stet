@@ -29,7 +29,8 @@ view Instructions() {
   <p>
     "Bred too soon? " <strong>"Undo breeding"</strong>
     ", at the top of the page, goes back one week, as long as the new week has no readings. "
-    "So it's too late once you've measured, or if the new week has a fair. It's too late on show day too."
+    "So it's too late once you've measured, or if the new week has a fair. It's too late on show day too. "
+    "A line by “Breed” warns you when a breeding will be final."
   </p>
   <h3>"The fairs"</h3>
   <p>

@@ -5,6 +5,8 @@
 .pairs { flex: 9 1 26rem; min-width: 0 }
 .actions { flex: 1 1 10rem }
 .actions button { height: 2rem; min-height: 0 }
+/* It's above "Breed", so that scrolling down never brings the button into view without it. */
+.actions .final { color: var(--warning); font-size: 0.75rem; font-weight: 700; line-height: 1.15; text-wrap: balance }
 
 .thirds { display: grid; grid-template-columns: repeat(3, minmax(0, 1fr)); gap: 6px; min-height: 0; margin: 0; padding: 0 }
 .hint { grid-column: 1 / -1 }
@@ -43,4 +45,5 @@
   .actions { flex-basis: 100%; grid-template-columns: repeat(2, minmax(0, 1fr)) }
   .actions button { padding-inline: 0 }
   .actions small { grid-column: 1 / -1 }
+  .actions .final { order: -1 }
 }

@@ -146,8 +146,15 @@ pub view Planner() {
       <button disabled={session.chosen.is_full()} on.click={session.play(:fill_from_book)}>
         "Fill from the book"
       </button>
+      if session.undo_obstacle_ahead is some(obstacle) {
+        next = if obstacle == :show_day { "the show" } else { "a fair" }
+        <small id="final" class="final">
+          "This breeding can't be undone, since {next} comes next."
+        </small>
+      }
       <button
         class="primary"
+        aria-describedby={if session.undo_obstacle_ahead is none { none } else { "final" }}
         disabled={not @shown.is_full() or @shown != session.chosen}
         on.click={breed()}
       >

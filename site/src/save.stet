@@ -56,7 +56,9 @@ pub fn Saved.undo_obstacle(self) -> Obstacle? {
 }
 
 // What the player is warned of before breeding.
-pub fn Saved.undo_obstacle_ahead(self) -> Obstacle? { none }
+pub fn Saved.undo_obstacle_ahead(self) -> Obstacle? {
+  undo.obstacle_ahead(@season.herd.week, @season.has_fairs)
+}
 
 pub fn Saved.past(self) -> Hindsight? {
   claim (result is none) == (@season.herd.week <= 10)
@@ -238,8 +240,8 @@ pub proof fn undoing_leaves_no_trace(start: Saved, later: Saved) {
 // the reason that undoing would be.
 pub proof fn warning_comes_true(start: Saved) {
   require every reading in start.season.herd.readings { reading.week <= start.season.herd.week }
-  claim if start.after_playing(:breed(start.chosen), start.season.herd.rabbits) returns bred
-      and bred.season.herd.week != start.season.herd.week {
+  claim if start.season.after_breeding(start.chosen) returns some(_)
+      and start.after_playing(:breed(start.chosen), start.season.herd.rabbits) returns bred {
     start.undo_obstacle_ahead() == bred.undo_obstacle()
   }
 }

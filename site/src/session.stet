@@ -32,6 +32,7 @@ pub live herd = @store.value.saved()?.herd() else Book()
 pub live chosen = @store.value.saved()?.chosen else Plan()
 pub live estimates = estimate.as_of(@herd, @herd.week)
 pub live undo_obstacle = @store.value.saved()?.undo_obstacle()
+pub live undo_obstacle_ahead = @store.value.saved()?.undo_obstacle_ahead()
 
 // These have nothing in them until the season is over.
 pub live past = @store.value.saved()?.past()

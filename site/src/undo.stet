@@ -14,3 +14,9 @@ pub fn obstacle(herd: Book) -> Obstacle? {
   first = try herd.readings.first_where(reading => reading.week == herd.week)
   if first.is_sellers { :fair_open } else { :measured }
 }
+
+// What will stand in the way as soon as this week's pairs are bred.
+pub fn obstacle_ahead(week: Int, has_fairs: Bool) -> Obstacle? {
+  if week == book.weeks_in_season { return :show_day }
+  if has_fairs and book.fair_in(week + 1) is not none { :fair_open } else { none }
+}

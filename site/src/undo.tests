@@ -219,6 +219,16 @@ test "a line by Breed warns of the four breedings that are final, and Breed asks
   expect tab.has_text(css(".summary"), "144 mm to 177 mm")
 }
 
+test "at any width, the warning is just above Breed" {
+  tab = open_season(plainly_until(3))
+  for width in [320, 671, 672, 768, 1168, 1920] {
+    tab.resize(width, 700)
+    (line, breed) = (tab.bounding_box(css(".final")), tab.bounding_box("Breed generation 3"))
+    expect 0.0 <= breed.y - (line.y + line.height) <= 8.0
+    expect line.x <= breed.x + breed.width / 2.0 <= line.x + line.width
+  }
+}
+
 test "in a season that was saved before there were fairs, only week 10 has the warning" {
   set_time_limit(2m)
   tab = open_save(before_fairs)
