@@ -72,6 +72,31 @@ test "on a phone, each dot in a crowded generation can be pressed" {
   }
 }
 
+// A click or a tap then lands there, and doesn't look for a part of the dot that's uncovered.
+// Pointing fails if something else is on top.
+fn point_at_middle(tab: BrowserTab, dot: Str) {
+  box = tab.bounding_box(dot)
+  tab.point_at(dot, box.width / 2.0, box.height / 2.0)
+}
+
+test "the middle of every dot opens its own rabbit's page, in week 10 and at the show" {
+  set_time_limit(10m)
+  (week, width, dots) = each((10, 390, 126), (10, 1024, 126), (11, 390, 138))
+  tab = open_season(plainly_until(week), has_touch_screen: width == 390)
+  tab.resize(width, 800)
+  tab.set_frame_rate(4)
+  expect tab.count(css(".member")) == dots
+  for i in 0..dots {
+    dot = css("#tree-{i}")
+    name = tab.name_of(dot).cut(':').0
+    point_at_middle(tab, dot)
+    if width == 390 { tab.tap(dot) } else { tab.click(dot) }
+    expect tab.is_visible(role(:dialog, "{name}'s page"))
+    tab.click("Close")
+    wait(500ms)
+  }
+}
+
 // Whether all of these lie between the tree's left and right edges.
 fn is_in_view(tab: BrowserTab, target: Str) -> Bool {
   (frame, boxes) = (tab.bounding_box(css(".scroller")), tab.bounding_boxes(target))
