@@ -1,9 +1,11 @@
-import test_tabs { BrowserTab, css, role, wait }
+import test_tabs { BoundingBox, BrowserTab, css, role, wait }
 import ./game { Game }
+import ./plan { Plan }
 import ./rivals { Rival }
 import ./samples { reading }
 import ./visits {
-  after_buying, breed_youngest, hurry_through, open_season, plainly_until, season_with,
+  after_buying, breed_by_book, breed_youngest, hurry_through, open_season, plainly_until,
+  season_with,
 }
 
 with test_tabs
@@ -95,6 +97,59 @@ test "the middle of every dot opens its own rabbit's page, in week 10 and at the
     tab.click("Close")
     wait(500ms)
   }
+}
+
+// Nothing is measured, so each litter is level, and a buck is bought at every fair.
+fn crowded_until(week: Int) -> Game {
+  var season = Game(77)
+  while season.herd.week < week {
+    var chosen = Plan()
+    if season.herd.for_sale(season.herd.week).first() is some(buck) {
+      _ = chosen.buy(season.herd, buck)
+    }
+
+    breed_by_book(edit season, chosen)
+  }
+
+  season
+}
+
+test "in every week, no dot reaches the middle of another, however level they are" {
+  set_time_limit(3m)
+  tab = open_season(crowded_until(each(1..=11)))
+  dots = tab.count(css(".member"))
+  for width in [1400, 1024, 320] {
+    tab.resize(width, 800)
+
+    // A dot's radius is 4, and a pointer may be rounded to a whole pixel.
+    var middles = tab.bounding_boxes(css(".member")).map(box => box.x + box.width / 2.0)
+    middles.sort_with((a, b) => a < b)
+    for i in 1..dots { expect middles[i] - middles[i - 1] > 4.75 }
+  }
+
+  // The dot that the pointer comes from is swollen.
+  for i in reverse dots - 13..dots { point_at_middle(tab, css("#tree-{i}")) }
+}
+
+test "one dot's tooltip doesn't keep the pointer from the dots under it" {
+  set_time_limit(2m)
+  tab = open_season(plainly_until(11))
+  tab.resize(1024, 800)
+  tab.hover(css(".axis-title"))
+  wait(1s)
+  var tried = 0
+  for from in 20..138 by 20 {
+    point_at_middle(tab, css("#tree-{from}"))
+    wait(1s)
+    tip = tab.bounding_box(role(:tooltip))
+    middles = tab.bounding_boxes(css(".member"))
+      .map(box => BoundingBox { x: box.x + 4.0, y: box.y + 4.0, width: 0.1, height: 0.1 })
+    under = middles.find_where(middle => middle.overlaps(tip)) else continue
+    point_at_middle(tab, css("#tree-{under}"))
+    tried += 1
+  }
+
+  expect tried >= 3
 }
 
 // Whether all of these lie between the tree's left and right edges.
