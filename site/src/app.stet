@@ -35,7 +35,7 @@ view Page() {
     <entry.OpenEntry/>
     <dialog.ConfirmDialog/>
     <toasts.ToastList/>
-    <tooltips.Tooltips/>
+    <tooltips.Tooltips popup_class="tip"/>
   </main>
 }
 

@@ -23,12 +23,13 @@ line { pointer-events: none }
 .tree { --ink: var(--tree-ink, var(--book)) }
 /* A reversed row starts out scrolled to its right end, where the newest generation is. */
 .scroller { display: flex; flex-direction: row-reverse; overflow-x: auto; scroll-padding-left: 2rem }
-/* This is wide enough that no dot covers the middle of the one before it. */
-.scroller .plot { flex: 1; min-width: calc(2rem + var(--columns) * 5rem) }
+/* This puts the dots at least 5px apart, so that none covers the middle of the one before it. */
+.scroller .plot { flex: 1; min-width: calc(2rem + var(--columns) * max(5rem, 80px)) }
 .axis-title { margin: 0; color: var(--muted-foreground); font-size: 0.75rem; font-weight: 700; text-align: center }
 .tie { stroke: var(--ink); stroke-opacity: 0.1 }
 .tie.bred { stroke-opacity: 0.35 }
-.member { fill: var(--paper); stroke: var(--ink); stroke-width: 1.2; cursor: pointer }
+/* An outline can swell over the next dot's middle, so it takes no presses. */
+.member { fill: var(--paper); stroke: var(--ink); stroke-width: 1.2; cursor: pointer; pointer-events: fill }
 .member.bred { fill: var(--ink) }
 .member.bought { fill: var(--fair); stroke: var(--fair); stroke-width: 4; stroke-dasharray: 1.7 1.44 }
 .member:is(:hover, :focus-visible) { stroke-width: 4 }

@@ -24,8 +24,10 @@ data Spot {
   rabbit: RabbitId? = none,
 }
 
+// A tenth of a percent can be a whole pixel, which is all the room that the tree's dots have to
+// spare.
 fn across(column: F64, columns: [Text]) -> Text {
-  "{(100.0 * (column + 0.5) / F64(columns.size)).round_to(1)}%"
+  "{(100.0 * (column + 0.5) / F64(columns.size)).round_to(2)}%"
 }
 
 fn height(mm: Int, axis: Scale) -> Text { "{(100.0 - axis.percent(mm)).round_to(1)}%" }

@@ -16,10 +16,10 @@ test "during the season, the tree draws the book's guesses and joins kits to the
   tab = open_season(season_with([reading(10, 211)]))
   expect tab.count(css(".member")) == 18 and tab.count(css(".member.bred")) == 6
   expect tab.attribute(css(`[data-tip="Brie: 186 mm"]`), "cy") == "8%"
-  expect tab.attribute(css(`[data-tip="Brie: 186 mm"]`), "cx") == "70.3%"
-  expect tab.attribute(css(`.bred[data-tip="Mabel: 168 mm"]`), "cx") == "21.9%"
-  expect tab.count(css(`.tie[x2="70.3%"][y2="8%"][y1="44%"]`)) == 2
-  expect tab.count(css(`.tie[x1="21.9%"]`)) == 4
+  expect tab.attribute(css(`[data-tip="Brie: 186 mm"]`), "cx") == "70.31%"
+  expect tab.attribute(css(`.bred[data-tip="Mabel: 168 mm"]`), "cx") == "21.88%"
+  expect tab.count(css(`.tie[x2="70.31%"][y2="8%"][y1="44%"]`)) == 2
+  expect tab.count(css(`.tie[x1="21.88%"]`)) == 4
 }
 
 test "at the show, the tree draws the truth" {
