@@ -295,6 +295,20 @@ test "its message doesn't cover the pairs that are stuck to the bottom of the wi
   expect not tab.bounding_box(css(".toasts")).overlaps(tab.bounding_box("Breed generation 1"))
 }
 
+test "on a tablet, its message is clear of the pairs, and goes when they're bred again" {
+  tab = open_season(plainly_until(2))
+  (width, height) = each((768, 1024), (820, 1000))
+  tab.resize(width, height)
+  undo_to(tab, 1)
+  wait(500ms)
+  message = tab.bounding_box(css(".toast"))
+  expect not tab.bounding_boxes(css(".hutch-row li, .actions button"))
+    .any(box => box.overlaps(message))
+
+  tab.click("Breed generation 1")
+  expect tab.is_visible("Week 2 of 10") and not tab.is_visible("You're back in week 1.")
+}
+
 test "on a phone, a tap says why it's grayed out" {
   tab = open_blank_tab()
   tab.add_touch_screen()
