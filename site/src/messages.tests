@@ -1,0 +1,85 @@
+// Whatever a message says, it keeps out of the way of the pairs, and doesn't outlast its week.
+import test_tabs { BrowserTab, css, open_tab, wait }
+import ./visits { open_season, plainly_until }
+
+with test_tabs
+
+type Cause = undoing | undoing_twice | too_late_to_undo | no_room_to_keep | no_room_to_buy
+
+// Opens week 4, or undoes back to it, with its hutches full. Returns the button that gives a
+// message.
+fn prepare(cause: Cause) -> (BrowserTab, Text) {
+  tab = open_season(plainly_until(if cause is :undoing | :undoing_twice { 5 } else { 4 }))
+  if cause == :undoing_twice {
+    tab.click("Undo breeding")
+  } else if cause != :undoing {
+    tab.click("Fill from the book")
+  }
+
+  (
+    tab,
+    match cause {
+      :no_room_to_keep => "Keep Endive"
+      :no_room_to_buy => "Buy Apollo"
+      else => "Undo breeding"
+    },
+  )
+}
+
+test "no message covers the pairs or the dispute as it appears, in any window, at any scroll" {
+  set_time_limit(5m)
+  cause = Cause.all[each(0..5)]
+  (tab, button) = prepare(cause)
+  tab.set_frame_rate(4)
+  saved = tab.stored(:unsent, "season")
+  for (width, height) in [
+    (320, 568), (390, 1900), (767, 1024), (768, 576), (768, 1300), (1167, 1200), (1168, 700),
+  ] {
+    tab.resize(width, height)
+    for distance in [-5000.0, 700.0, 500.0, 500.0] {
+      tab.store(:unsent, "season", saved)
+      tab.scroll_by(css("html"), 0.0, distance)
+      wait(500ms)
+
+      // This doesn't scroll to the button, and nor does a key that's pressed while it has the
+      // focus.
+      tab.fire_event(button, "click")
+      wait(500ms)
+      message = tab.bounding_box(css(".toasts"))
+      expect message.y >= 0.0 and message.y + message.height <= F64(height) and message.height > 0.0
+      expect not message.overlaps(tab.bounding_box(css(".dock")))
+    }
+  }
+}
+
+test "every message goes when its week is left, however that happens, and doesn't come back" {
+  set_time_limit(2m)
+  (tab, button) = prepare(Cause.all[each(0..5)])
+  tab.click(button)
+  expect tab.count(css(".toast")) > 0
+  way = each("breeding", "new season", "another tab")
+  player = if way == "another tab" { open_tab("/") } else { tab }
+  buttons: List<Text> = if way == "new season" {
+    ["New season", "Start over"]
+  } else {
+    ["Breed generation 4"]
+  }
+
+  for press in buttons { player.click(press) }
+  if player.is_visible("Breed anyway") { player.click("Breed anyway") }
+  expect not tab.is_visible("Week 4 of 10") and tab.count(css(".toast")) == 0
+
+  if tab.is_visible("Week 5 of 10") {
+    open_tab("/").click("Undo breeding")
+    expect tab.is_visible("Week 4 of 10") and tab.count(css(".toast")) == 0
+  }
+}
+
+test "a message stays for five seconds while its week goes on" {
+  (tab, button) = prepare(:no_room_to_keep)
+  for press in [button, "Measure Endive"] { tab.click(press) }
+  wait(4s)
+  expect tab.count(css(".toast")) == 1
+  wait(2s)
+  expect tab.count(css(".toast")) == 0
+}
