@@ -32,6 +32,7 @@ It's written in Stet, whose pages are experimental. It has been tried only in Ch
   and for the keys. A press on another rabbit always measures, however quick.
 - **"Tape or family?" is directly above the pairs** in any window so narrow that the book lies below
   them. Where the pairs stay at the foot of the window as you scroll, it stays with them.
+- **"You're back in week 1." is clear of the pairs as it appears, and goes when you leave that week.**
 
 ## The fairs
 
@@ -226,6 +227,8 @@ averages 185 mm, the tape's 167 and chance's 153. Without fairs, it's 180, 169 a
 - "Undo breeding" is at the top of the page, where each week opens. To keep the two out of line, it
   has a row of its own unless the book is beside the shed, and on a phone "Breed" is to the right of
   "Fill from the book".
+- Every other message does as "You're back in week 1." does. It shows for five seconds at the foot of
+  the window, or at the top if the pairs are in the way. A new one replaces the last.
 - One season is saved in the browser. On a first visit, nothing is saved until you make a move.
 
 ## Limits
@@ -249,7 +252,7 @@ It's all in site/src.
 | The saved state | save, session |
 | Views during the season | app, shed, stall, planner, ledger, entry, help |
 | Views at the show | show, podium, diary, offers |
-| Shared by the views | portrait, marks, charts, scale, words |
+| Shared by the views | portrait, marks, charts, scale, words, messages |
 
 It uses Stet's look, data table, sortable list, tabs, dialogs, toasts and tooltips. It leaves out
 extra/zoomable, since the family tree fits a desktop and just scrolls sideways on a phone, and

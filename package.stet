@@ -13,5 +13,7 @@ limits site
   only site/src/judging may use site/src/rivals.Rival.play
   only site/src/save, site/src/judging may use site/src/hindsight.of, site/src/judging.exhibits
   only site/src/save may use json.encode
+  // Every message is kept clear of the pairs, and goes with its week.
+  only site/src/messages may use widgets/toasts.show, widgets/toasts.show_with_button
 
 ui site/

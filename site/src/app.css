@@ -31,11 +31,6 @@ main { max-width: 86rem; margin-inline: auto; padding: 0.75rem clamp(0.5rem, 1.5
 /* In the tree, a tooltip lies over other dots, and lets a press through to them. */
 main:has(:global(.tree):is(:hover, :focus-within)) :global(.tip) { pointer-events: none }
 
-/* Here the pairs are stuck to the corner that a message would cover. */
-@media (48rem <= width < 73rem) and (height >= 36rem) {
-  main :global(.toasts) { --toasts-inset: auto 1rem 8rem auto }
-}
-
 @media (width < 30rem) {
   .calendar { margin-inline-end: auto }
   .masthead :global(button) { padding-inline: 0.5rem }

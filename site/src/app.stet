@@ -1,11 +1,11 @@
 import widgets/dialog
-import widgets/toasts
 import widgets/tooltips
 import ./book
 import ./charts { FamilyTree }
 import ./entry
 import ./help { HelpButton }
 import ./ledger { Ledger, MarginNote }
+import ./messages { Messages }
 import ./planner { Planner }
 import ./session
 import ./shed { Shed }
@@ -34,7 +34,7 @@ view Page() {
     }
     <entry.OpenEntry/>
     <dialog.ConfirmDialog/>
-    <toasts.ToastList/>
+    <Messages/>
     <tooltips.Tooltips popup_class="tip"/>
   </main>
 }
@@ -100,7 +100,7 @@ view UndoButton() {
     <button
       aria-disabled={@refusal is not none}
       data-tip={@refusal}
-      on.click={if @refusal is some(reason) { toasts.show(reason) } else { undo_breeding() }}
+      on.click={if @refusal is some(reason) { messages.show(reason) } else { undo_breeding() }}
     >
       "Undo breeding"
     </button>
@@ -119,9 +119,9 @@ fn undo_breeding() {
   last_week = session.herd.week - 1
   session.play(:undo_breeding)
   if session.herd.week == last_week and session.undo_obstacle == :just_undone {
-    toasts.show("You're back in week {last_week}.")
+    messages.show("You're back in week {last_week}.")
   } else {
-    toasts.show("The herd book has changed in another tab, so nothing was undone.")
+    messages.show("The herd book has changed in another tab, so nothing was undone.")
   }
 }
 
@@ -137,7 +137,7 @@ action ask_to_start_over() {
     is_destructive: true,
   ) {
     if not session.start_over(agreed) {
-      toasts.show("The herd book has changed in another tab, so it's been kept.")
+      messages.show("The herd book has changed in another tab, so it's been kept.")
     }
   }
 }

@@ -1,9 +1,9 @@
 // Choosing next week's pairs, and breeding them.
 import extra/sortable
 import widgets/dialog
-import widgets/toasts
 import ./book { Book, Pair, RabbitId, Sex }
 import ./kinship { Kinship }
+import ./messages
 import ./plan { Plan, Row }
 import ./session
 import ./words
@@ -18,7 +18,7 @@ pub view KeepButton(id: RabbitId) {
     } else if session.chosen.has_room(@rabbit.sex) {
       session.play(:keep(id))
     } else {
-      toasts.show(
+      messages.show(
         "You're keeping three {@rabbit.sex.name}s already. Let one go to make room for {@rabbit.name}."
       )
     }
@@ -42,13 +42,13 @@ pub view BuyButton(id: RabbitId) {
     if @is_bought {
       session.play(:let_go(id))
     } else if session.chosen.bought(session.herd) is some(other) {
-      toasts.show(
+      messages.show(
         "You may have only one buck from a fair. Let {session.herd.rabbits[other].name} go to buy {@name}."
       )
     } else if session.chosen.has_room(:buck) {
       session.play(:buy(id))
     } else {
-      toasts.show("There's no room for {@name}. Let one of your three bucks go first.")
+      messages.show("There's no room for {@name}. Let one of your three bucks go first.")
     }
   }
 
