@@ -1,7 +1,7 @@
 import json
-import test_tabs { BrowserTab, css, open_tab, wait }
+import test_tabs { BoundingBox, BrowserTab, css, open_tab, wait }
 import ./game { Game }
-import ./visits { first_readings, keep_all, measure_all, open_season }
+import ./visits { first_readings, keep_all, measure_all, open_season, plainly_until }
 
 with test_tabs
 
@@ -247,4 +247,41 @@ test "at every point in a move, the outlooks and any pairs that are bred are tho
   } else {
     expect tab.is_visible("Week 1 of 10") and not tab.is_visible("Breed anyway")
   }
+}
+
+fn is_inside(part: BoundingBox, whole: BoundingBox) -> Bool {
+  whole.x <= part.x
+    and part.x + part.width <= whole.x + whole.width
+    and whole.y <= part.y
+    and part.y + part.height <= whole.y + whole.height
+}
+
+fn expect_six_inside_hutches(tab: BrowserTab) {
+  frames = tab.bounding_boxes(css(".hutch-row li"))
+  (titles, crosses) = (tab.bounding_boxes(css(".tenant")), tab.bounding_boxes(css(".let-go")))
+  for i in 0..6 {
+    expect is_inside(titles[i], frames[i]) and is_inside(crosses[i], frames[i])
+    expect not titles[i].overlaps(crosses[i])
+  }
+
+  expect not tab.overflows_horizontally(css(".tenant"))
+}
+
+test "on the narrowest phone, Rosemary's × is in her hutch, and lets her go" {
+  tab = open_season(plainly_until(7), has_touch_screen: true)
+  tab.resize(320, 640)
+  for button in ["Keep Rosemary", "Fill from the book"] { tab.tap(button) }
+  expect hutches(tab) == ["Rosemary", "Duchess", "Olive", "Baron", "Gherkin", "Chutney"]
+  expect_six_inside_hutches(tab)
+
+  cross = tab.bounding_box("Let Rosemary go")
+  tab.finger_down("Let Rosemary go", cross.width / 2.0, cross.height / 2.0)
+  tab.finger_up()
+  expect hutches(tab) == ["-", "Duchess", "Olive", "Baron", "Gherkin", "Chutney"]
+}
+
+test "on the narrowest phone, the label of the last week's Breed fits its button" {
+  tab = open_season(plainly_until(10), has_touch_screen: true)
+  tab.resize(320, 640)
+  expect not tab.overflows_horizontally("Breed generation 10")
 }
