@@ -1,6 +1,7 @@
 import json
 import test_tabs { BoundingBox, BrowserTab, css, open_tab, wait }
 import ./game { Game }
+import ./names
 import ./visits { first_readings, keep_all, measure_all, open_season, plainly_until }
 
 with test_tabs
@@ -284,4 +285,48 @@ test "on the narrowest phone, the label of the last week's Breed fits its button
   tab = open_season(plainly_until(10), has_touch_screen: true)
   tab.resize(320, 640)
   expect not tab.overflows_horizontally("Breed generation 10")
+}
+
+// These lie on both sides of each width at which the layout changes.
+const widths = [320, 344, 351, 352, 360, 390, 430, 479, 480, 671, 672, 700, 767, 768, 1167, 1168]
+
+fn rename_tenants(tab: BrowserTab, tenants: [Text]) {
+  var saved = tab.stored(:unsent, "season") else panic("nothing was saved")
+  for i, name in hutches(tab) { saved = saved.replace("\"{name}\"", "\"{tenants[i]}\"") }
+  tab.store(:unsent, "season", saved)
+}
+
+test "at any width, each name and its × fit inside their hutch, whatever the name" {
+  set_time_limit(2m)
+  tab = open_season(Game(77), has_touch_screen: each(true, false))
+  tab.click("Fill from the book")
+  longest = (names.litters + names.sellers).flat_map(theme => theme).sorted_by(name => -name.size)
+  is_made_up = each(false, true)
+  tenants: List<Text> = if is_made_up {
+    ["W".repeat(30), "Lady Wilhelmina of Wormwood", "I", "M".repeat(9), "Mm", "Flopsy-Mopsy"]
+  } else {
+    longest[..6]
+  }
+
+  rename_tenants(tab, tenants)
+  expect hutches(tab) == tenants
+  for width in widths {
+    tab.resize(width, 800)
+    expect_six_inside_hutches(tab)
+
+    // None of the game's own names has to be broken over two lines.
+    expect is_made_up or tab.bounding_boxes(css(".tenant")).all(box => box.height < 25.0)
+  }
+}
+
+// Between them, these have every kind of button, and the longest label of each.
+test "at any width, each label fits inside its button, and each name in the shed on its card" {
+  set_time_limit(3m)
+  week = each(7, 8, 10, 11)
+  tab = open_season(plainly_until(week), has_touch_screen: each(true, false))
+  if week == 8 { tab.click(css(".pen:last-child [aria-pressed]")) }
+  for width in widths {
+    tab.resize(width, 800)
+    expect not tab.overflows_horizontally(css("button:not(.figure), .label, .vacancy"))
+  }
 }
