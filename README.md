@@ -33,6 +33,8 @@ It's written in Stet, whose pages are experimental. It has been tried only in Ch
 - **"Tape or family?" is directly above the pairs** in any window so narrow that the book lies below
   them. Where the pairs stay at the foot of the window as you scroll, it stays with them.
 - **"You're back in week 1." is clear of the pairs as it appears, and goes when you leave that week.**
+- **From 320 pixels up, each name and its "×" fit inside their hutch,** and each label inside its
+  button. On a phone, the name has a line to itself.
 
 ## The fairs
 
