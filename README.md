@@ -174,6 +174,8 @@ written to the browser and read back unchanged.
 - Only tested: that a name in "Every reading" or the diary, or a dot in the tree, opens the right
   page, and gets the focus back. The page has the book's latest figures and, at the show, the
   rabbit's true value and nursery.
+- Only tested: in every week and at the show, the middle of a dot is its own, whichever dots or
+  tooltip are near it.
 
 **Time and room are short.**
 - Proved: a measurement succeeds just when the rabbit is one of the week's kits, their parents or a
@@ -181,6 +183,7 @@ written to the browser and read back unchanged.
 - Proved: breeding succeeds just when the season is on, and the plan has three different does and
   three different bucks from the shed, one of whom may be for sale instead. Those pairs, in order,
   have four kits each.
+- Only tested: a double or triple press on "Measure" takes one reading, by mouse, finger or key.
 - Checked at run time, on each move and on loading: the saved plan has no other rabbits.
 
 **Each hutch stays in its place, and the pairs that are bred are the pairs that were shown.**
@@ -196,6 +199,9 @@ written to the browser and read back unchanged.
   another week or season. Nor does "Breed anyway" if the plan has changed, or "Start over" if the
   book or the unreadable text has.
 - Only tested: that the page remembers rightly which book and plan you were asked about.
+
+The layout is only tested: where "Tape or family?", the warning and the messages are, and that names
+and labels fit. The compiler checks that only messages.stet shows a toast.
 
 Most of the proofs don't rule out a move that stops with an error. Such a move changes nothing. The
 proof about "New season" relies on Stet's experimental model of a page. A save that's edited by hand
@@ -235,6 +241,8 @@ averages 185 mm, the tape's 167 and chance's 153. Without fairs, it's 180, 169 a
 
 ## Limits
 
+- A slow second press after "Breed anyway" can land on a "Measure" in the new week. That takes a
+  reading, so the breeding can no longer be undone. A second press within half a second is ignored.
 - If two tabs save within a few milliseconds, the browser may lose one of the moves.
 - If the browser's storage is full, the page says so, and a reload loses the moves that weren't saved.
 - A build from before the fairs can't read a season that has reached one, and leaves it as it is.
