@@ -3,17 +3,21 @@ import test_tabs { BrowserTab, css, open_tab, role }
 import ./game { Game }
 import ./rivals { Rival }
 import ./samples { reading }
-import ./visits {
-  after_buying, busy_season, hurry_through, measure_all, open_season, plainly_until, season_with,
-}
+import ./seasons { after_buying, busy_season, plainly_until, season_with }
+import ./visits { hurry_through, measure_all, open_season }
 
 with test_tabs
 
+// The season's JSON, in two parts: the seed and the herd book, and then the rabbits themselves.
+fn cut_at_bodies(season: Game) -> (Text, Text) {
+  saved = json.encode(season)
+  at = saved.find_bytes(`"bodies":`) else panic("the save has no bodies")
+  (saved[..at], saved[at..])
+}
+
 // The same herd book, over the genes and nurseries of a different herd.
 fn with_other_genes(season: Game) -> Game {
-  (saved, donor) = (json.encode(season), json.encode(Game(31)))
-  bodies = donor.cut_text(`"bodies":`).1 else panic("the save has no bodies")
-  json.decode<Game>(saved.cut_text(`"bodies":`).0 + `"bodies":` + bodies)
+  json.decode<Game>(cut_at_bodies(season).0 + cut_at_bodies(Game(31)).1)
 }
 
 fn all_that_shows(season: Game) -> Text {
@@ -38,8 +42,7 @@ fn with_extreme_genes(season: Game, is_long: fn(Int) -> Bool) -> Game {
     "\{\"genes\":{json.encode(List.filled(72, gene))},\"nursery_mm\":{nursery_mm}}"
   })
 
-  rest = json.encode(season).cut_text(`"bodies":`).0
-  json.decode<Game>(rest + `"bodies":[` + bodies.join(",") + "]}")
+  json.decode<Game>(cut_at_bodies(season).0 + `"bodies":[` + bodies.join(",") + "]}")
 }
 
 // What's written and drawn on the rabbit's page that's open, which is then closed.

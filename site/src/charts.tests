@@ -3,10 +3,10 @@ import ./game { Game }
 import ./plan { Plan }
 import ./rivals { Rival }
 import ./samples { reading }
-import ./visits {
-  after_buying, breed_by_book, breed_youngest, hurry_through, open_season, plainly_until,
-  season_with,
+import ./seasons {
+  after_buying, breed_by_book, breed_youngest, majors_show, plainly_until, season_with,
 }
+import ./visits { hurry_through, open_season }
 
 with test_tabs
 
@@ -23,7 +23,7 @@ test "during the season, the tree draws the book's guesses and joins kits to the
 }
 
 test "at the show, the tree draws the truth" {
-  tab = open_season(Rival.showman.play(30, has_fairs: false))
+  tab = open_season(majors_show())
   expect tab.count(css(".member")) == 138
 
   // The axis runs from 120 to 200.

@@ -1,15 +1,16 @@
 import test_tabs { BrowserTab, css, in_row, role }
 import ./game { Game, Seed }
 import ./rivals { Rival }
-import ./visits {
-  after_buying, breed_youngest, busy_season, open_season, plainly_until, ribbons_show, tag_of,
+import ./seasons {
+  after_buying, breed_youngest, busy_show, majors_show, plainly_until, ribbons_show,
 }
+import ./visits { open_season, tag_of }
 
 with test_tabs
 
 // The figures here were worked out from the saved season by a separate program.
 test "a week's choices are shown with the book of that week, and the truth" {
-  tab = open_season(Rival.showman.play(30, has_fairs: false))
+  tab = open_season(majors_show())
   tab.click(role(:tab, "Week 3"))
   rows = tab.texts(css(".diary td")).chunks(7).map(cells => cells.join("|"))
   expect rows.size == 18
@@ -29,7 +30,7 @@ test "a week's choices are shown with the book of that week, and the truth" {
 }
 
 test "the diary admits it when the tape was right" {
-  tab = open_season(Rival.showman.play(30, has_fairs: false))
+  tab = open_season(majors_show())
   expect tab.texts(css(".ruling")) == [
     "The tape was right. Rosemary averaged 161 mm on the tape, and had 162 to pass on. The book preferred Brie, who had 158.",
   ]
@@ -50,8 +51,7 @@ test "every reading of the season can still be found at the end" {
 
 // The rows are worked out from the pedigree, without the code that the diary uses.
 test "every week lists its eighteen rabbits, each with its fate, its truth and its readings" {
-  var season = busy_season()
-  breed_youngest(edit season)
+  season = busy_show()
   rabbits = season.herd.rabbits
   truths = season.truths() else panic("the season isn't over")
   tab = open_season(season)
@@ -119,9 +119,7 @@ test "on a phone, a rabbit's whole row shows with no sideways scrolling" {
 }
 
 test "a row with thirteen readings fits a phone, whichever way it's held" {
-  var season = busy_season()
-  breed_youngest(edit season)
-  tab = open_season(season)
+  tab = open_season(busy_show())
   tab.click(role(:tab, "Week 10"))
   expect tab.count(in_row("Albert ♂", css(".tape-tag"))) == 13
   for width in [360, 390, 844] {

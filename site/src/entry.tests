@@ -1,11 +1,10 @@
 import test_tabs { BrowserTab, css, open_tab, role }
 import ./game { Game }
 import ./samples { reading }
-import ./rivals { Rival }
-import ./visits {
-  after_buying, ribbons_show, busy_season, hurry_through, open_season, plainly_until, season_with,
-  tag_of,
+import ./seasons {
+  after_buying, busy_season, majors_show, plainly_until, ribbons_show, season_with,
 }
+import ./visits { hurry_through, open_season, tag_of }
 
 with test_tabs
 
@@ -165,7 +164,7 @@ test "generation ten were born on show day, and each one's page has the truth th
 
 // The figures are those in diary.tests.
 test "a partner's name in the diary opens a page, and so does a name in a ruling" {
-  tab = open_season(Rival.showman.play(30, has_fairs: false))
+  tab = open_season(majors_show())
   tab.click(role(:tab, "Week 3"))
   (place, name, mm, nursery) = each(
     (".diary .kept button", "Crumble", 142, "warm, +14"),

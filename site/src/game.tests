@@ -1,4 +1,5 @@
 import ./estimate
+import ./seasons { breed_by_book, filled_from_book }
 
 // Keeps the first three kits of each sex.
 fn first_kits(herd: Book) -> Plan {
@@ -163,9 +164,7 @@ test "a breeder who ignores the fairs has the season that there'd be without the
         _ = game.measure(game.herd.residents(week)[(week + 5 * turn) % 18])
       }
 
-      var chosen = Plan()
-      chosen.fill(game.herd, estimate.ranking(game.herd, week).map(standing => standing.id))
-      game.breed(chosen)
+      breed_by_book(edit game)
     }
 
     expect own_stock(games[0]) == own_stock(games[1])
@@ -180,7 +179,7 @@ test "undoing gives back the very game and plan that were bred, in every week th
     for id in game.herd.candidates(week).reversed()[..week % 7] { _ = game.measure(id) }
     var chosen = Plan()
     for id in game.herd.for_sale(week) { _ = chosen.buy(game.herd, id) }
-    chosen.fill(game.herd, estimate.ranking(game.herd, week).map(standing => standing.id))
+    chosen = filled_from_book(game.herd, chosen)
     chosen.bucks.move(chosen.bucks.hutches[0] else panic("the row is full"), week % 3)
     before = copy game
     game.breed(chosen)

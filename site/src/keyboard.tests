@@ -1,7 +1,7 @@
 // Whatever a mouse can find out by resting on something, the keyboard can find out too.
 import test_tabs { BrowserTab, css, role, wait }
-import ./rivals { Rival }
-import ./visits { after_buying, busy_season, open_season, plainly_until }
+import ./seasons { after_buying, busy_season, majors_show, plainly_until }
+import ./visits { open_season }
 
 with test_tabs
 
@@ -12,7 +12,7 @@ fn tips_after(tab: BrowserTab, key: Str) -> List<Text> {
 }
 
 test "the keys can find what the last kit of the season was really like" {
-  season = Rival.showman.play(30, has_fairs: false)
+  season = majors_show()
   truths = season.truths() else panic("the season isn't over")
   tab = open_season(season)
   tab.focus(css(`.tree [tabindex="0"]`))
@@ -22,7 +22,7 @@ test "the keys can find what the last kit of the season was really like" {
 
 // The Major's averages are those in charts.tests.
 test "the arrows follow a breeder's trail, and Tab goes on to the next breeder's" {
-  tab = open_season(Rival.showman.play(30, has_fairs: false))
+  tab = open_season(majors_show())
   tab.focus(css(`.trail[data-breeder="showman"] [tabindex="0"]`))
   for mm in [148, 156, 161] {
     expect tips_after(tab, "right") == ["Major Tapsell: {mm} mm"]
@@ -45,7 +45,7 @@ const said_elsewhere = ".likely, .ledger .range-bar, :is(.shed, .stall, .log, .e
 test "on every screen, a tooltip can take the focus, unless the page says the same in words" {
   screen = each("show", "show with fairs", "stall", "ranking", "log", "rabbit", "help")
   tab = open_season(match screen {
-    "show" => Rival.showman.play(30, has_fairs: false)
+    "show" => majors_show()
     "show with fairs" => plainly_until(11, after_buying())
     "stall" => plainly_until(4)
     else => busy_season()

@@ -1,8 +1,7 @@
 import test_tabs { BrowserTab, css, in_row, role, wait }
 import ./samples { reading }
-import ./visits {
-  busy_season, first_readings, measure_all, open_season, plainly_until, season_with, tag_of,
-}
+import ./seasons { busy_season, plainly_until, season_with }
+import ./visits { first_readings, measure_all, open_season, tag_of }
 
 with test_tabs
 

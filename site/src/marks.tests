@@ -1,6 +1,7 @@
 import test_tabs { BrowserTab, css, role, wait }
 import ./game { Game }
-import ./visits { breed_youngest, busy_season, open_season }
+import ./seasons { busy_season, busy_show }
+import ./visits { open_season }
 
 with test_tabs
 
@@ -43,9 +44,7 @@ test "the ranking and a rabbit's page each have a scale that their bars can be r
 
 test "the diary has a scale that its bars can be read from" {
   set_time_limit(2m)
-  var season = busy_season()
-  breed_youngest(edit season)
-  tab = open_season(season)
+  tab = open_season(busy_show())
   tab.resize(each(1280, 360), 800)
   for week in [1, 10] {
     tab.click(role(:tab, "Week {week}"))

@@ -1,6 +1,7 @@
 // Whatever a message says, it keeps out of the way of the pairs, and doesn't outlast its week.
 import test_tabs { BrowserTab, css, open_tab, wait }
-import ./visits { open_season, plainly_until }
+import ./seasons { plainly_until }
+import ./visits { open_season }
 
 with test_tabs
 

@@ -1,6 +1,7 @@
 import test_tabs { css, role }
 import ./estimate
-import ./visits { after_buying, open_season, plainly_until, tag_of }
+import ./seasons { after_buying, plainly_until }
+import ./visits { open_season, tag_of }
 
 with test_tabs
 

@@ -2,7 +2,8 @@ import json
 import test_tabs { BoundingBox, BrowserTab, css, open_tab, wait }
 import ./game { Game }
 import ./names
-import ./visits { first_readings, keep_all, measure_all, open_season, plainly_until }
+import ./seasons { plainly_until }
+import ./visits { first_readings, keep_all, measure_all, open_season }
 
 with test_tabs
 

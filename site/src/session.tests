@@ -3,10 +3,8 @@ import test_tabs { BrowserTab, css, open_blank_tab, open_tab, wait }
 import ./game { Game, Seed }
 import ./plan { Plan }
 import ./samples { reading }
-import ./visits {
-  breed_youngest, first_readings, hurry_through, keep_all, measure_all, open_season, plain_week,
-  plainly_until, save_of, season_with,
-}
+import ./seasons { before_fairs, breed_youngest, plainly_until, save_of, season_with }
+import ./visits { first_readings, hurry_through, keep_all, measure_all, open_season, plain_week }
 
 with test_tabs
 
@@ -224,9 +222,6 @@ test "a season that an older build saved carries on, and doesn't come back once 
   tab.reload()
   expect tab.count(css(".shed .tape-tag")) == 0
 }
-
-// The last build without fairs saved this, after three plain weeks with seed 77.
-const before_fairs: Str = embed "before_fairs.json"
 
 test "a season that was saved before there were fairs has none, for anyone" {
   set_time_limit(3m)

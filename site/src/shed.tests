@@ -1,6 +1,7 @@
-import test_tabs { css, open_tab, role, wait }
+import test_tabs { css, open_tab, wait }
 import ./samples { reading }
-import ./visits { first_readings, measure_all, open_season, plainly_until, season_with }
+import ./seasons { plainly_until, season_with }
+import ./visits { first_readings, measure_all, open_season }
 
 with test_tabs
 

@@ -1,7 +1,8 @@
 import test_tabs { css, open_tab }
 import ./game { Game }
 import ./rivals { Rival }
-import ./visits { breed_youngest, busy_season, hurry_through, measure_plainly, open_season, tag_of }
+import ./seasons { busy_show, majors_show }
+import ./visits { hurry_through, measure_plainly, open_season, tag_of }
 
 with test_tabs
 
@@ -31,7 +32,7 @@ test "the show comes after the tenth generation, even with nothing measured" {
 }
 
 test "a player who chose just as the Major did shares his place" {
-  tab = open_season(Rival.showman.play(30, has_fairs: false))
+  tab = open_season(majors_show())
   expect tab.texts(css(".breeder")) == ["Mrs. Ledger", "You", "Major Tapsell", "Little Dot"]
   expect tab.texts(css(".rosette")) == ["1st", "2nd", "2nd", "4th"]
   expect tab.texts(css(".score"))
@@ -40,7 +41,7 @@ test "a player who chose just as the Major did shares his place" {
 }
 
 test "a new season begins only once that's confirmed" {
-  tab = open_season(Rival.showman.play(30, has_fairs: false))
+  tab = open_season(majors_show())
   tab.click("New season")
   tab.press("escape")
   expect tab.is_visible("Show day")
@@ -52,7 +53,7 @@ test "a new season begins only once that's confirmed" {
 // These figures were worked out from the saved season by a separate program, which inverts the
 // whole covariance matrix.
 test "the show's figures are right" {
-  tab = open_season(Rival.showman.play(30, has_fairs: false))
+  tab = open_season(majors_show())
   expect tab.is_visible("151 mm to 175 mm")
   expect tab.attribute(css(".own g:first-of-type > .ear > .fur"), "d")?.contains(" 0 -53 C") == true
   expect tab.texts(css(".lesson .figure")) == ["Book 6, tape 5", "150 of 180", "105 mm", "Tweed"]
@@ -64,7 +65,7 @@ test "the show's figures are right" {
 }
 
 test "a yes that's left open in one tab doesn't throw away a season that another has begun" {
-  (first, second) = (open_season(Rival.showman.play(30, has_fairs: false)), open_tab("/"))
+  (first, second) = (open_season(majors_show()), open_tab("/"))
   first.click("New season")
   for button in ["New season", "Start over", "Measure Agnes"] { second.click(button) }
   first.click("Start over")
@@ -96,8 +97,7 @@ test "a new season can begin with nothing saved, over a damaged save, or with no
 }
 
 test "the show lists all sixty readings as they were taken" {
-  var season = busy_season()
-  breed_youngest(edit season)
+  season = busy_show()
   tab = open_season(season)
   expect tab.texts(css(".log td")).chunks(4).map(cells => cells[..3].join(" "))
     == season.herd.readings.reversed()

@@ -1,6 +1,7 @@
 import test_tabs { BrowserTab, css, open_tab, role, wait }
 import ./game { Game }
-import ./visits { hurry_through, measure_all, open_season, plain_week, plainly_until }
+import ./seasons { plainly_until }
+import ./visits { hurry_through, measure_all, open_season, plain_week }
 
 with test_tabs
 

@@ -1,9 +1,8 @@
 import json
 import test_tabs { BrowserTab, css, open_blank_tab, open_tab, role, wait }
 import ./game { Game }
-import ./visits {
-  hurry_through, keep_all, measure_all, measure_plainly, open_season, plain_week, plainly_until,
-}
+import ./seasons { before_fairs, before_undo, plainly_until }
+import ./visits { hurry_through, keep_all, measure_all, measure_plainly, open_season, plain_week }
 
 with test_tabs
 
@@ -131,10 +130,6 @@ test "a buck that was bought still has his hutch, and can be changed for the oth
   tab.click(role(:tab, "Every reading"))
   expect page_of(tab, css(".log button", text: "Mozart")).contains("Unsold at the village fair")
 }
-
-// The last build without the button saved this, after one plain week with seed 77.
-const before_undo: Str = embed "before_undo.json"
-const before_fairs: Str = embed "before_fairs.json"
 
 fn open_save(text: Str) -> BrowserTab {
   tab = open_tab("/")

@@ -2,7 +2,8 @@
 // player's.
 import test_tabs { BrowserTab, TabStorageArea, css, open_tab, role }
 import ./game { Game }
-import ./visits { open_season, ribbons_show, save_of }
+import ./seasons { ribbons_show, save_of }
+import ./visits { open_season }
 
 with test_tabs
 
