@@ -1,7 +1,7 @@
 import test_tabs { BrowserTab, css, in_row, role, wait }
 import ./samples { reading }
 import ./seasons { busy_season, plainly_until, season_with }
-import ./visits { first_readings, measure_all, open_season, tag_of }
+import ./visits { first_readings, log_lines, measure_all, open_season, tag_of }
 
 with test_tabs
 
@@ -43,9 +43,8 @@ test "a full book lists all sixty readings as they were taken, however it's sort
   herd = busy_season().herd
   tab = open_season(busy_season())
   tab.click(role(:tab, "Every reading"))
-  expect tab.texts(css(".log td")).chunks(4).map(cells => cells[..3].join(" "))
-    == herd.readings.reversed()
-      .map(taken => "{taken.week} {herd.rabbits[taken.rabbit].name} {tag_of(taken)}")
+  expect log_lines(tab) == herd.readings.reversed()
+    .map(taken => "{taken.week} {herd.rabbits[taken.rabbit].name} {tag_of(taken)}")
 
   // The very first reading can be scrolled to.
   tab.scroll_by(css(".log"), 0.0, 5000.0)

@@ -1,7 +1,7 @@
 // Whatever a message says, it keeps out of the way of the pairs, and doesn't outlast its week.
 import test_tabs { BrowserTab, css, open_tab, wait }
 import ./seasons { plainly_until }
-import ./visits { open_season }
+import ./visits { open_season, replace_save, saved_text }
 
 with test_tabs
 
@@ -32,13 +32,13 @@ test "no message covers the pairs or the dispute as it appears, in any window, a
   cause = Cause.all[each(0..5)]
   (tab, button) = prepare(cause)
   tab.set_frame_rate(4)
-  saved = tab.stored(:unsent, "season")
+  saved = saved_text(tab)
   for (width, height) in [
     (320, 568), (390, 1900), (767, 1024), (768, 576), (768, 1300), (1167, 1200), (1168, 700),
   ] {
     tab.resize(width, height)
     for distance in [-5000.0, 700.0, 500.0, 500.0] {
-      tab.store(:unsent, "season", saved)
+      replace_save(tab, saved)
       tab.scroll_by(css("html"), 0.0, distance)
       wait(500ms)
 

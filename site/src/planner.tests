@@ -1,9 +1,10 @@
-import json
 import test_tabs { BoundingBox, BrowserTab, css, open_tab, wait }
 import ./game { Game }
 import ./names
-import ./seasons { plainly_until }
-import ./visits { first_readings, keep_all, measure_all, open_season }
+import ./seasons { plainly_until, save_of }
+import ./visits {
+  first_readings, hutches, keep_all, measure_all, open_save, open_season, replace_save, saved_text,
+}
 
 with test_tabs
 
@@ -112,12 +113,6 @@ fn with_founders_kept() -> BrowserTab {
   tab
 }
 
-// The does' hutches and then the bucks', with a dash for one that's empty.
-fn hutches(tab: BrowserTab) -> List<Text> {
-  tab.texts(css(".hutch-row :is(.tenant, .vacancy)"))
-    .map(text => if text.starts_with("Keep a") { "-" } else { text })
-}
-
 // For each column, whether an outlook is drawn under it.
 fn outlook_columns(tab: BrowserTab) -> List<Bool> {
   pairs = tab.bounding_box(css(".pairs"))
@@ -192,10 +187,7 @@ test "a lone rabbit can reach any hutch, and has a partner only directly below" 
 test "a season that was saved before hutches could be left empty has the same pairs" {
   var season = Game(77)
   _ = season.measure(6)
-  tab = open_tab("/")
-  chosen = `{"does":{"ids":[2,10]},"bucks":{"ids":[3]}}`
-  tab.store(:unsent, "season", `{"season":` + json.encode(season) + `,"chosen":` + chosen + "}")
-  tab.reload()
+  tab = open_save(save_of(season, chosen: `{"does":{"ids":[2,10]},"bucks":{"ids":[3]}}`))
   expect tab.texts(css(`[aria-label="Ribbon, a doe"] .tape-tag`)) == ["124?"]
   expect hutches(tab) == ["Mabel", "Cherry", "-", "Monty", "-", "-"]
 }
@@ -292,9 +284,9 @@ test "on the narrowest phone, the label of the last week's Breed fits its button
 const widths = [320, 344, 351, 352, 360, 390, 430, 479, 480, 671, 672, 700, 767, 768, 1167, 1168]
 
 fn rename_tenants(tab: BrowserTab, tenants: [Text]) {
-  var saved = tab.stored(:unsent, "season") else panic("nothing was saved")
+  var saved = saved_text(tab)
   for i, name in hutches(tab) { saved = saved.replace("\"{name}\"", "\"{tenants[i]}\"") }
-  tab.store(:unsent, "season", saved)
+  replace_save(tab, saved)
 }
 
 test "at any width, each name and its × fit inside their hutch, whatever the name" {

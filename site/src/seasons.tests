@@ -102,9 +102,9 @@ pub fn ribbons_show() -> Game {
 // The show, after a player chose just as Major Tapsell does.
 pub fn majors_show() -> Game { Rival.showman.play(30, has_fairs: false) }
 
-// What the browser holds when this season has no hutches filled.
-pub fn save_of(season: Game) -> Text {
-  `{"season":` + json.encode(season) + `,"chosen":` + json.encode(Plan()) + "}"
+// What the browser holds for this season. No hutches are filled, unless a plan's JSON is given.
+pub fn save_of(season: Game, chosen: Text = json.encode(Plan())) -> Text {
+  `{"season":` + json.encode(season) + `,"chosen":` + chosen + "}"
 }
 
 // The last build without fairs saved this, after three plain weeks with seed 77.

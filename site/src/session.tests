@@ -1,20 +1,14 @@
-import json
-import test_tabs { BrowserTab, css, open_blank_tab, open_tab, wait }
+import test_tabs { BrowserTab, css, open_tab, wait }
 import ./game { Game, Seed }
 import ./plan { Plan }
 import ./samples { reading }
 import ./seasons { before_fairs, breed_youngest, plainly_until, save_of, season_with }
-import ./visits { first_readings, hurry_through, keep_all, measure_all, open_season, plain_week }
+import ./visits {
+  first_readings, hurry_through, keep_all, measure_all, open_save, open_season, plain_week,
+  replace_save, saved_season, saved_text,
+}
 
 with test_tabs
-
-data Stored { season: Game }
-
-Stored is json.Json
-
-fn saved_season(tab: BrowserTab) -> Game? {
-  json.try_decode<Stored>(try tab.stored(:unsent, "season"))?.season
-}
 
 // The plan that the page shows.
 fn shown_plan(tab: BrowserTab, season: Game) -> Plan {
@@ -125,7 +119,7 @@ test "a tab that missed another's reading doesn't save over it" {
   tab = open_season()
   var elsewhere = Game(30)
   _ = elsewhere.measure(6)
-  tab.store(:unsent, "season", save_of(elsewhere), is_heard: false)
+  replace_save(tab, save_of(elsewhere), is_heard: false)
   expect tab.is_visible("6 measurements left")
   tab.click(each("Measure Brie", "Keep Brie", "Fill from the book"))
   expect saved_season(tab)?.herd.readings.first() == elsewhere.herd.readings[0]
@@ -137,15 +131,15 @@ test "a tab that missed the end of the week can't measure or keep a rabbit that 
   var elsewhere = Game(30), pairs = Plan()
   pairs.fill(elsewhere.herd, elsewhere.herd.ids())
   elsewhere.breed(pairs)
-  tab.store(:unsent, "season", save_of(elsewhere), is_heard: false)
+  replace_save(tab, save_of(elsewhere), is_heard: false)
   tab.click(each("Measure Brie", "Keep Brie"))
-  expect tab.stored(:unsent, "season") == save_of(elsewhere)
+  expect saved_text(tab) == save_of(elsewhere)
   expect tab.is_visible("Week 2 of 10") and tab.count(css(".alert")) == 0
 }
 
 test "a tab that missed a new season doesn't measure whoever has Brie's place in it" {
   tab = open_season()
-  tab.store(:unsent, "season", save_of(Game(5)), is_heard: false)
+  replace_save(tab, save_of(Game(5)), is_heard: false)
   tab.click("Measure Brie")
   expect tab.is_visible("6 measurements left") and saved_season(tab) == Game(5)
 }
@@ -163,9 +157,9 @@ test "no button changes a week or a season that the player hasn't seen" {
 
   tab = open_season()
   for button in buttons[..buttons.size - 1] { tab.click(button) }
-  tab.store(:unsent, "season", save_of(elsewhere), is_heard: false)
+  replace_save(tab, save_of(elsewhere), is_heard: false)
   tab.click(buttons[buttons.size - 1])
-  expect tab.stored(:unsent, "season") == save_of(elsewhere)
+  expect saved_text(tab) == save_of(elsewhere)
 }
 
 // Takes the steps, and opens the page again as if the browser had then been killed. A browser
@@ -206,15 +200,8 @@ test "whatever the player did last, a killed browser comes back to just that" {
   expect reopened.screen() == last_seen
 }
 
-fn open_older_save(text: Str) -> BrowserTab {
-  tab = open_blank_tab()
-  tab.store(:local, "season", text)
-  tab.visit("/")
-  tab
-}
-
 test "a season that an older build saved carries on, and doesn't come back once it's replaced" {
-  tab = open_older_save(save_of(season_with([reading(10, 211)])))
+  tab = open_save(save_of(season_with([reading(10, 211)])), area: :local)
   tab.click("Keep Brie")
   tab.reload()
   expect tab.texts(css(".shed .tape-tag")) == ["211"] and tab.texts(css(".tenant")) == ["Brie"]
@@ -225,9 +212,7 @@ test "a season that an older build saved carries on, and doesn't come back once 
 
 test "a season that was saved before there were fairs has none, for anyone" {
   set_time_limit(3m)
-  tab = open_tab("/")
-  tab.store(:unsent, "season", before_fairs)
-  tab.reload()
+  tab = open_save(before_fairs)
   for week in 4..=10 {
     expect tab.is_visible("Week {week} of 10") and tab.count(css(".ranked")) == 18
     expect tab.count(css(".stall")) == 0

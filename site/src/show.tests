@@ -2,7 +2,7 @@ import test_tabs { css, open_tab }
 import ./game { Game }
 import ./rivals { Rival }
 import ./seasons { busy_show, majors_show }
-import ./visits { hurry_through, measure_plainly, open_season, tag_of }
+import ./visits { hurry_through, log_lines, measure_plainly, open_season, replace_save, tag_of }
 
 with test_tabs
 
@@ -86,8 +86,8 @@ test "a reading that's taken after the question keeps the book, until it's asked
 test "a new season can begin with nothing saved, over a damaged save, or with no room to save" {
   tab = open_season()
   match each("nothing", "damaged", "full") {
-    "nothing" => tab.store(:unsent, "season", none)
-    "damaged" => tab.store(:unsent, "season", "nibbled")
+    "nothing" => replace_save(tab, none)
+    "damaged" => replace_save(tab, "nibbled")
     else => tab.set_storage_full(true)
   }
 
@@ -99,9 +99,8 @@ test "a new season can begin with nothing saved, over a damaged save, or with no
 test "the show lists all sixty readings as they were taken" {
   season = busy_show()
   tab = open_season(season)
-  expect tab.texts(css(".log td")).chunks(4).map(cells => cells[..3].join(" "))
-    == season.herd.readings.reversed()
-      .map(taken => "{taken.week} {season.herd.rabbits[taken.rabbit].name} {tag_of(taken)}")
+  expect log_lines(tab) == season.herd.readings.reversed()
+    .map(taken => "{taken.week} {season.herd.rabbits[taken.rabbit].name} {tag_of(taken)}")
 }
 
 // Apart from the counts, these are the figures from before there were fairs.

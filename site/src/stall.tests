@@ -1,7 +1,9 @@
 import test_tabs { BrowserTab, css, open_tab, role, wait }
 import ./game { Game }
 import ./seasons { plainly_until }
-import ./visits { hurry_through, measure_all, open_season, plain_week }
+import ./visits {
+  bucks, hurry_through, measure_all, open_season, plain_week, replace_save, saved_text,
+}
 
 with test_tabs
 
@@ -14,12 +16,6 @@ const village_fair: List<Text> = [
 ]
 
 fn at_village_fair() -> BrowserTab { open_season(plainly_until(4)) }
-
-// The bucks' hutches, with a dash for one that's empty.
-fn bucks(tab: BrowserTab) -> List<Text> {
-  tab.texts(css(`[data-sex="buck"] :is(.tenant, .vacancy)`))
-    .map(text => if text.starts_with("Keep a") { "-" } else { text })
-}
 
 test "the village fair opens in week 4, with two bucks and their families' readings" {
   set_time_limit(2m)
@@ -73,10 +69,10 @@ test "each later fair has a stall of its own, and no other week has one" {
 test "buying needs an empty hutch, and only one of the two may have one" {
   tab = at_village_fair()
   tab.click("Fill from the book")
-  saved = tab.stored(:unsent, "season")
+  saved = saved_text(tab)
   tab.click("Buy Mozart")
   expect tab.is_visible("There's no room for Mozart. Let one of your three bucks go first.")
-  expect tab.stored(:unsent, "season") == saved and bucks(tab) == ["Assam", "Oolong", "Damson"]
+  expect saved_text(tab) == saved and bucks(tab) == ["Assam", "Oolong", "Damson"]
 
   for button in ["Let Oolong go", "Buy Mozart"] { tab.click(button) }
   expect bucks(tab) == ["Assam", "Mozart", "Damson"]
@@ -142,12 +138,12 @@ test "last fair's buck can be kept beside one from this fair" {
 test "a tab that missed another's purchase can't buy the second buck" {
   (first, second) = (at_village_fair(), open_tab("/"))
   first.click("Buy Mozart")
-  elsewhere = first.stored(:unsent, "season")
+  elsewhere = saved_text(first)
   first.click("Let Mozart go")
-  second.store(:unsent, "season", elsewhere, is_heard: false)
+  replace_save(second, elsewhere, is_heard: false)
   expect bucks(second) == ["-", "-", "-"]
   second.click("Buy Apollo")
-  expect second.stored(:unsent, "season") == elsewhere and bucks(second) == ["Mozart", "-", "-"]
+  expect saved_text(second) == elsewhere and bucks(second) == ["Mozart", "-", "-"]
 }
 
 test "on a phone, breeding brings the stall into view, and it fits" {

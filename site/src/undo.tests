@@ -2,17 +2,15 @@ import json
 import test_tabs { BrowserTab, css, open_blank_tab, open_tab, role, wait }
 import ./game { Game }
 import ./seasons { before_fairs, before_undo, plainly_until }
-import ./visits { hurry_through, keep_all, measure_all, measure_plainly, open_season, plain_week }
+import ./visits {
+  hurry_through, keep_all, measure_all, measure_plainly, open_save, open_season, pairs, plain_week,
+  replace_save, saved_text,
+}
 
 with test_tabs
 
 const button = "Undo breeding"
 const just_undone = "You've just undone a breeding, and can go back only one week."
-
-fn pairs(tab: BrowserTab) -> List<Text> {
-  tenants = tab.texts(css(".tenant"))
-  List.filled_by(3, column => "{tenants[column]} and {tenants[column + 3]}")
-}
 
 fn top_shelf(tab: BrowserTab) -> List<Text> {
   tab.texts(css(".shelf:first-of-type .name")).map(title => title.cut(' ').0)
@@ -41,10 +39,10 @@ fn undo_to(tab: BrowserTab, week: Int) {
 
 // The button is grayed out, and pressing it says why and saves nothing.
 fn expect_refusal(tab: BrowserTab, reason: Str) {
-  saved = tab.stored(:unsent, "season")
+  saved = saved_text(tab)
   expect tab.is_disabled(button) and tab.attribute(button, "data-tip") == reason
   tab.press_in(button, "enter")
-  expect tab.has_text(css(".toasts"), reason) and tab.stored(:unsent, "season") == saved
+  expect tab.has_text(css(".toasts"), reason) and saved_text(tab) == saved
 }
 
 test "the first week's breeding is undone, again and again, and leaves no trace" {
@@ -70,7 +68,7 @@ test "the first week's breeding is undone, again and again, and leaves no trace"
 
   for week in 2..=10 { plain_week(tab, week) }
   expect tab.has_text(css(".summary"), "144 mm to 177 mm")
-  saved = tab.stored(:unsent, "season") else panic("nothing was saved")
+  saved = saved_text(tab)
   expect saved.contains(json.encode(plainly_until(11)))
 }
 
@@ -129,13 +127,6 @@ test "a buck that was bought still has his hutch, and can be changed for the oth
   expect tab.count(css(`.member[data-tip^="Apollo:"]`)) == 1
   tab.click(role(:tab, "Every reading"))
   expect page_of(tab, css(".log button", text: "Mozart")).contains("Unsold at the village fair")
-}
-
-fn open_save(text: Str) -> BrowserTab {
-  tab = open_tab("/")
-  tab.store(:unsent, "season", text)
-  tab.reload()
-  tab
 }
 
 test "a season that was saved before there was a button carries on, and has it" {
@@ -236,7 +227,7 @@ test "in a season that was saved before there were fairs, only week 10 has the w
 
 test "a tab that missed another's move undoes nothing, and says so" {
   (first, second) = (open_season(plainly_until(2)), open_tab("/"))
-  seen = first.stored(:unsent, "season")
+  seen = saved_text(first)
   presses: List<Text> = each(
     ["Measure Scarlet"],
     ["Fill from the book", "Breed generation 2", "Breed anyway"],
@@ -245,12 +236,12 @@ test "a tab that missed another's move undoes nothing, and says so" {
   )
 
   for press in presses { first.click(press) }
-  elsewhere = first.stored(:unsent, "season")
+  elsewhere = saved_text(first)
   first.close()
-  second.store(:unsent, "season", seen)
-  second.store(:unsent, "season", elsewhere, is_heard: false)
+  replace_save(second, seen)
+  replace_save(second, elsewhere, is_heard: false)
   second.click(button)
-  expect second.stored(:unsent, "season") == elsewhere
+  expect saved_text(second) == elsewhere
   expect second.is_visible("The herd book has changed in another tab, so nothing was undone.")
 }
 

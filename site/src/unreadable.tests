@@ -1,21 +1,17 @@
 // A save that can't be read may be damaged, or a newer build's. Either way, it's still the
 // player's.
-import test_tabs { BrowserTab, TabStorageArea, css, open_tab, role }
+import test_tabs { TabStorageArea, css, open_tab, role }
 import ./game { Game }
 import ./seasons { ribbons_show, save_of }
-import ./visits { open_season }
+import ./visits { open_save, open_season, replace_save, saved_text }
 
 with test_tabs
-
-fn saved_text(tab: BrowserTab) -> Text {
-  tab.stored(:unsent, "season") else panic("nothing was saved")
-}
 
 test "a damaged save stays as it is, byte for byte, until a new season is agreed to" {
   tab = open_season(Game(77))
   tab.click("Measure Agnes")
   damaged = saved_text(tab).replace("readings", "readingz")
-  tab.store(:unsent, "season", damaged)
+  replace_save(tab, damaged)
   tab.reload()
   expect tab.has_text(role(:alert), "Your saved season can't be read.")
   expect tab.texts(role(:button)) == ["How to play", "New season"]
@@ -44,13 +40,11 @@ const any_buttons = ".measure:enabled, .resident [aria-pressed], .planner button
 test "however it's spoiled and wherever it's kept, a save that can't be read offers no move" {
   text = spoiled(save_of(Game(77)))
   area = each(TabStorageArea.unsent, :local)
-  tab = open_tab("/")
-  tab.store(area, "season", text)
-  tab.reload()
+  tab = open_save(text, area)
   expect tab.has_text(role(:alert), "can't be read") and tab.count(css(any_buttons)) == 0
   for button in ["New season", "Cancel"] { tab.click(button) }
   tab.reload()
-  expect tab.stored(area, "season") == text and tab.count(role(:alert)) == 1
+  expect saved_text(tab, area) == text and tab.count(role(:alert)) == 1
 
   for button in ["New season", "Start over"] { tab.click(button) }
   tab.reload()
@@ -75,17 +69,17 @@ test "nothing that was begun before a save was spoiled goes on to replace it" {
 
   (last, is_heard) = (buttons[buttons.size - 1], each(true, false))
   for button in buttons[..buttons.size - 1] { tab.click(button) }
-  tab.store(:unsent, "season", "nibbled", is_heard)
+  replace_save(tab, "nibbled", is_heard)
   if not is_heard or tab.is_visible(last) { tab.click(last) }
   expect saved_text(tab) == "nibbled" and tab.has_text(css(".alert"), "can't be read")
 }
 
 test "a yes to losing a save that can't be read doesn't replace one that has taken its place" {
   tab = open_tab("/")
-  tab.store(:unsent, "season", "nibbled")
+  replace_save(tab, "nibbled")
   tab.click("New season")
   newer = each(save_of(Game(77)), "a newer build's")
-  tab.store(:unsent, "season", newer, is_heard: each(true, false))
+  replace_save(tab, newer, is_heard: each(true, false))
   tab.click("Start over")
   expect saved_text(tab) == newer
 }
@@ -94,8 +88,8 @@ test "a save that's spoiled closes the show and any page that's open, until it's
   tab = open_season(ribbons_show())
   text = saved_text(tab)
   tab.click(css(".log button", text: "Ribbon"))
-  tab.store(:unsent, "season", "nibbled")
+  replace_save(tab, "nibbled")
   expect tab.texts(role(:button)) == ["How to play", "New season"] and tab.count(role(:alert)) == 1
-  tab.store(:unsent, "season", text)
+  replace_save(tab, text)
   expect tab.count(css(".show")) == 1 and tab.count(role(:alert)) == 0
 }
