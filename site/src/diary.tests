@@ -36,6 +36,21 @@ test "the diary admits it when the tape was right" {
   ]
 }
 
+test "a dead heat has its ruling in the diary, and is counted for neither side" {
+  tab = open_season(plainly_until(11))
+  expect tab.texts(css(`[aria-label="Tape or family?"] :is(.figure, p)`)) == [
+    "Book 9, tape 0",
+    "The book argued with a spectacular reading 10 times. This is how often each named the better rabbit, with 1 dead heat.",
+  ]
+
+  tab.click(role(:tab, "Week 5"))
+  [does, bucks] = tab.texts(css(".ruling")) else panic("the week should have two rulings")
+  expect does.starts_with("The family was right. Almond averaged ")
+    and does.ends_with("and had 158 to pass on. The book preferred Jasmine, who had 168.")
+  expect bucks.starts_with("A dead heat. Damson averaged ")
+    and bucks.ends_with("and had 154 to pass on. The book preferred Hamlet, who had 154.")
+}
+
 test "every reading of the season can still be found at the end" {
   season = Rival.bookworm.play(30, has_fairs: false)
   tab = open_season(season)

@@ -2,7 +2,7 @@ import test_tabs { open_tab, role }
 import ./book { Fair }
 import ./breed
 import ./game { Game }
-import ./visits { open_season }
+import ./visits { open_save, open_season }
 
 test "the instructions quote the tape's real errors" with test_tabs {
   tab = open_tab("/")
@@ -24,6 +24,13 @@ test "the instructions give each fair's week and size, and say if this season ha
   }
 
   expect tab.has_text(role(:dialog), "so it has none") == not has_fairs
+}
+
+test "the instructions don't say that a season has no fairs when it can't be read" with test_tabs {
+  tab = open_save("nibbled")
+  tab.click("How to play")
+  expect tab.has_text(role(:dialog), "The fairs")
+    and not tab.has_text(role(:dialog), "so it has none")
 }
 
 test "the instructions say how to undo a breeding, and when it's too late" with test_tabs {

@@ -1,7 +1,7 @@
 import test_tabs { BrowserTab, css, in_row, role, wait }
 import ./samples { reading }
 import ./seasons { busy_season, plainly_until, season_with }
-import ./visits { first_readings, log_lines, measure_all, open_season, tag_of }
+import ./visits { first_readings, hutches, log_lines, measure_all, open_season, tag_of }
 
 with test_tabs
 
@@ -23,6 +23,21 @@ test "the ranking has each rabbit's tape average, best guess and range" {
   expect tab.attribute(in_row("Brie ♀", css(".band")), "x1") == "30%"
   expect tab.attribute(in_row("Brie ♀", css(".band")), "x2") == "80%"
   expect tab.attribute(in_row("Brie ♀", css(".guess")), "cx") == "56%"
+}
+
+test "sorting the ranking by the tape leaves the unmeasured last, and the book's choice as it was" {
+  tab = open_season(plainly_until(2))
+  for (names, lengths) in [
+    ("Clipper ♂, Dinghy ♀, Damson ♂", "157, 163, 209"),
+    ("Damson ♂, Dinghy ♀, Clipper ♂", "209, 163, 157"),
+  ] {
+    tab.click(css(".ledger th button", text: "Tape"))
+    expect tab.texts(css(".ranked"))[..3].join(", ") == names
+    expect tab.texts(css(".on-tape")).filter(mm => mm != "").join(", ") == lengths
+  }
+
+  tab.click("Fill from the book")
+  expect hutches(tab) == ["Dinghy", "Scarlet", "Amber", "Damson", "Indigo", "Cobalt"]
 }
 
 test "readings stay in the book after their rabbits have left" {

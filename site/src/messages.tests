@@ -84,3 +84,12 @@ test "a message stays for five seconds while its week goes on" {
   wait(2s)
   expect tab.count(css(".toast")) == 0
 }
+
+test "a new message replaces the last, and its × takes it away" {
+  tab = open_season(plainly_until(4))
+  for button in ["Fill from the book", "Keep Endive", "Buy Apollo"] { tab.click(button) }
+  expect tab.count(css(".toast")) == 1
+  expect tab.is_visible("There's no room for Apollo. Let one of your three bucks go first.")
+  tab.click(css(".toast button:not(:empty)"))
+  expect tab.count(css(".toast")) == 0
+}

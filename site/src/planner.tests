@@ -4,6 +4,7 @@ import ./names
 import ./seasons { plainly_until, save_of }
 import ./visits {
   first_readings, hutches, keep_all, measure_all, open_save, open_season, replace_save, saved_text,
+  tags_on,
 }
 
 with test_tabs
@@ -188,7 +189,7 @@ test "a season that was saved before hutches could be left empty has the same pa
   var season = Game(77)
   _ = season.measure(6)
   tab = open_save(save_of(season, chosen: `{"does":{"ids":[2,10]},"bucks":{"ids":[3]}}`))
-  expect tab.texts(css(`[aria-label="Ribbon, a doe"] .tape-tag`)) == ["124?"]
+  expect tags_on(tab, "Ribbon") == ["124?"]
   expect hutches(tab) == ["Mabel", "Cherry", "-", "Monty", "-", "-"]
 }
 

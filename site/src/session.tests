@@ -5,7 +5,7 @@ import ./samples { reading }
 import ./seasons { before_fairs, breed_youngest, plainly_until, save_of, season_with }
 import ./visits {
   first_readings, hurry_through, keep_all, measure_all, open_save, open_season, plain_week,
-  replace_save, saved_season, saved_text,
+  replace_save, saved_season, saved_text, tags_on,
 }
 
 with test_tabs
@@ -123,7 +123,7 @@ test "a tab that missed another's reading doesn't save over it" {
   expect tab.is_visible("6 measurements left")
   tab.click(each("Measure Brie", "Keep Brie", "Fill from the book"))
   expect saved_season(tab)?.herd.readings.first() == elsewhere.herd.readings[0]
-  expect tab.texts(css(`[aria-label="Rosemary, a doe"] .tape-tag`)) == ["147?"]
+  expect tags_on(tab, "Rosemary") == ["147?"]
 }
 
 test "a tab that missed the end of the week can't measure or keep a rabbit that has left" {

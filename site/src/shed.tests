@@ -1,7 +1,7 @@
 import test_tabs { css, open_tab, wait }
 import ./samples { reading }
 import ./seasons { plainly_until, season_with }
-import ./visits { first_readings, measure_all, open_season }
+import ./visits { first_readings, measure_all, open_season, tags_on }
 
 with test_tabs
 
@@ -17,7 +17,7 @@ test "one reading moves the whole family's ranges, and no other's" {
   tab = open_season()
   measure_all(tab, ["Rosemary", "Basil", "Brie"])
   expect tab.is_visible("Brie sniffed at the tape: 172 mm.")
-  expect tab.texts(css(`[aria-label="Brie, a doe"] .tape-tag`)) == ["172?"]
+  expect tags_on(tab, "Brie") == ["172?"]
   expect tab.is_visible("3 measurements left") and tab.count(css(".scrap.used")) == 3
 
   (stranger, kin, brie) = ("135–165 mm", "139–168 mm", "145–170 mm")
@@ -62,14 +62,12 @@ test "two tabs share one week's measurements" {
 
 test "a double click takes one reading, but a later press or another rabbit's takes its own" {
   tab = open_season(plainly_until(2))
-  (scarlet, amber) =
-    (css(`[aria-label="Scarlet, a doe"] .tape-tag`), css(`[aria-label="Amber, a doe"] .tape-tag`))
   tab.double_click("Measure Scarlet")
-  expect tab.texts(scarlet) == ["149"] and tab.is_visible("5 measurements left")
+  expect tags_on(tab, "Scarlet") == ["149"] and tab.is_visible("5 measurements left")
 
   wait(1s)
   for button in ["Measure Scarlet", "Measure Amber"] { tab.click(button) }
-  expect tab.texts(scarlet) == ["149", "117?!"] and tab.texts(amber) == ["134"]
+  expect tags_on(tab, "Scarlet") == ["149", "117?!"] and tags_on(tab, "Amber") == ["134"]
   expect tab.is_visible("3 measurements left")
 }
 
@@ -79,4 +77,23 @@ test "a double tap takes one reading" {
   wait(150ms)
   tab.tap("Measure Scarlet")
   expect tab.is_visible("5 measurements left")
+}
+
+test "quick presses on two rabbits in turn each take a reading" {
+  tab = open_season(plainly_until(2))
+  measure_all(tab, ["Scarlet", "Amber", "Scarlet", "Amber", "Scarlet"])
+  expect tags_on(tab, "Scarlet") == ["149", "146", "141?"]
+  expect tags_on(tab, "Amber") == ["105?!", "127?"]
+  for button in ["Fill from the book", "Breed generation 2"] { tab.click(button) }
+  expect tab.is_visible("Breed with 1 measurement unused?")
+}
+
+test "a run of quick presses on one rabbit takes one reading, however long it goes on" {
+  tab = open_season(plainly_until(2))
+  for _ in 0..6 {
+    tab.click("Measure Scarlet")
+    wait(400ms)
+  }
+
+  expect tags_on(tab, "Scarlet") == ["149"]
 }

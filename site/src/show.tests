@@ -1,7 +1,7 @@
 import test_tabs { css, open_tab }
-import ./game { Game }
+import ./game { Game, Seed }
 import ./rivals { Rival }
-import ./seasons { busy_show, majors_show }
+import ./seasons { busy_show, majors_show, plainly_until }
 import ./visits { hurry_through, log_lines, measure_plainly, open_season, replace_save, tag_of }
 
 with test_tabs
@@ -38,6 +38,22 @@ test "a player who chose just as the Major did shares his place" {
   expect tab.texts(css(".score"))
     == [Rival.bookworm, :showman, :showman, :dreamer].map(rival => "{final_mm(rival)} mm")
   expect tab.is_visible("The second longest ears in town")
+}
+
+test "first, third and last place each have a headline of their own" {
+  set_time_limit(2m)
+  (seed, score, headline) = each(
+    (Seed(2), "209 mm", "The longest ears in town!"),
+    (5, "153 mm", "A respectable third"),
+    (4, "173 mm", "Highly commended for temperament"),
+  )
+
+  tab = open_season(plainly_until(11, Game(seed)))
+  expect tab.texts(css(".tent h2, .own .score")) == [headline, score]
+  if seed == 4 {
+    expect tab.texts(css(".plinth > :not(small)"))[3..9]
+      == ["2nd", "Major Tapsell", "176 mm", "2nd", "Little Dot", "176 mm"]
+  }
 }
 
 test "a new season begins only once that's confirmed" {

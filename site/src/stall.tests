@@ -1,8 +1,8 @@
 import test_tabs { BrowserTab, css, open_tab, role, wait }
-import ./game { Game }
+import ./game { Game, Seed }
 import ./seasons { plainly_until }
 import ./visits {
-  bucks, hurry_through, measure_all, open_season, plain_week, replace_save, saved_text,
+  bucks, hurry_through, log_lines, measure_all, open_season, plain_week, replace_save, saved_text,
 }
 
 with test_tabs
@@ -64,6 +64,40 @@ test "each later fair has a stall of its own, and no other week has one" {
     ]
     else => List<Text>()
   }
+}
+
+// What each pen says of its buck: whose pick he is, his seller's reading and his range.
+fn pens(tab: BrowserTab) -> List<Text> {
+  tab.texts(css(".pen :is(h3, .crate .tape-tag, .name, .likely)"))
+    .chunks(4)
+    .map(parts => parts.join("|"))
+}
+
+// Chopin and Trent are each from the last family that was drawn.
+test "the last of the national fair's families can have either pick" {
+  (seed, tapes, books) = each(
+    (Seed(157), "225?!|Chopin ♂|156–182 mm", "210|Hermes ♂|178–197 mm"),
+    (74, "239?!|Apollo ♂|143–168 mm", "178|Trent ♂|161–180 mm"),
+  )
+
+  expect pens(open_season(plainly_until(8, Game(seed))))
+    == ["{tapes}|The tape's pick of 160 families", "{books}|The book's pick of the other 159"]
+}
+
+test "a seller's absurd reading shows as it was taken, at the stall and at the show" {
+  set_time_limit(2m)
+  tab = open_season(plainly_until(8, Game(225)))
+  expect pens(tab)[0] == "298?!|Humber ♂|163–188 mm|The tape's pick of 160 families"
+  expect tab.texts(css(".stall li"))[0] == "Himself Humber 298?!"
+
+  for week in 8..=10 { plain_week(tab, week) }
+  expect log_lines(tab).has("8 Humber 298?!")
+  expect tab.texts(css(".offers td")).chunks(6).map(cells => cells.join("|"))[4]
+    == "national|Humber|298?!|176|182|No"
+  expect tab.texts(css(".lesson .figure"))[2] == "247 mm"
+  expect tab.texts(css(".lesson p"))[2].contains(" Bonnet ")
+  tab.click(css(".offers button", text: "Humber"))
+  expect tab.texts(css(".story li:nth-child(4) .tape-tag")) == ["298?!"]
 }
 
 test "buying needs an empty hutch, and only one of the two may have one" {

@@ -245,6 +245,18 @@ test "a tab that missed another's move undoes nothing, and says so" {
   expect second.is_visible("The herd book has changed in another tab, so nothing was undone.")
 }
 
+test "a tab that missed another's undo goes no further back, and says where the player is" {
+  tab = open_season(plainly_until(3))
+  seen = saved_text(tab)
+  undo_to(tab, 2)
+  elsewhere = saved_text(tab)
+  replace_save(tab, seen)
+  replace_save(tab, elsewhere, is_heard: false)
+  expect tab.is_visible("Week 3 of 10") and tab.count(css(".toast")) == 0
+  undo_to(tab, 2)
+  expect saved_text(tab) == elsewhere
+}
+
 test "a kit that's in hand goes with the rest" {
   tab = open_season(plainly_until(2))
   keep_all(tab, ["Scarlet", "Amber"])

@@ -93,3 +93,8 @@ pub fn log_lines(tab: BrowserTab) -> List<Text> {
 
 // What a reading's scrap of tape should say.
 pub fn tag_of(reading: Reading) -> Text { "{reading.mm}" + ["", "?", "?!"][Int(reading.wriggle)] }
+
+// The scraps of tape on this doe's hutch.
+pub fn tags_on(tab: BrowserTab, doe: Str) -> List<Text> {
+  tab.texts(css(`[aria-label="` + doe + `, a doe"] .tape-tag`))
+}
