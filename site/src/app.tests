@@ -4,7 +4,8 @@ import ./game { Game }
 import ./rivals { Rival }
 import ./samples { reading }
 import ./seasons { after_buying, busy_season, plainly_until, season_with }
-import ./visits { hurry_through, measure_all, open_season }
+import ./visits { hurry_through, open_season }
+import ./windows { widths }
 
 with test_tabs
 
@@ -127,14 +128,6 @@ test "at a fair, nothing tells the longest ears from the shortest" {
     == tour_of_fair(with_extreme_genes(season, id => id % 2 == 1))
 }
 
-test "readings stay on the page when the browser can't save them" {
-  tab = open_season()
-  tab.set_storage_full(true)
-  measure_all(tab, List.filled(5, "Agnes"))
-  expect tab.is_visible("1 measurement left")
-  expect tab.count(css(".shed .tape-tag")) == 3 and tab.is_visible("+2")
-}
-
 test "the page fits a phone, and each week starts at the top" {
   tab = open_season()
   tab.resize(360, 740)
@@ -145,6 +138,18 @@ test "the page fits a phone, and each week starts at the top" {
   finished = open_season(Rival.bookworm.play(30, has_fairs: false))
   finished.resize(360, 740)
   expect not finished.overflows_horizontally(css("html"))
+}
+
+// Between them, these have every kind of button, and the longest label of each.
+test "at any width, each label fits inside its button, and each name in the shed on its card" {
+  set_time_limit(3m)
+  week = each(7, 8, 10, 11)
+  tab = open_season(plainly_until(week), has_touch_screen: each(true, false))
+  if week == 8 { tab.click(css(".pen:last-child [aria-pressed]")) }
+  for width in widths {
+    tab.resize(width, 800)
+    expect not tab.overflows_horizontally(css("button:not(.figure), .label, .vacancy"))
+  }
 }
 
 test "clicking about at random breaks nothing" {

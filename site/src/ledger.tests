@@ -2,6 +2,7 @@ import test_tabs { BrowserTab, css, in_row, role, wait }
 import ./samples { reading }
 import ./seasons { busy_season, plainly_until, season_with }
 import ./visits { first_readings, hutches, log_lines, measure_all, open_season, tag_of }
+import ./windows { windows }
 
 with test_tabs
 
@@ -132,12 +133,6 @@ test "on a tablet, the dispute is on the screen with the pairs, and the last kit
   tab.click("Measure {season.herd.rabbits[season.herd.kits(week)[11]].name}")
   expect tab.is_visible("5 measurements left")
 }
-
-// These lie on both sides of each width and height at which the layout changes.
-const windows = [
-  (320, 568), (767, 1024), (768, 575), (768, 576), (768, 1400), (1167, 576), (1167, 900),
-  (1168, 576),
-]
 
 test "wherever the book is below the pairs, the dispute is just above them, however far it's scrolled" {
   set_time_limit(2m)

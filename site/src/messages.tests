@@ -1,7 +1,8 @@
 // Whatever a message says, it keeps out of the way of the pairs, and doesn't outlast its week.
 import test_tabs { BrowserTab, css, open_tab, wait }
 import ./seasons { plainly_until }
-import ./visits { open_season, replace_save, saved_text }
+import ./visits { open_season, replace_save, saved_text, undo_to }
+import ./windows { windows }
 
 with test_tabs
 
@@ -33,9 +34,7 @@ test "no message covers the pairs or the dispute as it appears, in any window, a
   (tab, button) = prepare(cause)
   tab.set_frame_rate(4)
   saved = saved_text(tab)
-  for (width, height) in [
-    (320, 568), (390, 1900), (767, 1024), (768, 576), (768, 1300), (1167, 1200), (1168, 700),
-  ] {
+  for (width, height) in windows {
     tab.resize(width, height)
     for distance in [-5000.0, 700.0, 500.0, 500.0] {
       replace_save(tab, saved)
@@ -51,6 +50,28 @@ test "no message covers the pairs or the dispute as it appears, in any window, a
       expect not message.overlaps(tab.bounding_box(css(".dock")))
     }
   }
+}
+
+test "the message after undoing doesn't cover the pairs that are stuck to the window's foot" {
+  tab = open_season(plainly_until(2))
+  tab.resize(each(768, 1167, 1280), 700)
+  undo_to(tab, 1)
+  wait(1s)
+  expect not tab.bounding_box(css(".toasts")).overlaps(tab.bounding_box("Breed generation 1"))
+}
+
+test "on a tablet, the message after undoing is clear of the pairs, and goes when they're bred" {
+  tab = open_season(plainly_until(2))
+  (width, height) = each((768, 1024), (820, 1000))
+  tab.resize(width, height)
+  undo_to(tab, 1)
+  wait(500ms)
+  message = tab.bounding_box(css(".toast"))
+  expect not tab.bounding_boxes(css(".hutch-row li, .actions button"))
+    .any(box => box.overlaps(message))
+
+  tab.click("Breed generation 1")
+  expect tab.is_visible("Week 2 of 10") and not tab.is_visible("You're back in week 1.")
 }
 
 test "every message goes when its week is left, however that happens, and doesn't come back" {

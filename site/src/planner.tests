@@ -1,11 +1,11 @@
 import test_tabs { BoundingBox, BrowserTab, css, open_tab, wait }
 import ./game { Game }
 import ./names
-import ./seasons { plainly_until, save_of }
+import ./seasons { plainly_until }
 import ./visits {
-  first_readings, hutches, keep_all, measure_all, open_save, open_season, replace_save, saved_text,
-  tags_on,
+  first_readings, hutches, keep_all, measure_all, open_season, replace_save, saved_text,
 }
+import ./windows { widths }
 
 with test_tabs
 
@@ -185,14 +185,6 @@ test "a lone rabbit can reach any hutch, and has a partner only directly below" 
   expect outlook_columns(tab) == [false, false, true]
 }
 
-test "a season that was saved before hutches could be left empty has the same pairs" {
-  var season = Game(77)
-  _ = season.measure(6)
-  tab = open_save(save_of(season, chosen: `{"does":{"ids":[2,10]},"bucks":{"ids":[3]}}`))
-  expect tags_on(tab, "Ribbon") == ["124?"]
-  expect hutches(tab) == ["Mabel", "Cherry", "-", "Monty", "-", "-"]
-}
-
 // A row's hutches, as they're drawn from left to right. A rabbit that's in hand is drawn out of
 // order.
 fn drawn(tab: BrowserTab, sex: Str) -> List<Text> {
@@ -281,9 +273,6 @@ test "on the narrowest phone, the label of the last week's Breed fits its button
   expect not tab.overflows_horizontally("Breed generation 10")
 }
 
-// These lie on both sides of each width at which the layout changes.
-const widths = [320, 344, 351, 352, 360, 390, 430, 479, 480, 671, 672, 700, 767, 768, 1167, 1168]
-
 fn rename_tenants(tab: BrowserTab, tenants: [Text]) {
   var saved = saved_text(tab)
   for i, name in hutches(tab) { saved = saved.replace("\"{name}\"", "\"{tenants[i]}\"") }
@@ -310,17 +299,5 @@ test "at any width, each name and its × fit inside their hutch, whatever the na
 
     // None of the game's own names has to be broken over two lines.
     expect is_made_up or tab.bounding_boxes(css(".tenant")).all(box => box.height < 25.0)
-  }
-}
-
-// Between them, these have every kind of button, and the longest label of each.
-test "at any width, each label fits inside its button, and each name in the shed on its card" {
-  set_time_limit(3m)
-  week = each(7, 8, 10, 11)
-  tab = open_season(plainly_until(week), has_touch_screen: each(true, false))
-  if week == 8 { tab.click(css(".pen:last-child [aria-pressed]")) }
-  for width in widths {
-    tab.resize(width, 800)
-    expect not tab.overflows_horizontally(css("button:not(.figure), .label, .vacancy"))
   }
 }

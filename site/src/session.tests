@@ -1,10 +1,10 @@
-import test_tabs { BrowserTab, css, open_tab, wait }
+import test_tabs { BrowserTab, css, open_tab }
 import ./game { Game, Seed }
 import ./plan { Plan }
 import ./samples { reading }
-import ./seasons { before_fairs, breed_youngest, plainly_until, save_of, season_with }
+import ./seasons { before_fairs, breed_youngest, save_of, season_with }
 import ./visits {
-  first_readings, hurry_through, keep_all, measure_all, open_save, open_season, plain_week,
+  first_readings, hurry_through, hutches, keep_all, measure_all, open_save, open_season, plain_week,
   replace_save, saved_season, saved_text, tags_on,
 }
 
@@ -51,58 +51,6 @@ test "all season long, the save is the game that the same measuring and breeding
   }
 
   expect tab.is_visible("Show day") and model.herd.readings.size == 60 + 36
-}
-
-type Pick = Int where 0 <= it < 3
-type Stutter = Int where 0 <= it <= 450
-
-// One wish to measure a rabbit, which comes out as a press and then another after each stutter.
-data Gesture { pick: Pick, stutters_ms: List<Stutter> } where stutters_ms.size <= 2
-
-type Gestures = List<Gesture> where it.size <= 3
-
-const at_fair = plainly_until(4)
-
-// The three are a parent, a kit and a buck at the stall. The player goes straight on to another
-// rabbit, and takes a second over measuring the same one again.
-fn expect_one_reading_each(gestures: [Gesture], press: fn(BrowserTab, Str)) {
-  var model = copy at_fair
-  ids = [model.herd.residents(4)[0], model.herd.kits(4)[0], model.herd.for_sale(4)[0]]
-  tab = open_season(model)
-  for i, gesture in gestures {
-    if i > 0 and gestures[i - 1].pick == gesture.pick { wait(1s) }
-    button = "Measure {model.herd.rabbits[ids[gesture.pick]].name}"
-    press(tab, button)
-    for ms in gesture.stutters_ms {
-      wait(Duration.from_ms(ms))
-      press(tab, button)
-    }
-
-    _ = model.measure(ids[gesture.pick])
-    expect saved_season(tab)?.herd.readings.size == model.herd.readings.size
-    expect saved_season(tab) == model
-  }
-}
-
-test "each single, double or triple press saves one reading" (gestures: Gestures, is_key: Bool) {
-  set_time_limit(2m)
-  expect_one_reading_each(gestures, (tab, button) => {
-    if is_key { tab.press_in(button, "enter") } else { tab.click(button) }
-  })
-}
-
-// A finger needs Chromium, which is too slow for drawn gestures.
-test "each single, double or triple tap saves one reading" {
-  set_time_limit(2m)
-  gestures = [
-    Gesture { pick: 0, stutters_ms: [0] },
-    Gesture { pick: 0, stutters_ms: [] },
-    Gesture { pick: 1, stutters_ms: [450, 450] },
-    Gesture { pick: 2, stutters_ms: [450] },
-    Gesture { pick: 2, stutters_ms: [150, 150] },
-  ]
-
-  expect_one_reading_each(gestures, (tab, button) => tab.tap(button))
 }
 
 test "swapping partners changes only the plan" {
@@ -162,6 +110,14 @@ test "no button changes a week or a season that the player hasn't seen" {
   expect saved_text(tab) == save_of(elsewhere)
 }
 
+test "readings stay on the page when the browser can't save them" {
+  tab = open_season()
+  tab.set_storage_full(true)
+  measure_all(tab, List.filled(5, "Agnes"))
+  expect tab.is_visible("1 measurement left")
+  expect tab.count(css(".shed .tape-tag")) == 3 and tab.is_visible("+2")
+}
+
 // Takes the steps, and opens the page again as if the browser had then been killed. A browser
 // writes the area :local to disk up to a minute late, so this undoes whatever the steps saved
 // there.
@@ -208,6 +164,14 @@ test "a season that an older build saved carries on, and doesn't come back once 
   for button in ["New season", "Start over"] { tab.click(button) }
   tab.reload()
   expect tab.count(css(".shed .tape-tag")) == 0
+}
+
+test "a season that was saved before hutches could be left empty has the same pairs" {
+  var season = Game(77)
+  _ = season.measure(6)
+  tab = open_save(save_of(season, chosen: `{"does":{"ids":[2,10]},"bucks":{"ids":[3]}}`))
+  expect tags_on(tab, "Ribbon") == ["124?"]
+  expect hutches(tab) == ["Mabel", "Cherry", "-", "Monty", "-", "-"]
 }
 
 test "a season that was saved before there were fairs has none, for anyone" {

@@ -1,7 +1,7 @@
-import test_tabs { css, open_tab, wait }
+import test_tabs { BrowserTab, css, open_tab, wait }
 import ./samples { reading }
 import ./seasons { plainly_until, season_with }
-import ./visits { first_readings, measure_all, open_season, tags_on }
+import ./visits { first_readings, measure_all, open_season, saved_season, tags_on }
 
 with test_tabs
 
@@ -96,4 +96,56 @@ test "a run of quick presses on one rabbit takes one reading, however long it go
   }
 
   expect tags_on(tab, "Scarlet") == ["149"]
+}
+
+type Pick = Int where 0 <= it < 3
+type Stutter = Int where 0 <= it <= 450
+
+// One wish to measure a rabbit, which comes out as a press and then another after each stutter.
+data Gesture { pick: Pick, stutters_ms: List<Stutter> } where stutters_ms.size <= 2
+
+type Gestures = List<Gesture> where it.size <= 3
+
+const at_fair = plainly_until(4)
+
+// The three are a parent, a kit and a buck at the stall. The player goes straight on to another
+// rabbit, and takes a second over measuring the same one again.
+fn expect_one_reading_each(gestures: [Gesture], press: fn(BrowserTab, Str)) {
+  var model = copy at_fair
+  ids = [model.herd.residents(4)[0], model.herd.kits(4)[0], model.herd.for_sale(4)[0]]
+  tab = open_season(model)
+  for i, gesture in gestures {
+    if i > 0 and gestures[i - 1].pick == gesture.pick { wait(1s) }
+    button = "Measure {model.herd.rabbits[ids[gesture.pick]].name}"
+    press(tab, button)
+    for ms in gesture.stutters_ms {
+      wait(Duration.from_ms(ms))
+      press(tab, button)
+    }
+
+    _ = model.measure(ids[gesture.pick])
+    expect saved_season(tab)?.herd.readings.size == model.herd.readings.size
+    expect saved_season(tab) == model
+  }
+}
+
+test "each single, double or triple press saves one reading" (gestures: Gestures, is_key: Bool) {
+  set_time_limit(2m)
+  expect_one_reading_each(gestures, (tab, button) => {
+    if is_key { tab.press_in(button, "enter") } else { tab.click(button) }
+  })
+}
+
+// A finger needs Chromium, which is too slow for drawn gestures.
+test "each single, double or triple tap saves one reading" {
+  set_time_limit(2m)
+  gestures = [
+    Gesture { pick: 0, stutters_ms: [0] },
+    Gesture { pick: 0, stutters_ms: [] },
+    Gesture { pick: 1, stutters_ms: [450, 450] },
+    Gesture { pick: 2, stutters_ms: [450] },
+    Gesture { pick: 2, stutters_ms: [150, 150] },
+  ]
+
+  expect_one_reading_each(gestures, (tab, button) => tab.tap(button))
 }

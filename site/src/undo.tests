@@ -1,11 +1,12 @@
 import json
-import test_tabs { BrowserTab, css, open_blank_tab, open_tab, role, wait }
+import test_tabs { BrowserTab, css, open_blank_tab, open_tab, role }
 import ./game { Game }
 import ./seasons { before_fairs, before_undo, plainly_until }
 import ./visits {
   hurry_through, keep_all, measure_all, measure_plainly, open_save, open_season, pairs, plain_week,
-  replace_save, saved_text,
+  replace_save, saved_text, undo_to,
 }
+import ./windows { widths }
 
 with test_tabs
 
@@ -29,12 +30,6 @@ fn page_of(tab: BrowserTab, target: Str) -> Text {
   page = tab.texts(role(:dialog))[0]
   tab.press("escape")
   page
-}
-
-fn undo_to(tab: BrowserTab, week: Int) {
-  expect not tab.is_disabled(button)
-  tab.click(button)
-  expect tab.is_visible("Week {week} of 10") and tab.is_visible("You're back in week {week}.")
 }
 
 // The button is grayed out, and pressing it says why and saves nothing.
@@ -206,8 +201,9 @@ test "a line by Breed warns of the four breedings that are final, and Breed asks
 }
 
 test "at any width, the warning is just above Breed" {
+  set_time_limit(2m)
   tab = open_season(plainly_until(3))
-  for width in [320, 671, 672, 768, 1168, 1920] {
+  for width in widths {
     tab.resize(width, 700)
     (line, breed) = (tab.bounding_box(css(".final")), tab.bounding_box("Breed generation 3"))
     expect 0.0 <= breed.y - (line.y + line.height) <= 8.0
@@ -273,7 +269,7 @@ test "at any width, it's in view after breeding, and out of line with where Bree
   tab = open_season(plainly_until(2))
   measure_plainly(tab)
   tab.click("Fill from the book")
-  for width in [320, 390, 480, 640, 671, 672, 768, 1024, 1167, 1168, 1280, 1920] {
+  for width in widths {
     tab.resize(width, 700)
     breed = tab.bounding_box("Breed generation 2")
     tab.click("Breed generation 2")
@@ -283,28 +279,6 @@ test "at any width, it's in view after breeding, and out of line with where Bree
     undo_to(tab, 2)
     tab.reload()
   }
-}
-
-test "its message doesn't cover the pairs that are stuck to the bottom of the window" {
-  tab = open_season(plainly_until(2))
-  tab.resize(each(768, 1167, 1280), 700)
-  undo_to(tab, 1)
-  wait(1s)
-  expect not tab.bounding_box(css(".toasts")).overlaps(tab.bounding_box("Breed generation 1"))
-}
-
-test "on a tablet, its message is clear of the pairs, and goes when they're bred again" {
-  tab = open_season(plainly_until(2))
-  (width, height) = each((768, 1024), (820, 1000))
-  tab.resize(width, height)
-  undo_to(tab, 1)
-  wait(500ms)
-  message = tab.bounding_box(css(".toast"))
-  expect not tab.bounding_boxes(css(".hutch-row li, .actions button"))
-    .any(box => box.overlaps(message))
-
-  tab.click("Breed generation 1")
-  expect tab.is_visible("Week 2 of 10") and not tab.is_visible("You're back in week 1.")
 }
 
 test "on a phone, a tap says why it's grayed out" {

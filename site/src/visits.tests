@@ -66,6 +66,13 @@ pub fn plain_week(tab: BrowserTab, week: Int) {
   for button in ["Fill from the book", "Breed generation {week}"] { tab.click(button) }
 }
 
+// Presses "Undo breeding", which has to lead back to this week.
+pub fn undo_to(tab: BrowserTab, week: Int) {
+  expect not tab.is_disabled("Undo breeding")
+  tab.click("Undo breeding")
+  expect tab.is_visible("Week {week} of 10") and tab.is_visible("You're back in week {week}.")
+}
+
 pub fn keep_all(tab: BrowserTab, names: [Str]) {
   for name in names { tab.click("Keep {name}") }
 }
