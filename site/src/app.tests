@@ -30,7 +30,7 @@ fn all_that_shows(season: Game) -> Text {
   workbench + tab.screen() + (ear else panic("Brie has no ear"))
 }
 
-test "until the show, different genes make no difference to the page" {
+test "breeding on the page opens the same second week, whatever the genes" {
   season = season_with([reading(6, 230, :wild), reading(10, 180)])
   expect with_other_genes(season) != season
   expect all_that_shows(with_other_genes(season)) == all_that_shows(season)

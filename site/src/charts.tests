@@ -61,7 +61,7 @@ test "the generations born so far fill the tree's width, each over its own numbe
 }
 
 // With nothing measured, a whole generation is level.
-test "on a phone, each dot in a crowded generation can be pressed" {
+test "on a phone, each dot of a litter that is level opens its own page" {
   var season = Game(77)
   for _ in 1..10 { breed_youngest(edit season) }
   tab = open_season(season)

@@ -51,27 +51,15 @@ test "a dead heat has its ruling in the diary, and is counted for neither side" 
     and bucks.ends_with("and had 154 to pass on. The book preferred Hamlet, who had 154.")
 }
 
-test "every reading of the season can still be found at the end" {
-  season = Rival.bookworm.play(30, has_fairs: false)
-  tab = open_season(season)
-  for week in 1..=10 {
-    tab.click(role(:tab, "Week {week}"))
-    expect tab.count(css(".diary .kept")) == 6
-    for reading in season.herd.readings.filter(taken => taken.week == week) {
-      tags = in_row(words.title(season.herd.rabbits[reading.rabbit]), css(".tape-tag"))
-      expect tab.texts(tags).has("{reading.mm}{words.squiggle(reading.wriggle)}")
-    }
-  }
-}
-
 // The rows are worked out from the pedigree, without the code that the diary uses.
 test "every week lists its eighteen rabbits, each with its fate, its truth and its readings" {
-  season = busy_show()
+  set_time_limit(2m)
+  season = each(busy_show(), Rival.bookworm.play(30, has_fairs: false))
   rabbits = season.herd.rabbits
   truths = season.truths() else panic("the season isn't over")
   tab = open_season(season)
   for week in 1..=10 {
-    var expected = List<Text>()
+    var expected = List<Text>(), tags = List<Text>()
     for id, rabbit in rabbits {
       is_parent = rabbits.any(kit => kit.birth?.week == week and kit.is_kit_of(id))
       if rabbit.birth?.week != week and not is_parent { continue }
@@ -85,11 +73,14 @@ test "every week lists its eighteen rabbits, each with its fate, its truth and i
       expected.push(
         "{words.title(rabbit)}|{fate}|{truths[id].inherited_mm}|{taken.map(tag_of).join("")}"
       )
+      tags.append(taken.map(tag_of))
     }
 
     tab.click(role(:tab, "Week {week}"))
     rows = tab.texts(css(".diary td")).chunks(7).map(cells => (cells[..3] + [cells[5]]).join("|"))
     expect expected.size == 18 and rows.sorted() == expected.sorted()
+    expect tab.count(css(".diary .kept")) == 6
+      and tab.texts(css(".diary .tape-tag")).sorted() == tags.sorted()
   }
 }
 

@@ -77,8 +77,8 @@ test "the show lists all sixty readings as they were taken" {
     .map(taken => "{taken.week} {season.herd.rabbits[taken.rabbit].name} {tag_of(taken)}")
 }
 
-// Apart from the counts, these are the figures from before there were fairs.
-test "ten plain weeks go as they always did, and the show counts the fairs" {
+// The player ignores the fairs, so they add only to the counts of ranges and readings.
+test "ten plain weeks take the herd from 144 mm to 177, and the show counts the fairs" {
   set_time_limit(5m)
   tab = open_season(Game(77))
   for week in 1..=10 {

@@ -61,6 +61,7 @@ pub fn measure_plainly(tab: BrowserTab) {
   for i in 0..12 by 2 { tab.click("Measure {titles[i].cut(' ').0}") }
 }
 
+// A plain week is those six readings, "Fill from the book" and "Breed".
 pub fn plain_week(tab: BrowserTab, week: Int) {
   measure_plainly(tab)
   for button in ["Fill from the book", "Breed generation {week}"] { tab.click(button) }
