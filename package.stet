@@ -13,6 +13,8 @@ limits site
   only site/src/judging may use site/src/rivals.Rival.play
   only site/src/save, site/src/judging may use site/src/hindsight.of, site/src/judging.exhibits
   only site/src/save may use json.encode
+  // Each stream of luck is numbered in one place, so that no two collide.
+  only site/src/streams may use random.stream
   // Every message is kept clear of the pairs, and goes with its week.
   only site/src/messages may use widgets/toasts.show, widgets/toasts.show_with_button
 

@@ -5,12 +5,13 @@ import ./book { Birth, Coat, Fair, Pair, Rabbit, RabbitId, Sex }
 import ./names
 import ./nature { Luck }
 import ./plan
+import ./streams
 
 pub data Arrival { entry: Rabbit, luck: Luck }
 
 // The breeder starts with three pairs, each with a litter already in the nest.
 pub fn at_start(seed: u32) -> List<Arrival> {
-  var rng = luck_of_week(seed, 1)
+  var rng = streams.luck(seed, :litters(1))
   var founders = List<Arrival>()
   for i, name in names.founders {
     entry = Rabbit {
@@ -28,7 +29,7 @@ pub fn at_start(seed: u32) -> List<Arrival> {
 }
 
 pub fn in_week(seed: u32, week: Int, elders: [Rabbit], pairs: [Pair]) -> List<Arrival> {
-  var rng = luck_of_week(seed, week)
+  var rng = streams.luck(seed, :litters(week))
   litters(seed, week, elders, pairs, edit rng)
 }
 
@@ -37,8 +38,7 @@ pub fn in_week(seed: u32, week: Int, elders: [Rabbit], pairs: [Pair]) -> List<Ar
 pub fn at_fair(seed: u32, fair: Fair) -> List<List<Arrival>> {
   claim every family in result { family.size == 6 }
 
-  // No week's litters draw on this stream.
-  var rng = luck_of_week(seed, 100 + fair.week)
+  var rng = streams.luck(seed, :families(fair))
   List.filled_by(fair.families, _ => {
     var parents = List<Arrival>()
     for sex in Sex.all {
@@ -77,9 +77,6 @@ pub fn at_stall(
     }
   })
 }
-
-// The tape draws on the odd streams, so measuring can't change even an unborn rabbit.
-fn luck_of_week(seed: u32, week: Int) -> Rng { random.stream(seed, 2 * week) }
 
 fn litters(seed: u32, week: Int, elders: [Rabbit], pairs: [Pair], edit rng: Rng) -> List<Arrival> {
   claim result.size == 4 * pairs.size

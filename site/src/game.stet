@@ -6,6 +6,7 @@ import ./book { Book, Fair, Rabbit, RabbitId, Reading }
 import ./fairs { Family }
 import ./nature { Body }
 import ./plan { Plan }
+import ./streams
 import ./undo
 
 pub type Seed = u32
@@ -201,7 +202,8 @@ fn as_measured(seed: Seed, fair: Fair, place: Int, family: [Arrival]) -> Family 
   var bodies = List<Body>(), readings = List<Reading>()
   for id, arrival in family {
     bodies.push(grow(arrival, bodies))
-    (mm, wriggle) = bodies[id].measure(luck_of_seller(seed, fair, place * family.size + id))
+    luck = streams.luck(seed, :sellers_reading(fair, place * family.size + id))
+    (mm, wriggle) = bodies[id].measure(luck)
     readings.push(Reading { rabbit: id, week: fair.week, mm, wriggle, is_sellers: true })
   }
 
@@ -231,13 +233,7 @@ fn Game.allows(self, chosen: Plan) -> Bool {
   not @herd.is_closed() and chosen.is_full() and chosen.suits(@herd)
 }
 
-// Births draw on the even streams.
-fn Game.luck_of_tape(self) -> Rng { random.stream(@seed, 2 * @herd.own_readings().size + 1) }
-
-// These are odd streams too, far beyond the breeder's sixty.
-fn luck_of_seller(seed: Seed, fair: Fair, turn: Int) -> Rng {
-  random.stream(seed, 2 * (10_000 * fair.week + turn) + 1)
-}
+fn Game.luck_of_tape(self) -> Rng { streams.luck(@seed, :own_reading(@herd.own_readings().size)) }
 
 fn Game.welcome(edit self, arrivals: [Arrival]) {
   claim @ends_with(old @bodies.size, arrivals) and @herd.week == old @herd.week

@@ -117,7 +117,7 @@ test "a seller's reading is what the tape said of the very rabbit that's entered
   for family in game.herd.readings.filter(taken => taken.week == fair.week).chunks(6) {
     expect any place in 0..fair.families {
       every i, taken in family {
-        game.bodies[taken.rabbit].measure(luck_of_seller(77, fair, 6 * place + i))
+        game.bodies[taken.rabbit].measure(streams.luck(77, :sellers_reading(fair, 6 * place + i)))
           == (taken.mm, taken.wriggle)
       }
     }
