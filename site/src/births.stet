@@ -1,7 +1,7 @@
 // Who is born, and what the book is to say of them. This is all settled before any genes are, in a
 // file that can't ask about them, so a name, a coat or a place in the litter can't give them away.
 import random { Rng }
-import ./book { Birth, Coat, Fair, Pair, Rabbit, RabbitId, Sex }
+import ./book { Birth, Coat, Pair, Rabbit, Sex }
 import ./names
 import ./nature { Luck }
 import ./plan
@@ -33,52 +33,13 @@ pub fn in_week(seed: u32, week: Int, elders: [Rabbit], pairs: [Pair]) -> List<Ar
   litters(seed, week, elders, pairs, edit rng)
 }
 
-// Every family at a fair, each numbered from 0: the mother, the father and then their litter. Only
-// the two that come to the stall get names of their own.
-pub fn at_fair(seed: u32, fair: Fair) -> List<List<Arrival>> {
-  claim every family in result { family.size == 6 }
-
-  var rng = streams.luck(seed, :families(fair))
-  List.filled_by(fair.families, _ => {
-    var parents = List<Arrival>()
-    for sex in Sex.all {
-      entry = Rabbit { name: "", sex, coat: Coat.all[rng.below(Coat.all.size)], birth: none }
-      parents.push(Arrival { entry, luck: nature.founders_luck(edit rng) })
-    }
-
-    elders = parents.map(parent => parent.entry)
-    parents + litters(seed, fair.week, elders, [Pair { doe: 0, buck: 1 }], edit rng)
-  })
-}
-
-// One of those families as the book enters it, from `first` on. `pen` is 0 or 1, for its side of
-// the stall.
-pub fn at_stall(
+pub fn litters(
   seed: u32,
-  fair: Fair,
-  pen: Int,
-  family: [Arrival],
-  buck: RabbitId,
-  first: RabbitId,
+  week: Int,
+  elders: [Rabbit],
+  pairs: [Pair],
+  edit rng: Rng,
 ) -> List<Arrival> {
-  claim result.size == family.size
-  claim every id, arrival in result {
-    arrival.entry.fair == fair and arrival.entry.is_offered == (id == buck)
-  }
-
-  theme = names.sellers[(Int(seed) + 2 * Int(fair) + pen) % names.sellers.size]
-  parents = Pair { doe: first, buck: first + 1 }
-  List.filled_by(family.size, id => {
-    drawn = family[id]
-    birth = drawn.entry.birth.map(born => Birth { ..born, parents })
-    Arrival {
-      ..drawn,
-      entry: Rabbit { ..drawn.entry, name: theme[id], birth, fair, is_offered: id == buck },
-    }
-  })
-}
-
-fn litters(seed: u32, week: Int, elders: [Rabbit], pairs: [Pair], edit rng: Rng) -> List<Arrival> {
   claim result.size == 4 * pairs.size
   claim every i, kit in result { kit.entry.birth == Birth { week, parents: pairs[i / 4] } }
   claim every kit in result { kit.entry.fair is none }

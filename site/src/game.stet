@@ -2,10 +2,10 @@
 import json { Json }
 import random { Rng }
 import ./births { Arrival }
-import ./book { Book, Fair, Rabbit, RabbitId, Reading }
-import ./fairs { Family }
+import ./book { Book, Rabbit, RabbitId, Reading }
 import ./nature { Body }
 import ./plan { Plan }
+import ./sellers
 import ./streams
 import ./undo
 
@@ -13,9 +13,6 @@ pub type Seed = u32
 pub type Refusal = not_in_shed | no_time_left | unfit_plan | cannot_undo
 
 pub data Truth { inherited_mm: Int, nursery_mm: Int }
-
-// What a fair adds to the book: two families, and their sellers' readings.
-data Stall { arrivals: List<Arrival> = [], readings: List<Reading> = [] }
 
 pub type Game {
   pub readonly seed: Seed,
@@ -96,7 +93,7 @@ pub fn Game.breed(edit self, chosen: Plan) {
   claim if succeeds { @herd.week == old @herd.week + 1 } else { identical(self, old self) }
   claim if succeeds {
     kits = births.in_week(@seed, @herd.week, old @herd.rabbits, chosen.pairs())
-    stall = stall_in(@seed, @has_fairs, @herd.week, old @bodies.size + 12)
+    stall = sellers.stall_in(@seed, @has_fairs, @herd.week, old @bodies.size + 12)
     @ends_with(old @bodies.size, kits + stall.arrivals)
       and @herd.rabbits[old @bodies.size + 12..] == stall.arrivals.map(arrival => arrival.entry)
       and @herd.readings == old @herd.readings + stall.readings
@@ -142,7 +139,7 @@ pub fn Game.breed(edit self, chosen: Plan) {
   if not @allows(chosen) { fail Refusal.unfit_plan }
   @herd.turn_page()
   kits = births.in_week(@seed, @herd.week, @herd.rabbits, chosen.pairs())
-  stall = stall_in(@seed, @has_fairs, @herd.week, @bodies.size + kits.size)
+  stall = sellers.stall_in(@seed, @has_fairs, @herd.week, @bodies.size + kits.size)
   @welcome(kits + stall.arrivals)
   @herd.copy_in(stall.readings)
 }
@@ -159,55 +156,6 @@ pub fn Game.undo_breeding(edit self) -> Plan {
   @herd.turn_back()
   @bodies.truncate(@herd.rabbits.size)
   bred
-}
-
-// This isn't given the herd, so nothing that the breeder has done can change it. Its rabbits are
-// numbered from `first`.
-fn stall_in(seed: Seed, has_fairs: Bool, week: Int, first: RabbitId) -> Stall {
-  claim result.arrivals.is_empty() == (not has_fairs or week is not (4 | 6 | 8))
-  claim every arrival in result.arrivals { arrival.entry.fair?.week == week }
-
-  // The seller has measured each of them once.
-  claim result.readings.size == result.arrivals.size
-  claim every i, reading in result.readings {
-    reading.rabbit == first + i and reading.week == week and reading.is_sellers
-  }
-
-  var stall = Stall {}
-  fair = book.fair_in(week) else return stall
-  if not has_fairs { return stall }
-
-  drawn = births.at_fair(seed, fair)
-  families = List.filled_by(drawn.size, place => as_measured(seed, fair, place, drawn[place]))
-  for pen, buck in fairs.bucks_for_sale(families) {
-    invariant pen == 0 or not stall.arrivals.is_empty()
-
-    start = first + stall.arrivals.size
-    stall.arrivals.append(births.at_stall(seed, fair, pen, drawn[buck.family], buck.id, start))
-    for reading in families[buck.family].readings {
-      stall.readings.push(Reading { ..reading, rabbit: start + reading.rabbit })
-    }
-  }
-
-  stall
-}
-
-// What a seller can say of the family in this place at the fair.
-fn as_measured(seed: Seed, fair: Fair, place: Int, family: [Arrival]) -> Family {
-  claim result.readings.size == family.size
-  claim every id, reading in result.readings {
-    reading.rabbit == id and reading.week == fair.week and reading.is_sellers
-  }
-
-  var bodies = List<Body>(), readings = List<Reading>()
-  for id, arrival in family {
-    bodies.push(grow(arrival, bodies))
-    luck = streams.luck(seed, :sellers_reading(fair, place * family.size + id))
-    (mm, wriggle) = bodies[id].measure(luck)
-    readings.push(Reading { rabbit: id, week: fair.week, mm, wriggle, is_sellers: true })
-  }
-
-  Family { rabbits: family.map(arrival => arrival.entry), readings }
 }
 
 // What each rabbit really was, by id.
@@ -238,12 +186,9 @@ fn Game.luck_of_tape(self) -> Rng { streams.luck(@seed, :own_reading(@herd.own_r
 fn Game.welcome(edit self, arrivals: [Arrival]) {
   claim @ends_with(old @bodies.size, arrivals) and @herd.week == old @herd.week
 
-  for arrival in arrivals { @add(arrival.entry, grow(arrival, @bodies)) }
-}
-
-fn grow(arrival: Arrival, elders: [Body]) -> Body {
-  birth = arrival.entry.birth else return nature.founder(arrival.luck)
-  nature.kit_of(elders[birth.parents.doe], elders[birth.parents.buck], arrival.luck)
+  for arrival in arrivals {
+    @add(arrival.entry, nature.grow(arrival.entry.birth, arrival.luck, @bodies))
+  }
 }
 
 fn Game.add(edit self, rabbit: Rabbit, take body: Body) {
@@ -303,7 +248,7 @@ pub proof fn readings_change_no_kit(one: Game, other: Game, chosen: Plan) {
     if one.after_breeding(chosen) returns some(next)
         and other.after_breeding(chosen) returns some(other_next) {
       kits = births.in_week(next.seed, next.herd.week, one.herd.rabbits, chosen.pairs())
-      stall = stall_in(next.seed, next.has_fairs, next.herd.week, one.bodies.size + 12)
+      stall = sellers.stall_in(next.seed, next.has_fairs, next.herd.week, one.bodies.size + 12)
       grow_alike(next, other_next, one.bodies.size, kits + stall.arrivals, next.bodies.size)
     }
   }

@@ -1,4 +1,6 @@
+import ./book { Fair }
 import ./estimate
+import ./fairs
 import ./seasons { breed_by_book, filled_from_book }
 
 // Keeps the first three kits of each sex.
@@ -93,7 +95,7 @@ fn played_until(week: Int, take game: Game) -> Game {
 
 test "each fair enters two families of six, related to nobody else, as its week opens" {
   (fair, week, families) = each((Fair.village, 4, 10), (:county, 6, 40), (:national, 8, 160))
-  expect births.at_fair(77, fair).size == families
+  expect fairs.draw_families(77, fair).size == families
   expect played_until(week - 1, Game(77)).herd.rabbits.all(rabbit => rabbit.fair != fair)
 
   herd = played_until(week, Game(77)).herd

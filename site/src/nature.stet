@@ -1,7 +1,7 @@
 // How ears really come about. The breeder sees none of this until the season is over.
 import json { Json }
 import random { Rng }
-import ./book { Wriggle }
+import ./book { Birth, Wriggle }
 import ./breed
 
 // A founder's 144 copies are each long or short at even odds, which comes to breed.gene_spread.
@@ -35,6 +35,12 @@ pub fn kits_luck(nursery_mm: Int, edit rng: Rng) -> Luck {
 
 fn toss_coins(edit rng: Rng) -> Tosses {
   List.filled_by(gene_count, _ => (Toss(rng.below(2)), Toss(rng.below(2))))
+}
+
+// A rabbit with no birth on record is a founder. Any other has its parents among the elders.
+pub fn grow(birth: Birth?, luck: Luck, elders: [Body]) -> Body {
+  parents = birth?.parents else return founder(luck)
+  kit_of(elders[parents.doe], elders[parents.buck], luck)
 }
 
 pub fn founder(luck: Luck) -> Body {
