@@ -4,7 +4,6 @@ import random { Rng }
 import ./book { Birth, Coat, Pair, Rabbit, Sex }
 import ./names
 import ./nature { Luck }
-import ./plan
 import ./streams
 
 pub data Arrival { entry: Rabbit, luck: Luck }
@@ -24,7 +23,7 @@ pub fn at_start(seed: u32) -> List<Arrival> {
     founders.push(Arrival { entry, luck: nature.founders_luck(edit rng) })
   }
 
-  pairs = List.filled_by(plan.pair_count, i => Pair { doe: 2 * i, buck: 2 * i + 1 })
+  pairs = List.filled_by(book.pair_count, i => Pair { doe: 2 * i, buck: 2 * i + 1 })
   founders + litters(seed, 1, founders.map(founder => founder.entry), pairs, edit rng)
 }
 
@@ -46,10 +45,10 @@ pub fn litters(
 
   var kits = List<Arrival>()
   for shelf, parents in pairs {
-    theme = names.litters[(Int(seed) + week * plan.pair_count + shelf) % names.litters.size]
+    theme = names.litters[(Int(seed) + week * book.pair_count + shelf) % names.litters.size]
     warmth = nature.nursery_warmth(edit rng)
-    for i in 0..4 {
-      sex: Sex = if i < 2 { :doe } else { :buck }
+    for i in 0..book.kits_a_litter {
+      sex: Sex = if i < book.kits_a_litter / 2 { :doe } else { :buck }
       luck = nature.kits_luck(warmth, edit rng)
       coat = coat_of_kit(elders, parents, edit rng)
       kits.push(Arrival {

@@ -4,7 +4,9 @@ import json { Json }
 
 pub const weeks_in_season = 10
 pub const readings_a_week = 6
-pub const kits_a_week = 12
+pub const pair_count = 3
+pub const kits_a_litter = 4
+pub const kits_a_week = pair_count * kits_a_litter
 
 // A rabbit's position in the book.
 pub type RabbitId = Size

@@ -1,8 +1,6 @@
 // Who gets the six hutches next week. Each doe is paired with the buck directly below her.
 import json { Json }
-import ./book { Book, Pair, RabbitId, Sex }
-
-pub const pair_count = 3
+import ./book { Book, Pair, RabbitId, Sex, pair_count }
 
 // A hutch's place in its row, from the left.
 pub type Column = Size where it < pair_count
@@ -97,7 +95,7 @@ pub fn last_bred(herd: Book) -> Plan {
   kits = herd.rabbits[herd.rabbits.size - book.kits_a_week..]
   var bred = Plan()
   for column in columns() {
-    birth = kits[4 * column].birth else panic("a kit has no parents")
+    birth = kits[book.kits_a_litter * column].birth else panic("a kit has no parents")
     _ = bred.does.add(birth.parents.doe)
     _ = bred.bucks.add(birth.parents.buck)
   }
