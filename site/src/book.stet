@@ -84,6 +84,9 @@ pub spec fn keeps_readings(earlier: Book, later: Book) -> Bool {
 
 pub fn fair_in(week: Int) -> Fair? { Fair.all.first_where(fair => fair.week == week) }
 
+// The claims go by this and not by the table, so that a slip there can't get past them.
+pub spec fn is_fair_week(week: Int) -> Bool { week is 4 | 6 | 8 }
+
 pub fn Pair.has(self, id: RabbitId) -> Bool { @doe == id or @buck == id }
 
 pub fn Rabbit.is_kit_of(self, parent: RabbitId) -> Bool {
@@ -202,7 +205,7 @@ pub fn Book.is_resident(self, id: RabbitId, week: Int) -> Bool {
 
 // A buck is for sale all through the week of his fair, even while he has a hutch.
 pub fn Book.is_for_sale(self, id: RabbitId, week: Int) -> Bool {
-  claim if result { week is 4 | 6 | 8 }
+  claim if result { is_fair_week(week) }
 
   rabbit = @rabbits.get(id) else return false
   rabbit.is_offered and rabbit.fair?.week == week

@@ -91,6 +91,8 @@ pub fn Game.measure(edit self, id: RabbitId) -> Reading {
 pub fn Game.breed(edit self, chosen: Plan) {
   claim succeeds == old @allows(chosen)
   claim if succeeds { @herd.week == old @herd.week + 1 } else { identical(self, old self) }
+
+  // The kits and the fair are those that the seed gives, so no gene or reading has a say in them.
   claim if succeeds {
     kits = births.in_week(@seed, @herd.week, old @herd.rabbits, chosen.pairs())
     stall = sellers.stall_in(@seed, @has_fairs, @herd.week, old @bodies.size + 12)
@@ -120,19 +122,16 @@ pub fn Game.breed(edit self, chosen: Plan) {
     }
   }
 
-  // Anyone else who's entered is a seller's, and so is any reading.
-  claim every rabbit in @herd.rabbits[min(old @bodies.size + 12, @bodies.size)..] {
-    rabbit.fair is not none
-  }
-
-  claim @herd.own_readings() == old @herd.own_readings()
-
-  // The kits are all that's added, unless a fair opens with readings of its own.
+  // In a fair's week, the rest are sellers' rabbits and sellers' readings, so the book ends with a
+  // reading of that week. In any other, the kits are all that's added.
   claim if succeeds {
-    if @herd.readings == old @herd.readings {
-      @bodies.size == old @bodies.size + 12 and not (@has_fairs and @herd.week is 4 | 6 | 8)
+    if @has_fairs and book.is_fair_week(@herd.week) {
+      every rabbit in @herd.rabbits[old @bodies.size + 12..] { rabbit.fair is not none }
+        and @herd.own_readings() == old @herd.own_readings()
+        and @herd.readings.size > old @herd.readings.size
+        and @herd.readings.last()?.week == @herd.week
     } else {
-      @has_fairs and @herd.week is 4 | 6 | 8 and @herd.readings.last()?.week == @herd.week
+      @bodies.size == old @bodies.size + 12 and @herd.readings == old @herd.readings
     }
   }
 
@@ -280,6 +279,6 @@ pub proof fn nothing_changes_a_fair(one: Game, other: Game, chosen: Plan, other_
 // The book has nothing against undoing a breeding, unless that opened a fair or the show.
 pub proof fn breeding_can_be_undone(start: Game, chosen: Plan) {
   require every reading in start.herd.readings { reading.week <= start.herd.week }
-  require start.herd.week < 10 and not (start.has_fairs and start.herd.week is 3 | 5 | 7)
+  require start.herd.week < 10 and not (start.has_fairs and book.is_fair_week(start.herd.week + 1))
   claim if start.after_breeding(chosen) returns some(bred) { undo.obstacle(bred.herd) is none }
 }

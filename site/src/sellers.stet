@@ -12,7 +12,7 @@ pub data Stall { arrivals: List<Arrival> = [], readings: List<Reading> = [] }
 // This isn't given the herd, so nothing that the breeder has done can change it. Its rabbits are
 // numbered from `first`.
 pub fn stall_in(seed: u32, has_fairs: Bool, week: Int, first: RabbitId) -> Stall {
-  claim result.arrivals.is_empty() == (not has_fairs or week is not (4 | 6 | 8))
+  claim result.arrivals.is_empty() == not (has_fairs and book.is_fair_week(week))
   claim every arrival in result.arrivals { arrival.entry.fair?.week == week }
 
   // The seller has measured each of them once.
