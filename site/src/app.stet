@@ -11,7 +11,7 @@ import ./session
 import ./shed { Shed }
 import ./show { Show }
 import ./stall { Stall }
-import ./undo { Obstacle }
+import ./undo
 
 // A herd book is thrown away only once the player has said so.
 claim before session.start_over(_) { dialog.confirm("Start a new season?") returned true }
@@ -94,7 +94,7 @@ view Calendar() {
 
 // It's never `disabled`, so that a tap or a key can still ask why it's grayed out.
 view UndoButton() {
-  live refusal = session.undo_obstacle.map(obstacle => why_not(obstacle))
+  live refusal = session.undo_obstacle.map(obstacle => undo.refusal(obstacle))
 
   <div class="undo">
     <button
@@ -107,19 +107,9 @@ view UndoButton() {
   </div>
 }
 
-table why_not(obstacle: Obstacle) -> Text {
-  :just_undone  => "You've just undone a breeding, and can go back only one week."
-  :nothing_bred => "You haven't bred yet, so there's nothing to undo."
-  :show_day     => "The show has revealed every rabbit's genes, so it's too late to undo."
-  :fair_open    => "It's too late to undo. This fair's readings are in the book for good."
-  :measured     => "It's too late to undo. You've measured this week, and readings stay for good."
-}
-
 fn undo_breeding() {
-  last_week = session.herd.week - 1
-  session.play(:undo_breeding)
-  if session.herd.week == last_week and session.undo_obstacle == :just_undone {
-    messages.show("You're back in week {last_week}.")
+  if session.undo_breeding() {
+    messages.show("You're back in week {session.herd.week}.")
   } else {
     messages.show("The herd book has changed in another tab, so nothing was undone.")
   }

@@ -146,11 +146,11 @@ pub fn Game.breed(edit self, chosen: Plan) {
 // Returns the plan that was bred. All luck is drawn from the seed, the week and the count of
 // readings, so there's none to put back.
 pub fn Game.undo_breeding(edit self) -> Plan {
-  claim succeeds == (undo.obstacle(old @herd) is none)
+  claim succeeds == (undo.obstacle_in_book(old @herd) is none)
   claim if succeeds { is_week_before(self, old self) } else { identical(self, old self) }
   claim if succeeds { result == plan.last_bred(old @herd) }
 
-  if undo.obstacle(@herd) is not none { fail Refusal.cannot_undo }
+  if undo.obstacle_in_book(@herd) is not none { fail Refusal.cannot_undo }
   bred = plan.last_bred(@herd)
   @herd.turn_back()
   @bodies.truncate(@herd.rabbits.size)
@@ -280,5 +280,7 @@ pub proof fn nothing_changes_a_fair(one: Game, other: Game, chosen: Plan, other_
 pub proof fn breeding_can_be_undone(start: Game, chosen: Plan) {
   require every reading in start.herd.readings { reading.week <= start.herd.week }
   require start.herd.week < 10 and not (start.has_fairs and book.is_fair_week(start.herd.week + 1))
-  claim if start.after_breeding(chosen) returns some(bred) { undo.obstacle(bred.herd) is none }
+  claim if start.after_breeding(chosen) returns some(bred) {
+    undo.obstacle_in_book(bred.herd) is none
+  }
 }

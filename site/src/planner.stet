@@ -6,6 +6,7 @@ import ./kinship { Kinship }
 import ./messages
 import ./plan { Plan, Row }
 import ./session
+import ./undo
 import ./words
 
 pub view KeepButton(id: RabbitId) {
@@ -146,15 +147,12 @@ pub view Planner() {
       <button disabled={session.chosen.is_full()} on.click={session.play(:fill_from_book)}>
         "Fill from the book"
       </button>
-      if session.undo_obstacle_ahead is some(obstacle) {
-        next = if obstacle == :show_day { "the show" } else { "a fair" }
-        <small id="final" class="final">
-          "This breeding can't be undone, since {next} comes next."
-        </small>
+      if session.event_ahead is some(ahead) {
+        <small id="final" class="final">{undo.warning(ahead)}</small>
       }
       <button
         class="primary"
-        aria-describedby={if session.undo_obstacle_ahead is none { none } else { "final" }}
+        aria-describedby={if session.event_ahead is none { none } else { "final" }}
         disabled={not @shown.is_full() or @shown != session.chosen}
         on.click={breed()}
       >

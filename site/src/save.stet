@@ -7,7 +7,7 @@ import ./game { Game, Seed }
 import ./hindsight { Hindsight }
 import ./judging { Exhibit }
 import ./plan { Column, Plan, Row }
-import ./undo { Obstacle }
+import ./undo { Event, Obstacle }
 
 pub type Move =
   | measure(RabbitId)
@@ -50,15 +50,16 @@ pub fn Saved.herd(self) -> read Book { @season.herd }
 pub fn Saved.has_fairs(self) -> Bool { @season.has_fairs }
 
 pub fn Saved.undo_obstacle(self) -> Obstacle? {
-  claim (result is none) == (not @has_undone and undo.obstacle(@season.herd) is none)
+  claim (result is none) == (not @has_undone and undo.obstacle_in_book(@season.herd) is none)
 
-  if @has_undone { :just_undone } else { undo.obstacle(@season.herd) }
+  undo.obstacle(@season.herd, @has_undone)
 }
 
 // What the player is warned of before breeding.
-pub fn Saved.undo_obstacle_ahead(self) -> Obstacle? {
-  undo.obstacle_ahead(@season.herd.week, @season.has_fairs)
-}
+pub fn Saved.event_ahead(self) -> Event? { undo.event_ahead(@season.herd.week, @season.has_fairs) }
+
+// Whether an undo has led back to this week, and nothing has been bred since.
+pub fn Saved.is_back_in(self, week: Int) -> Bool { @has_undone and @season.herd.week == week }
 
 pub fn Saved.past(self) -> Hindsight? {
   claim (result is none) == (@season.herd.week <= 10)
@@ -242,6 +243,6 @@ pub proof fn warning_comes_true(start: Saved) {
   require every reading in start.season.herd.readings { reading.week <= start.season.herd.week }
   claim if start.season.after_breeding(start.chosen) returns some(_)
       and start.after_playing(:breed(start.chosen), start.season.herd.rabbits) returns bred {
-    start.undo_obstacle_ahead() == bred.undo_obstacle()
+    bred.undo_obstacle() == start.event_ahead().map(event => Obstacle.opened(event))
   }
 }

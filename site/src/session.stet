@@ -32,7 +32,7 @@ pub live herd = @store.value.saved()?.herd() else Book()
 pub live chosen = @store.value.saved()?.chosen else Plan()
 pub live estimates = estimate.as_of(@herd, @herd.week)
 pub live undo_obstacle = @store.value.saved()?.undo_obstacle()
-pub live undo_obstacle_ahead = @store.value.saved()?.undo_obstacle_ahead()
+pub live event_ahead = @store.value.saved()?.event_ahead()
 
 // These have nothing in them until the season is over.
 pub live past = @store.value.saved()?.past()
@@ -50,6 +50,14 @@ fn stand_in() -> Contents {
 pub fn start_over(agreed: Stake) -> Bool {
   seed = new_seed()
   @store.change(saved => saved.start_over(agreed, seed))
+}
+
+// Returns whether the player is now back in last week. That isn't quite whether this move was made,
+// since another tab's undo may have got there first, and then the player is back all the same.
+pub fn undo_breeding() -> Bool {
+  last_week = @herd.week - 1
+  play(:undo_breeding)
+  @store.value.saved()?.is_back_in(last_week) else false
 }
 
 pub fn play(move: Move) { play_among(move, @herd.rabbits) }
