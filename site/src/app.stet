@@ -17,7 +17,7 @@ import ./undo
 claim before session.start_over(_) { dialog.confirm("Start a new season?") returned true }
 
 // The only other way to write to the save is a move, which is proved to lose no reading.
-claim never uses Storage.set except [session.start_over, session.play_among]
+claim never uses Storage.set except [session.start_over, session.play_as_of]
 
 view Page() {
   <main>

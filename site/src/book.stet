@@ -66,6 +66,11 @@ pub type Book {
 pub Reading is Json
 pub Book is Json
 
+// The week and season that the player was looking at, which another tab may have left since. An id,
+// a move or a message means something only there. The book's rabbits stand for it, since breeding,
+// undoing and a new season all change them, and nothing within a week does.
+pub type Bookmark { rabbits: List<Rabbit> }
+
 // Whether every entry of the earlier book is in the later one, unchanged and in the same place.
 pub spec fn is_continuation(earlier: Book, later: Book) -> Bool {
   keeps_readings(earlier, later)
@@ -106,6 +111,18 @@ pub fn Rabbit.has_parents_before(self, id: RabbitId) -> Bool {
 pub fn Book.new() -> Book { Book { week: 1, rabbits: [], readings: [] } }
 
 pub fn Book.ids(self) -> List<RabbitId> { List.filled_by(@rabbits.size, id => Size(id)) }
+
+pub fn Book.bookmark(self) -> Bookmark {
+  claim result.rabbits == @rabbits
+
+  Bookmark { rabbits: @rabbits }
+}
+
+pub fn Book.is_at(self, seen: Bookmark) -> Bool {
+  claim result == (@bookmark() == seen)
+
+  @rabbits == seen.rabbits
+}
 
 pub fn Book.is_closed(self) -> Bool { @week > weeks_in_season }
 

@@ -1,6 +1,6 @@
 // One rabbit's page in the herd book, which opens over the shed or the show.
 import widgets/dialog
-import ./book { Book, Fair, Rabbit, RabbitId }
+import ./book { Book, Bookmark, Fair, Rabbit, RabbitId }
 import ./evidence { Testimony }
 import ./marks { LabeledRange, LabeledRuler, TapeTag }
 import ./plan { Plan }
@@ -9,10 +9,9 @@ import ./scale { Scale }
 import ./session
 import ./words
 
-// An id means nothing without its herd, which another tab may replace.
-var opened: (RabbitId, List<Rabbit>)? = none
+var opened: (RabbitId, Bookmark)? = none
 
-pub fn open(id: RabbitId) { @opened = (id, session.herd.rabbits) }
+pub fn open(id: RabbitId) { @opened = (id, session.herd.bookmark()) }
 
 // A name that opens its rabbit's page.
 pub view Link(id: RabbitId, children: view()) {
@@ -20,7 +19,7 @@ pub view Link(id: RabbitId, children: view()) {
 }
 
 pub view OpenEntry() {
-  if @opened is some((id, among)) and among == session.herd.rabbits { <Entry id={id}/> }
+  if @opened is some((id, seen)) and session.herd.is_at(seen) { <Entry id={id}/> }
 }
 
 view Entry(id: RabbitId) {

@@ -44,7 +44,7 @@ view Instructions() {
     " one for an empty buck's hutch. Until you breed, you can let him go and buy the other. "
     "“Fill from the book” never buys. Your neighbors are offered the same two."
   </p>
-  if session.is_before_fairs {
+  if not session.has_fairs {
     <p><strong>"This season began before there were fairs, so it has none."</strong></p>
   }
   <h3>"Why the tape fibs"</h3>

@@ -2,18 +2,17 @@
 // it.
 import page
 import widgets/toasts
-import ./book { Rabbit }
+import ./book { Bookmark }
 import ./session
 
-// The book's rabbits when the last message was shown. Any other week or season has different ones.
-var shown_among: List<Rabbit> = []
+var shown_at: Bookmark? = none
 var is_at_top = false
 
 // One shows at a time, since a pile of them could reach the pairs.
 pub action show(text: Text) {
   restart if running
 
-  @shown_among = session.herd.rabbits
+  @shown_at = session.herd.bookmark()
   await next_draw()
   @is_at_top = page.rect(".dock") is some(pairs) and is_low(pairs, F64(Window.size().1))
 
@@ -22,9 +21,9 @@ pub action show(text: Text) {
 }
 
 task take_away_when_week_is_left {
-  restart on session.herd.rabbits
+  restart on session.herd.bookmark()
 
-  if @shown_among != session.herd.rabbits { show.stop() }
+  if @shown_at is some(seen) and not session.herd.is_at(seen) { show.stop() }
 }
 
 // Whether the box is in the window, with more room above it than below.

@@ -66,7 +66,7 @@ pub view BuyButton(id: RabbitId) {
 action breed() {
   skip if running
 
-  (agreed, among) = (session.chosen, session.herd.rabbits)
+  (agreed, seen) = (session.chosen, session.herd.bookmark())
   left = session.herd.readings_left()
   if left > 0
       and not await dialog.confirm(
@@ -78,7 +78,7 @@ action breed() {
     return
   }
 
-  session.play_among(:breed(agreed), among)
+  session.play_as_of(:breed(agreed), seen)
   Window.focus("masthead")
 }
 

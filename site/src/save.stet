@@ -1,7 +1,7 @@
 // What's kept in the browser, and the moves that the page can make in it. The game is private here,
 // so the rest of the page gets only the book until the season is over.
 import json { Json }
-import ./book { Book, Rabbit, RabbitId }
+import ./book { Book, Bookmark, RabbitId }
 import ./estimate
 import ./game { Game, Seed }
 import ./hindsight { Hindsight }
@@ -73,13 +73,14 @@ pub fn Saved.exhibits(self) -> List<Exhibit> {
   judging.exhibits(@season)
 }
 
-// `among` is the herd that the player was looking at. The page offers only moves that are allowed,
-// so one is refused only if another tab got there first. It then does nothing.
-pub fn Saved.play(edit self, move: Move, among: List<Rabbit>) {
-  claim if among != old @season.herd.rabbits { self == old self }
+// The page offers only moves that are allowed, so one is refused only if another tab got there
+// first. It then does nothing.
+pub fn Saved.play(edit self, move: Move, seen: Bookmark) {
+  spec is_up_to_date = seen == old @season.herd.bookmark()
+  claim if not is_up_to_date { self == old self }
   claim if move is not (:measure(_) | :breed(_) | :undo_breeding) { @season == old @season }
   claim if move is not :undo_breeding { game.is_continuation(old @season, @season) }
-  claim if move is :measure(id) and among == old @season.herd.rabbits {
+  claim if move is :measure(id) and is_up_to_date {
     @chosen == old @chosen and @season == (old @season).after_measuring(id)
   }
 
@@ -99,7 +100,7 @@ pub fn Saved.play(edit self, move: Move, among: List<Rabbit>) {
   }
 
   claim if move is :breed(agreed) {
-    if agreed == old @chosen and among == old @season.herd.rabbits {
+    if agreed == old @chosen and is_up_to_date {
       @season == ((old @season).after_breeding(agreed) else old @season)
     } else {
       self == old self
@@ -107,7 +108,7 @@ pub fn Saved.play(edit self, move: Move, among: List<Rabbit>) {
   }
 
   claim if move is :undo_breeding {
-    if among == old @season.herd.rabbits and old @undo_obstacle() is none {
+    if is_up_to_date and old @undo_obstacle() is none {
       game.is_week_before(@season, old @season) and @chosen == plan.last_bred(old @season.herd)
     } else {
       self == old self
@@ -127,7 +128,7 @@ pub fn Saved.play(edit self, move: Move, among: List<Rabbit>) {
     move is :breed(agreed) and (old @season).after_breeding(agreed) is none
   }
 
-  if @season.herd.rabbits != among { return }
+  if not @season.herd.is_at(seen) { return }
   match move {
     :measure(id) => _ = @season.measure(id) catch game.Refusal(_) { return }
     :keep(id) => if not @season.herd.is_for_sale(id, @season.herd.week) {
@@ -207,21 +208,21 @@ pub fn Contents.start_over(edit self, agreed: Stake, seed: Seed) -> Bool {
 }
 
 // No move replaces a season, whether or not it can be read.
-pub fn Contents.play(edit self, move: Move, among: List<Rabbit>) {
+pub fn Contents.play(edit self, move: Move, seen: Bookmark) {
   claim match old self {
     :readable(was) => self is :readable(now) and follows(was, now)
     :unreadable(text) => self == :unreadable(text)
   }
 
-  claim if old self is :readable(was) { self == :readable(was.after_playing(move, among)) }
+  claim if old self is :readable(was) { self == :readable(was.after_playing(move, seen)) }
 
-  if edit self is :readable(saved) { saved.play(move, among) }
+  if edit self is :readable(saved) { saved.play(move, seen) }
 }
 
 // Only claims call this.
-fn Saved.after_playing(self, move: Move, among: List<Rabbit>) -> Saved {
+fn Saved.after_playing(self, move: Move, seen: Bookmark) -> Saved {
   var next = copy self
-  next.play(move, among) catch _ { return next }
+  next.play(move, seen) catch _ { return next }
   next
 }
 
@@ -232,7 +233,7 @@ pub proof fn undoing_leaves_no_trace(start: Saved, later: Saved) {
   require later.undo_obstacle() is none
   claim if start.season.after_breeding(start.chosen) returns some(bred)
       and later.season == bred
-      and later.after_playing(:undo_breeding, bred.herd.rabbits) returns back {
+      and later.after_playing(:undo_breeding, bred.herd.bookmark()) returns back {
     back.season == start.season and back.chosen == start.chosen
   }
 }
@@ -242,7 +243,7 @@ pub proof fn undoing_leaves_no_trace(start: Saved, later: Saved) {
 pub proof fn warning_comes_true(start: Saved) {
   require every reading in start.season.herd.readings { reading.week <= start.season.herd.week }
   claim if start.season.after_breeding(start.chosen) returns some(_)
-      and start.after_playing(:breed(start.chosen), start.season.herd.rabbits) returns bred {
+      and start.after_playing(:breed(start.chosen), start.season.herd.bookmark()) returns bred {
     bred.undo_obstacle() == start.event_ahead().map(event => Obstacle.opened(event))
   }
 }

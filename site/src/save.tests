@@ -1,7 +1,7 @@
 // The moves on a saved season, without the page.
 
 fn play_all(edit saved: Saved, moves: [Move]) {
-  for move in moves { saved.play(move, copy saved.herd().rabbits) }
+  for move in moves { saved.play(move, saved.herd().bookmark()) }
 }
 
 fn fill_and_breed(edit saved: Saved) {

@@ -1,6 +1,6 @@
 // The season in progress, which is saved in the browser. Views can change it only through here.
 import storage
-import ./book { Book, Rabbit }
+import ./book { Book, Bookmark }
 import ./estimate
 import ./plan { Plan }
 import ./save { Contents, Move, Saved, Stake }
@@ -24,7 +24,7 @@ live store = storage.slot(
 )
 
 pub live is_save_unreadable = @store.value is :unreadable(_)
-pub live is_before_fairs = @store.value.saved()?.has_fairs() == false
+pub live has_fairs = @store.value.saved()?.has_fairs() else true
 pub live stake = @store.value.stake()
 
 // These are empty while the save can't be read.
@@ -60,11 +60,14 @@ pub fn undo_breeding() -> Bool {
   @store.value.saved()?.is_back_in(last_week) else false
 }
 
-pub fn play(move: Move) { play_among(move, @herd.rabbits) }
+pub fn play(move: Move) { play_as_of(move, @herd.bookmark()) }
 
-// The proofs are about `Saved.play`, so a new kind of move belongs there, and not in this closure.
-pub fn play_among(move: Move, among: List<Rabbit>) {
+// Only "Breed" has to bring its own bookmark. It may ask a question first, and the page can follow
+// another tab while that's open. Every other move is made as its button is pressed.
+pub fn play_as_of(move: Move, seen: Bookmark) {
   claim never uses Saved.new except [stand_in]
 
-  @store.change(saved => saved.play(move, among))
+  // The proofs are about `Saved.play`, so a new kind of move belongs there, and not in this
+  // closure.
+  @store.change(saved => saved.play(move, seen))
 }
