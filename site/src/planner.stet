@@ -9,58 +9,52 @@ import ./session
 import ./undo
 import ./words
 
-pub view KeepButton(id: RabbitId) {
-  live rabbit = session.herd.rabbits[id]
-  live is_kept = session.chosen.has(id)
-
-  fn toggle() {
-    if @is_kept {
-      session.play(:let_go(id))
-    } else if session.chosen.has_room(@rabbit.sex) {
-      session.play(:keep(id))
-    } else {
-      messages.show(
-        "You're keeping three {@rabbit.sex.name}s already. Let one go to make room for {@rabbit.name}."
-      )
-    }
-  }
+// A buck at the stall is bought, and any other rabbit is kept. A second press lets it go.
+pub view HutchButton(id: RabbitId) {
+  live has_hutch = session.chosen.has(id)
+  live is_for_sale = session.herd.is_for_sale(id, session.herd.week)
 
   <button
-    class.primary={@is_kept}
-    aria-label="Keep {@rabbit.name}"
-    aria-pressed={@is_kept}
-    on.click={toggle()}
+    class.primary={@has_hutch}
+    aria-label="{caption(@is_for_sale, false)} {session.herd.rabbits[id].name}"
+    aria-pressed={@has_hutch}
+    on.click={
+      if @has_hutch { session.play(:let_go(id)) } else if @is_for_sale { buy(id) } else { keep(id) }
+    }
   >
-    if @is_kept { "Kept" } else { "Keep" }
+    {caption(@is_for_sale, @has_hutch)}
   </button>
 }
 
-pub view BuyButton(id: RabbitId) {
-  live name = session.herd.rabbits[id].name
-  live is_bought = session.chosen.has(id)
+table caption(is_for_sale: Bool, has_hutch: Bool) -> Str {
+  false | false => "Keep"
+  false | true  => "Kept"
+  true  | false => "Buy"
+  true  | true  => "Bought"
+}
 
-  fn toggle() {
-    if @is_bought {
-      session.play(:let_go(id))
-    } else if session.chosen.bought(session.herd) is some(other) {
-      messages.show(
-        "You may have only one buck from a fair. Let {session.herd.rabbits[other].name} go to buy {@name}."
-      )
-    } else if session.chosen.has_room(:buck) {
-      session.play(:buy(id))
-    } else {
-      messages.show("There's no room for {@name}. Let one of your three bucks go first.")
-    }
+fn keep(id: RabbitId) {
+  rabbit = session.herd.rabbits[id]
+  if session.chosen.has_room(rabbit.sex) {
+    session.play(:keep(id))
+  } else {
+    messages.show(
+      "You're keeping three {rabbit.sex.name}s already. Let one go to make room for {rabbit.name}."
+    )
   }
+}
 
-  <button
-    class.primary={@is_bought}
-    aria-label="Buy {@name}"
-    aria-pressed={@is_bought}
-    on.click={toggle()}
-  >
-    if @is_bought { "Bought" } else { "Buy" }
-  </button>
+fn buy(id: RabbitId) {
+  name = session.herd.rabbits[id].name
+  if session.chosen.bought(session.herd) is some(other) {
+    messages.show(
+      "You may have only one buck from a fair. Let {session.herd.rabbits[other].name} go to buy {name}."
+    )
+  } else if session.chosen.has_room(:buck) {
+    session.play(:buy(id))
+  } else {
+    messages.show("There's no room for {name}. Let one of your three bucks go first.")
+  }
 }
 
 action breed() {
@@ -106,31 +100,28 @@ fn as_drawn(take row: Row, in_hand: sortable.Move<Hutch>?) -> Row {
   row
 }
 
+helper movable_row(row: Row) {
+  pub live board = sortable.board(
+    [hutches_of(row)],
+    hutch => hutch,
+    hutch => name_of(hutch, session.herd),
+    flow: :across,
+    on.move: put_down(value),
+  )
+
+  pub live drawn = as_drawn(row, @board.planned)
+}
+
 pub view Planner() {
   live ties = Kinship(session.herd.rabbits)
-  live does = sortable.board(
-    [hutches_of(session.chosen.does)],
-    hutch => hutch,
-    hutch => name_of(hutch, session.herd),
-    flow: :across,
-    on.move: put_down(value),
-  )
-  live bucks = sortable.board(
-    [hutches_of(session.chosen.bucks)],
-    hutch => hutch,
-    hutch => name_of(hutch, session.herd),
-    flow: :across,
-    on.move: put_down(value),
-  )
-  live shown = Plan {
-    does: as_drawn(session.chosen.does, @does.planned),
-    bucks: as_drawn(session.chosen.bucks, @bucks.planned),
-  }
+  live does = movable_row(session.chosen.does)
+  live bucks = movable_row(session.chosen.bucks)
+  live shown = Plan { does: @does.drawn, bucks: @bucks.drawn }
 
   <section class="planner paper" aria-label="Next week's pairs">
     <div class="pairs">
-      <HutchRow sex={:doe} board={@does}/>
-      <HutchRow sex={:buck} board={@bucks}/>
+      <HutchRow sex={:doe} board={@does.board}/>
+      <HutchRow sex={:buck} board={@bucks.board}/>
       <div class="thirds">
         for column in plan.columns() {
           pair = @shown.pair(column) else continue

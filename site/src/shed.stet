@@ -2,7 +2,7 @@
 import ./book { Litter, RabbitId }
 import ./entry
 import ./marks { TapeTag }
-import ./planner { BuyButton, KeepButton }
+import ./planner { HutchButton }
 import ./portrait { Portrait }
 import ./session
 import ./tape
@@ -101,11 +101,7 @@ pub view Resident(id: RabbitId) {
         >
           "Measure"
         </button>
-        if session.herd.is_for_sale(id, session.herd.week) {
-          <BuyButton id={id}/>
-        } else {
-          <KeepButton id={id}/>
-        }
+        <HutchButton id={id}/>
       </div>
     </div>
   </article>
