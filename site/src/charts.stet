@@ -15,14 +15,7 @@ const generation_width = 0.75
 // A bought buck stands just to their right, so that he moves and covers none of them.
 const bought_offset = 0.42
 
-data Spot {
-  x: Text,
-  y: Text,
-  tip: Text,
-  has_bred: Bool = false,
-  is_bought: Bool = false,
-  rabbit: RabbitId? = none,
-}
+data Spot { x: Text, y: Text, tip: Text }
 
 // A tenth of a percent can be a whole pixel, which is all the room that the tree's dots have to
 // spare.
@@ -51,40 +44,39 @@ view Plot(label: Str, axis: Scale, columns: [Text], children: view()) {
   </div>
 }
 
-// The Tab key stops at one of these, and the arrow keys go to the others. One that stands for a
-// rabbit is a button, which opens its page.
-view Dots(id: HtmlName, spots: List<Spot>, class: HtmlName? = none) {
+// The focus among a run of dots. The Tab key stops at one of them, and the arrow keys go to the
+// others.
+helper dot_focus(prefix: HtmlName, count: Size) {
   var visited: Size = 0
-  live current: Size = if @visited < spots.size { @visited } else { 0 }
+  pub live tab_stop: Size = if @visited < count { @visited } else { 0 }
 
-  for i, spot in spots key i {
-    <circle
-      id="{id}-{i}"
-      class={class}
-      class.bred={spot.has_bred}
-      class.bought={spot.is_bought}
-      cx={spot.x}
-      cy={spot.y}
-      r="4"
-      role={if spot.rabbit is none { "img" } else { "button" }}
-      aria-label={spot.tip}
-      data-tip={spot.tip}
-      tabindex={if i == @current { 0 } else { -1 }}
-      on.focus={@visited = i}
-      on.click={if spot.rabbit is some(rabbit) { entry.open(rabbit) }}
-      on.keydown={
-        if spot.rabbit is some(rabbit) and event.key is "Enter" | " " {
-          event.prevent_default()
-          return entry.open(rabbit)
-        }
+  pub fn id_of(index: Size) -> HtmlName { "{prefix}-{index}" }
 
-        move = list_keys.move_for(event.key, :row) else return
-        event.prevent_default()
-        next = list_keys.item_after(move, i, spots.size, :stop, _ => true) else return
-        Window.focus("{id}-{next}")
-      }
-    />
+  pub fn visit(index: Size) { @visited = index }
+
+  pub fn move_from(index: Size, move: list_keys.Move) {
+    next = list_keys.item_after(move, index, count, :stop, _ => true) else return
+    Window.focus(id_of(next))
   }
+}
+
+view Dot(spot: Spot, index: Size, focus: dot_focus, ...circle) {
+  <circle
+    id={focus.id_of(index)}
+    cx={spot.x}
+    cy={spot.y}
+    r="4"
+    aria-label={spot.tip}
+    data-tip={spot.tip}
+    tabindex={if index == focus.tab_stop { 0 } else { -1 }}
+    on.focus={focus.visit(index)}
+    on.keydown={
+      move = list_keys.move_for(event.key, :row) else return
+      event.prevent_default()
+      focus.move_from(index, move)
+    }
+    ...
+  />
 }
 
 pub view Race(exhibits: List<Exhibit>) {
@@ -114,13 +106,15 @@ view Trail(entered: Exhibit, axis: Scale) {
     tip: "{entered.breeder()}: {entered.progress[i]} mm",
   })
 
+  live focus = dot_focus("trail-{entered.rival?.name else "player"}", @spots.size)
+
   <g class="trail" data-breeder={entered.rival?.name else "player"}>
     for i, spot in @spots key i {
       if i > 0 {
         <line x1={@spots[i - 1].x} y1={@spots[i - 1].y} x2={spot.x} y2={spot.y}/>
       }
     }
-    <Dots id="trail-{entered.rival?.name else "player"}" spots={@spots}/>
+    for i, spot in @spots key i { <Dot spot={spot} index={i} focus={@focus} role="img"/> }
   </g>
 }
 
@@ -155,10 +149,9 @@ pub view FamilyTree(
     y: height(lengths[id], @axis),
     tip: "{herd.rabbits[id].name}: {lengths[id]} mm"
       + (herd.rabbits[id].fair.map(fair => ", bought at the {fair.title}") else ""),
-    has_bred: herd.rabbits.any(rabbit => rabbit.is_kit_of(id)),
-    is_bought: herd.rabbits[id].fair is not none,
-    rabbit: id,
   })
+  live has_bred = herd.ids().map(id => herd.rabbits.any(rabbit => rabbit.is_kit_of(id)))
+  live focus = dot_focus("tree", @members.size)
 
   <section class="tree paper" ...>
     <h2>"The family tree"</h2>
@@ -174,7 +167,7 @@ pub view FamilyTree(
           for parent in [parents.doe, parents.buck] {
             <line
               class="tie"
-              class.bred={spot.has_bred}
+              class.bred={@has_bred[id]}
               x1={@spots[parent].x}
               y1={@spots[parent].y}
               x2={spot.x}
@@ -182,13 +175,32 @@ pub view FamilyTree(
             />
           }
         }
-        <Dots id="tree" class="member" spots={@members.map(id => @spots[id])}/>
+        for i, id in @members key i {
+          <Dot
+            spot={@spots[id]}
+            index={i}
+            focus={@focus}
+            class="member"
+            class.bred={@has_bred[id]}
+            class.bought={herd.rabbits[id].fair is not none}
+            role="button"
+            on.click={entry.open(id)}
+            on.keydown={
+              if event.key is "Enter" | " " {
+                event.prevent_default()
+                entry.open(id)
+              }
+            }
+          />
+        }
       </Plot>
     </div>
     <p class="axis-title">"Each column is a generation"</p>
     <p class="footnote">
       "{caption} The solid ones became parents. "
-      if @members.any(id => @spots[id].is_bought) { "A purple rosette is a buck that you bought. " }
+      if @members.any(id => herd.rabbits[id].fair is not none) {
+        "A purple rosette is a buck that you bought. "
+      }
       "Click any to open its page."
     </p>
   </section>
