@@ -17,12 +17,6 @@
   --kept: light-dark(#2f6b4f, #7fc8a0);
 }
 
-/* A focused button is scrolled clear of the roof, the pairs and the dispute above them, which stay in view. */
-html { scroll-padding-block: 5rem 10rem }
-@media (48rem <= width < 73rem) and (height >= 36rem) {
-  html { scroll-padding-bottom: 14rem }
-}
-
 html, body { background: var(--ground) }
 
 .paper {

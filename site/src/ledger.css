@@ -29,13 +29,8 @@
 }
 
 .margin-note.disputed { background: color-mix(in srgb, var(--tape) 25%, var(--paper)) }
+/* app.css shows a dispute here when the book is below the pairs. */
 .above-pairs { display: none }
-
-/* Here the book lies below the Breed button, so a dispute moves up to where it's seen in time. */
-@media (width < 73rem) {
-  .disputed { display: none }
-  .disputed.above-pairs { display: block; min-height: 0; box-shadow: 0 0 0 1px var(--rule) }
-}
 
 /* On a phone, the names give up their spare room to the scale. */
 @media (width < 30rem) {

@@ -31,6 +31,7 @@ fn is_low(box: page.Rect, window_height: F64) -> Bool {
   window_height - (box.y + box.height) < box.y < window_height
 }
 
+// app.css says where `at-top` puts them, since that depends on where the book is.
 pub view Messages() {
   <toasts.ToastList class="messages" class.at-top={@is_at_top}/>
 }
