@@ -10,7 +10,8 @@ import ./streams
 pub data Stall { arrivals: List<Arrival> = [], readings: List<Reading> = [] }
 
 // This isn't given the herd, so nothing that the breeder has done can change it. Its rabbits are
-// numbered from `first`.
+// numbered from `first`. The tape's pick and his family come first, which is how the stall knows
+// him from the book's.
 pub fn stall_in(seed: u32, has_fairs: Bool, week: Int, first: RabbitId) -> Stall {
   claim result.arrivals.is_empty() == not (has_fairs and book.is_fair_week(week))
   claim every arrival in result.arrivals { arrival.entry.fair?.week == week }

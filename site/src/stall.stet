@@ -16,13 +16,15 @@ pub view Stall() {
         <strong>"Two bucks for sale, this week only. You may buy one. "</strong>
         "Measuring either uses one of your six."
       </p>
-      for side, id in bucks key id { <Pen id={id} boast={boast(fair, side)}/> }
+      for pen, id in bucks key id { <Pen id={id} boast={boast(fair, pen)}/> }
     </div>
   </section>
 }
 
-fn boast(fair: Fair, side: Int) -> Text {
-  if side == 0 {
+// The book doesn't record whose pick a buck is. This goes by `sellers.stall_in` entering the tape's
+// pick first, which puts him in pen 0.
+fn boast(fair: Fair, pen: Int) -> Text {
+  if pen == 0 {
     "The tape's pick of {fair.families} families"
   } else {
     "The book's pick of the other {fair.families - 1}"
