@@ -248,6 +248,8 @@ averages 185 mm, the tape's 167 and chance's 153. Without fairs, it's 180, 169 a
 - A build from before the fairs can't read a season that has reached one, and leaves it as it is.
   In weeks 1 to 3 it can, and a move there saves it as a season with no fairs.
 - A build from before "Undo breeding" forgets that it's been used, if you make a move there.
+- If another tab's breeding closes a rabbit's page, undoing that breeding opens the page again.
+- On a touch screen 320 pixels wide, the ranking is slightly wider than the book.
 - A player can peek. The genes are in the browser's save, where they can be read or edited.
 
 ## The code
