@@ -1,10 +1,11 @@
 import json
 import test_tabs { BrowserTab, css, open_tab, role }
+import ./estimate
 import ./game { Game }
 import ./rivals { Rival }
 import ./samples { reading }
 import ./seasons { after_buying, busy_season, plainly_until, season_with }
-import ./visits { hurry_through, open_season }
+import ./visits { hurry_through, open_season, tags_on, undo_to }
 import ./windows { widths }
 
 with test_tabs
@@ -126,6 +127,24 @@ test "at a fair, nothing tells the longest ears from the shortest" {
   season = plainly_until(6, after_buying())
   expect tour_of_fair(with_extreme_genes(season, id => id % 2 == 0))
     == tour_of_fair(with_extreme_genes(season, id => id % 2 == 1))
+}
+
+test "a first week goes as README.md says" {
+  tab = open_tab("/")
+  expect tab.texts(css(".likely")) == List.filled(18, "135–165 mm")
+  tab.click("Measure Agnes")
+  expect tags_on(tab, "Agnes").size == 1 and tab.is_visible("5 measurements left")
+  for button in ["Keep Agnes", "Fill from the book", "Breed generation 1", "Breed anyway"] {
+    tab.click(button)
+  }
+
+  expect tab.is_visible("Week 2 of 10") and tab.texts(css(".hutch .name"))[0] == "Agnes ♀"
+  undo_to(tab, 1)
+
+  // Damson is rabbit 12.
+  herd = plainly_until(2).herd
+  expect herd.readings.map(taken => taken.mm) == [124, 153, 114, 209, 163, 157]
+  expect estimate.as_of(herd, 1)[12].best == 156
 }
 
 test "the page fits a phone, and each week starts at the top" {
